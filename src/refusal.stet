@@ -1,0 +1,9 @@
+// Why a command was refused. The client gets "ERR" and the case's name.
+pub type Refusal =
+  | unknown_command  // The sender's role has no such command.
+  | bad_arguments    // There are too few or too many.
+  | bad_name         // An invoice's name is malformed.
+  | bad_text         // A text is empty, too long or unprintable.
+  | too_long         // The whole command is too long.
+  | exists           // There's already such an invoice or line.
+  | over_quota       // It would go over one of the limits in README.md.

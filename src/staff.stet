@@ -1,0 +1,35 @@
+// Who may sign in, and in which role.
+import net
+import server/auth_throttle
+import server/config
+
+// `number` stands for the role in the staff file.
+pub table Role | number: Int {
+  clerk        | 1
+  specialist   | 2
+  supervisor   | 3
+}
+
+pub data Person { name: Text, role: Role }
+
+pub type Roster { tokens: config.Tokens, roles: Map<Text, Role> }
+
+pub fn read_roster(file: Path) -> Roster {
+  tokens = config.tokens_from_file(file)
+  var roles = Map<Text, Role>()
+  for name in tokens.names() {
+    [role] = Role.all.filter(role => tokens.names_with(role.number).has(name))
+      else fail config.exit_error(2, "{name} needs exactly one of the roles 1, 2 and 3")
+    roles[name] = role
+  }
+
+  Roster { tokens, roles }
+}
+
+pub fn Roster.identify(self, socket: net.Conn, token: Str) -> auth_throttle.Outcome<Person> {
+  match auth_throttle.verify_token_text(socket, token, @tokens) {
+    :valid(name) => :valid(Person { name, role: @roles[name] })
+    :invalid => :invalid
+    :try_later => :try_later
+  }
+}
