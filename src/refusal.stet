@@ -7,3 +7,5 @@ pub type Refusal =
   | too_long         // The whole command is too long.
   | exists           // There's already such an invoice or line.
   | over_quota       // It would go over one of the limits in README.md.
+  | stale            // The job has ended, or someone else has it.
+  | unbalanced       // The parts of a split don't add up to what was split.

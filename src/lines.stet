@@ -1,0 +1,86 @@
+// One line of an invoice, with the parts that it's been split into and their answers. Other modules
+// can't write a Line's fields, so the claims here hold for every line in the relay.
+import server/store
+import ./refusal { Refusal }
+import ./values { Goods, JobNumber, Remark }
+
+pub const max_parts = 20
+
+// `version` is the version of the line that its author was shown.
+pub data Answer { version: Int, author: Text, text: Remark }
+
+pub data Part { job: JobNumber, goods: Goods, answer: Answer? = none }
+
+// A share of a part, along with the job that's to ask about it.
+pub data Share { job: JobNumber, goods: Goods }
+
+pub type Line {
+  pub readonly version: Int,
+  pub readonly goods: Goods,  // as the clerk entered them
+  pub readonly parts: List<Part>,
+}
+  // **Splits.** The parts always add up to what the clerk entered.
+  claim @parts.sum(part => part.goods.quantity.units) == @goods.quantity.units
+  claim @parts.sum(part => part.goods.value.units) == @goods.value.units
+
+  // **Versions.** A line never holds an answer to another version.
+  claim every part in @parts {
+    if part.answer is some(answer) { answer.version == @version }
+  }
+
+pub Line is store.Row
+
+pub fn Line.new(goods: Goods, job: JobNumber) -> Line {
+  claim result.goods == goods and result.parts == [Part { job, goods }]
+
+  Line { version: 1, goods, parts: [Part { job, goods }] }
+}
+
+// Starts a new version, which is whole and unanswered.
+pub fn Line.amend(edit self, goods: Goods, job: JobNumber) {
+  claim @version > old @version
+  claim @goods == goods and @parts == [Part { job, goods }]
+
+  @version += 1
+  @goods = goods
+  @parts = [Part { job, goods }]
+}
+
+pub fn Line.answer(edit self, job: JobNumber, answer: Answer) {
+  // An answer is taken exactly when it's to this version, and its part has none yet.
+  spec is_wanted = (old @parts).any(part => part.job == job and part.answer is none)
+
+  claim succeeds == (answer.version == old @version and is_wanted)
+  claim if succeeds {
+    @parts.any(part => part.job == job and part.answer == answer)
+  }
+
+  claim @version == old @version and @goods == old @goods
+  claim every part in old @parts { part.answer is none or @parts.has(part) }
+
+  if answer.version != @version { fail Refusal.stale }
+  index = @find_unanswered(job)
+  @parts[index].answer = answer
+}
+
+// Puts shares in place of an unanswered part. A recode is a division into one share.
+pub fn Line.divide(edit self, job: JobNumber, shares: [Share]) {
+  claim @version == old @version and @goods == old @goods
+  claim every part in old @parts { part.answer is none or @parts.has(part) }
+
+  index = @find_unanswered(job)
+  if @parts.size - 1 + shares.size > max_parts { fail Refusal.over_quota }
+
+  whole = @parts[index].goods
+  new_parts = shares.map(share => Part { job: share.job, goods: share.goods })
+  if new_parts.sum(part => part.goods.quantity.units) != whole.quantity.units
+      or new_parts.sum(part => part.goods.value.units) != whole.value.units {
+    fail Refusal.unbalanced
+  }
+
+  @parts = @parts[..index] + new_parts + @parts[index + 1..]
+}
+
+fn Line.find_unanswered(self, job: JobNumber) -> Int {
+  @parts.find_where(part => part.job == job and part.answer is none) else fail Refusal.stale
+}
