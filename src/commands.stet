@@ -1,14 +1,29 @@
-// Carries out a command. Nothing here waits.
+// Carries out a request. Nothing here waits.
 import ./invoices
-import ./protocol { Command }
+import ./protocol { Command, Query }
+import ./reports
 import ./staff { Person }
 import ./state { State }
 
 // Returns the reply. If it fails, the caller has to discard `state`.
 pub fn run(edit state: State, sender: Person, command: Command) -> Text {
+  name = sender.name
   match command {
-    :open(invoice) => invoices.open(edit state, (sender.name, invoice))
+    :open(invoice) => invoices.open(edit state, (name, invoice))
+    :add(invoice, line, goods) => invoices.add_line(edit state, (name, invoice, line), goods)
+    :amend(invoice, line, goods) => invoices.amend_line(edit state, (name, invoice, line), goods)
+    :remove(invoice, line) => invoices.remove_line(edit state, (name, invoice, line))
+    :delete(invoice) => invoices.delete(edit state, (name, invoice))
   }
 
   "OK\n"
+}
+
+pub fn look_up(state: State, sender: Person, query: Query) -> Text {
+  listing = match query {
+    :list => reports.list(state, sender.name)
+    :status(invoice) => reports.status(state, (sender.name, invoice))
+  }
+
+  listing + "OK\n"
 }

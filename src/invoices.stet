@@ -1,12 +1,55 @@
 // What a clerk does to an invoice.
+import ./jobs { Job }
+import ./lines { Line }
 import ./refusal { Refusal }
 import ./state { Invoice, State }
-import ./values { InvoiceKey }
+import ./values { Goods, invoice_of, InvoiceKey, LineKey }
 
 const max_invoices_per_clerk = 1_000
+const max_lines_per_invoice = 1_000
 
 pub fn open(edit state: State, key: InvoiceKey) {
   if state.invoices.has(key) { fail Refusal.exists }
   if state.invoices.count_under(key.0) >= max_invoices_per_clerk { fail Refusal.over_quota }
   state.invoices.insert(key, Invoice {})
+}
+
+pub fn delete(edit state: State, key: InvoiceKey) {
+  if not state.invoices.has(key) { fail Refusal.missing }
+  for (line_key, line) in state.lines.all().under(key).to_list() {
+    end_jobs(edit state, line)
+    state.lines.remove(line_key)
+  }
+
+  state.invoices.remove(key)
+}
+
+pub fn add_line(edit state: State, key: LineKey, goods: Goods) {
+  _ = state.invoice(invoice_of(key))
+  if state.lines.has(key) { fail Refusal.exists }
+  if state.lines.count_under(invoice_of(key)) >= max_lines_per_invoice { fail Refusal.over_quota }
+  job = state.dispatch.start(Job { line: key, version: 1, goods })
+  state.lines.insert(key, Line(goods, job))
+}
+
+pub fn amend_line(edit state: State, key: LineKey, goods: Goods) {
+  var line = state.lines.get(key) else fail Refusal.missing
+  if goods == line.goods { return }  // An amendment that's sent twice mustn't cost its answers.
+
+  end_jobs(edit state, line)
+  job = state.dispatch.start(Job { line: key, version: line.version + 1, goods })
+  line.amend(goods, job)
+  state.lines.put(key, line)
+}
+
+pub fn remove_line(edit state: State, key: LineKey) {
+  line = state.lines.get(key) else fail Refusal.missing
+  end_jobs(edit state, line)
+  state.lines.remove(key)
+}
+
+fn end_jobs(edit state: State, line: Line) {
+  for part in line.parts {
+    if part.answer is none { state.dispatch.end(part.job) }
+  }
 }

@@ -1,9 +1,17 @@
 // Parses the lines that clients send.
 import ./refusal { Refusal }
 import ./staff { Role }
-import ./values { InvoiceName }
+import ./values { Code, Goods, InvoiceName, LineNumber, Quantity, Remark, Value }
 
-pub type Command = open(InvoiceName)
+pub type Request = query(Query) | command(Command)
+pub type Query = list | status(InvoiceName)
+
+pub type Command =
+  | open(InvoiceName)
+  | add(InvoiceName, LineNumber, Goods)
+  | amend(InvoiceName, LineNumber, Goods)
+  | remove(InvoiceName, LineNumber)
+  | delete(InvoiceName)
 
 // Returns the token in a connection's first line.
 pub fn parse_hello(line: [u8]) -> Text? {
@@ -12,15 +20,21 @@ pub fn parse_hello(line: [u8]) -> Text? {
 }
 
 // Each role has its own commands, so this is also what keeps one role from doing another's work.
-pub fn parse(role: Role, line: [u8]) -> Command {
+pub fn parse(role: Role, line: [u8]) -> Request {
   var words = Words { rest: line.utf8() else fail Refusal.bad_text }
-  command: Command = match (role, words.next()) {
-    (:clerk, "OPEN") => :open(words.invoice())
+  request: Request = match (role, words.next()) {
+    (:clerk, "LIST") => :query(:list)
+    (:clerk, "STATUS") => :query(:status(words.invoice()))
+    (:clerk, "OPEN") => :command(:open(words.invoice()))
+    (:clerk, "ADD") => :command(:add(words.invoice(), words.number(), words.goods()))
+    (:clerk, "AMEND") => :command(:amend(words.invoice(), words.number(), words.goods()))
+    (:clerk, "REMOVE") => :command(:remove(words.invoice(), words.number()))
+    (:clerk, "DELETE") => :command(:delete(words.invoice()))
     else => fail Refusal.unknown_command
   }
 
   if not words.rest.is_blank() { fail Refusal.bad_arguments }
-  command
+  request
 }
 
 // The part of a command that hasn't been read yet.
@@ -34,3 +48,32 @@ fn Words.next(edit self) -> Text {
 }
 
 fn Words.invoice(edit self) -> InvoiceName { InvoiceName.of(@next()) else fail Refusal.bad_name }
+
+fn Words.code(edit self) -> Code { Code.of(@next()) else fail Refusal.bad_code }
+
+// Everything that's numbered counts from 1.
+fn Words.number(edit self) -> Int {
+  if @next().parse_digits(10) is some(number) and number >= 1 { return number }
+  fail Refusal.bad_number
+}
+
+fn Words.quantity(edit self) -> Quantity {
+  amount = values.Thousandths.read(@next()) else fail Refusal.bad_quantity
+  Quantity.of(amount) else fail Refusal.bad_quantity
+}
+
+fn Words.value(edit self) -> Value {
+  amount = values.Money.read(@next()) else fail Refusal.bad_value
+  Value.of(amount) else fail Refusal.bad_value
+}
+
+// Takes all that's left.
+fn Words.remark(edit self) -> Remark {
+  remark = Remark.of(@rest.trim()) else fail Refusal.bad_text
+  @rest = ""
+  remark
+}
+
+fn Words.goods(edit self) -> Goods {
+  Goods { code: @code(), quantity: @quantity(), value: @value(), description: @remark() }
+}

@@ -3,8 +3,13 @@ pub type Refusal =
   | unknown_command  // The sender's role has no such command.
   | bad_arguments    // There are too few or too many.
   | bad_name         // An invoice's name is malformed.
+  | bad_number       // A line's or a job's number is malformed.
+  | bad_code         // A code or a prefix isn't 1 to 16 digits.
+  | bad_quantity     // A quantity is malformed or out of range.
+  | bad_value        // A value is malformed or out of range.
   | bad_text         // A text is empty, too long or unprintable.
   | too_long         // The whole command is too long.
+  | missing          // The clerk has no such invoice or line.
   | exists           // There's already such an invoice or line.
   | over_quota       // It would go over one of the limits in README.md.
   | stale            // The job has ended, or someone else has it.

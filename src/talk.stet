@@ -51,8 +51,12 @@ fn serve(edit connection: listener.Connection, person: Person) {
 }
 
 fn respond(person: Person, line: [u8]) -> Text {
-  command = protocol.parse(person.role, line)
-  database.change(rules.no_caller(), (state, _) => commands.run(edit state, person, command))
+  match protocol.parse(person.role, line) {
+    :query(query) => commands.look_up(database.state(), person, query)
+    :command(command) => database.change(rules.no_caller(), (state, _) => {
+      commands.run(edit state, person, command)
+    })
+  }
 }
 
 fn refusal_line(reason: Refusal) -> Text { "ERR {reason.name}\n" }

@@ -1,5 +1,6 @@
 // The values that commands carry. Each one's range is part of its type, so it's checked once, where
 // it's read.
+import server/store
 
 pub type InvoiceName = Text where is_invoice_name(it)
 pub type LineNumber = Int where 1 <= it
@@ -17,8 +18,19 @@ pub type Remark = Text where is_remark(it)
 
 pub data Goods { code: Code, quantity: Quantity, value: Value, description: Remark }
 
+pub Goods is store.Row
+
+pub Goods is Shown {
+  fn text(self) -> Text {
+    "{@code} {@quantity.text().without_trailing_zeros()} {@value} {@description}"
+  }
+}
+
 // Each clerk has invoices of their own, so a key begins with the clerk's name.
 pub type InvoiceKey = (Text, InvoiceName)
+pub type LineKey = (Text, InvoiceName, LineNumber)
+
+pub fn invoice_of(line: LineKey) -> InvoiceKey { (line.0, line.1) }
 
 // A job is one part of one version of a line, under one code. No number is ever used twice.
 pub type JobNumber = Int where 1 <= it

@@ -1,0 +1,57 @@
+import ./office { Office }
+
+test "a clerk adds, amends and removes lines, which are listed by number" {
+  var office = Office()
+  office.run("cora", ["OPEN A", "ADD A 10 2905 0.5 30 glycol", "ADD A 9 6403 10 100 red shoes"])
+  office.run("cora", [
+    "ADD A 3 8482 1 1 bearing",
+    "AMEND A 9 6403 12 120.5 red shoes",
+    "REMOVE A 3",
+  ])
+  expect office.send("cora", "STATUS A").lines()[1..] == [
+    "LINE 9 v2 6403 12 120.50 red shoes",
+    "PART 6403 12 120.50 red shoes",
+    "PENDING 4 unclaimed",
+    "LINE 10 v1 2905 0.5 30.00 glycol",
+    "PART 2905 0.5 30.00 glycol",
+    "PENDING 1 unclaimed",
+    "OK",
+  ]
+}
+
+test "an amendment that changes nothing makes no new version" {
+  var office = Office()
+  office.run("cora", ["OPEN A", "ADD A 1 6403 10 100 shoes"])
+  before = office.send("cora", "STATUS A")
+  office.run("cora", ["AMEND A 1 6403 10.0 100.00 shoes"])
+  expect office.send("cora", "STATUS A") == before
+}
+
+test "a clerk can't see or change another's invoice" {
+  var office = Office()
+  office.run("cora", ["OPEN A", "ADD A 1 6403 10 100 shoes"])
+  line = each("STATUS A", "ADD A 2 64 1 1 x", "AMEND A 1 64 1 1 x", "REMOVE A 1", "DELETE A")
+  expect office.send("carl", line) == "ERR missing"
+  expect office.send("carl", "LIST") == "OK"
+}
+
+test "deleting an invoice takes its lines, and no others" {
+  var office = Office()
+  office.run("cora", ["OPEN A", "ADD A 1 64 1 1 x", "OPEN AB", "ADD AB 1 64 1 1 x"])
+  office.run("cora", ["DELETE A", "OPEN A"])
+  expect office.send("cora", "REMOVE A 1") == "ERR missing"
+  expect office.send("cora", "ADD AB 1 64 1 1 x") == "ERR exists"
+}
+
+test "a clerk has room for 1,000 invoices, of 1,000 lines" {
+  var state = State {}
+  goods = Goods { code: "64", quantity: 1, value: 1, description: "shoes" }
+  for number in 1..=1_000 {
+    open(edit state, ("cora", "{number}"))
+    add_line(edit state, ("cora", "1", number), goods)
+  }
+
+  expect open(edit state, ("cora", "more")) fails :over_quota
+  expect add_line(edit state, ("cora", "1", 1_001), goods) fails :over_quota
+  open(edit state, ("carl", "more"))
+}

@@ -1,0 +1,37 @@
+// A relay for tests, with no network and no disk.
+import ./commands
+import ./protocol
+import ./staff { Person }
+import ./state { State }
+
+pub type Office { pub state: State = State {} }
+
+pub fn Office.new() -> Office { Office {} }
+
+pub fn person(name: Str) -> Person {
+  match name {
+    "cora" | "carl" => Person { name, role: :clerk }
+    "sue" | "sam" => Person { name, role: :supervisor }
+    else => Person { name, role: :specialist }
+  }
+}
+
+// Returns the reply, without its last line break.
+pub fn Office.send(edit self, name: Str, line: Str) -> Text {
+  var draft = copy @state
+  reply = respond(edit draft, person(name), line) catch e { return "ERR {e.name}" }
+  @state = draft
+  reply.trim_end()
+}
+
+// Sends commands that all have to be accepted.
+pub fn Office.run(edit self, name: Str, lines: [Str]) {
+  for line in lines { expect @send(name, line).first_bytes(2) == "OK" }
+}
+
+fn respond(edit state: State, sender: Person, line: Str) -> Text {
+  match protocol.parse(sender.role, line) {
+    :query(query) => commands.look_up(state, sender, query)
+    :command(command) => commands.run(edit state, sender, command)
+  }
+}
