@@ -14,6 +14,8 @@ pub fn run(edit state: State, sender: Person, command: Command) -> Text {
     :amend(invoice, line, goods) => invoices.amend_line(edit state, (name, invoice, line), goods)
     :remove(invoice, line) => invoices.remove_line(edit state, (name, invoice, line))
     :delete(invoice) => invoices.delete(edit state, (name, invoice))
+    :add_claim(prefix) => state.dispatch.add_claim(name, prefix)
+    :release(prefix) => state.dispatch.release(name, prefix)
   }
 
   "OK\n"

@@ -1,19 +1,41 @@
-// The jobs that are open.
+// The jobs that are open, the specialists' claims, and who holds which job. A job is routed when it
+// starts, when its holder lets go of it, and when a claim matches it while it waits.
 import server/store
 import ./jobs { Job }
 import ./refusal { Refusal }
-import ./values { JobNumber }
+import ./routing { Claim, Destination }
+import ./values { Code, JobNumber }
 
 const max_open_jobs = 50_000
+const max_claims_per_specialist = 1_000
 
+// Claims and holders last only as long as a connection, so they aren't saved.
 pub type Dispatch {
-  jobs: store.Table<JobNumber, Job> = store.Table(),
+  jobs: store.Table<JobNumber, Job, store.InMemory, JobIndexes> = store.Table(),
+  claims: store.Table<Text, Text, store.Unsaved, ClaimIndexes> = store.Table(),
+  holders: store.Table<JobNumber, Text, store.Unsaved, HolderIndexes> = store.Table(),
 
   // This has one row. A change to a plain field would wake every connection's watch.
   counters: store.Table<Text, Int> = store.Table(),
 }
 
 pub Dispatch is store.Tables
+
+data JobIndexes { code: store.Index<Text> }
+data ClaimIndexes { specialist: store.Index<Text> }
+data HolderIndexes { specialist: store.Index<Text> }
+
+JobIndexes is store.Indexes<JobNumber, Job> {
+  fn add_keys(edit self, _number: JobNumber, job: Job) { @code.add(job.goods.code) }
+}
+
+ClaimIndexes is store.Indexes<Text, Text> {
+  fn add_keys(edit self, _prefix: Text, specialist: Text) { @specialist.add(specialist) }
+}
+
+HolderIndexes is store.Indexes<JobNumber, Text> {
+  fn add_keys(edit self, _number: JobNumber, specialist: Text) { @specialist.add(specialist) }
+}
 
 pub fn Dispatch.new() -> Dispatch { Dispatch {} }
 
@@ -24,7 +46,73 @@ pub fn Dispatch.start(edit self, take job: Job) -> JobNumber {
   number = (@counters.get("jobs") else 0) + 1
   @counters.put("jobs", number)
   @jobs.insert(number, job)
+  @route(number)
   number
 }
 
-pub fn Dispatch.end(edit self, number: JobNumber) { @jobs.remove(number) }
+pub fn Dispatch.end(edit self, number: JobNumber) {
+  @jobs.remove(number)
+  @holders.remove(number)
+}
+
+pub fn Dispatch.open_job(self, number: JobNumber) -> Job {
+  @jobs.get(number) else panic("the job is open")
+}
+
+pub fn Dispatch.whereabouts(self, number: JobNumber) -> Destination {
+  if @holders.get(number) is some(name) { return :specialist(name) }
+  :unclaimed
+}
+
+fn Dispatch.route(edit self, number: JobNumber) {
+  job = @open_job(number)
+  @holders.remove(number)
+  destination = routing.route(@claims_on(job.goods.code), job.goods.code, [])
+  if destination is :specialist(name) { @holders.put(number, name) }
+}
+
+// ## Claims
+
+pub fn Dispatch.add_claim(edit self, specialist: Str, prefix: Code) {
+  if @claims.get(prefix) is some(owner) {
+    if owner != specialist { fail Refusal.taken }
+    return
+  }
+
+  if @claims.count_by(it => it.specialist, specialist) >= max_claims_per_specialist {
+    fail Refusal.over_quota
+  }
+
+  @claims.insert(prefix, specialist)
+  for number in @jobs.all_by(it => it.code).with_prefix(prefix).keys() {
+    if @whereabouts(number) is :unclaimed { @route(number) }
+  }
+}
+
+// The specialist keeps any job that another of their claims matches.
+pub fn Dispatch.release(edit self, specialist: Str, prefix: Code) {
+  if @claims.get(prefix) != specialist { fail Refusal.missing }
+  @claims.remove(prefix)
+  for number in @holders.all_with_key(it => it.specialist, specialist).keys() {
+    matches = @claims_on(@open_job(number).goods.code)
+    if not matches.any(each => each.specialist == specialist) { @route(number) }
+  }
+}
+
+pub fn Dispatch.release_all(edit self, specialist: Str) {
+  for prefix in @claims.all_with_key(it => it.specialist, specialist).keys() {
+    @claims.remove(prefix)
+  }
+
+  for number in @holders.all_with_key(it => it.specialist, specialist).keys() { @route(number) }
+}
+
+fn Dispatch.claims_on(self, code: Code) -> List<Claim> {
+  var found = List<Claim>()
+  for size in 1..=code.size {
+    prefix = code.first_bytes(size)
+    if @claims.get(prefix) is some(specialist) { found.push(Claim { specialist, prefix }) }
+  }
+
+  found
+}

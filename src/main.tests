@@ -1,5 +1,6 @@
 // These tests run the real main on a simulated network, disk and clock.
-import server/scenarios { checkpoint, power_loss, send_sigterm, start, write_bytes }
+import tasks
+import server/scenarios { checkpoint, close, power_loss, send_sigterm, start, write_bytes }
 
 with scenarios
 
@@ -89,5 +90,35 @@ test "a shutdown doesn't wait for an idle client" {
     elapsed_ms = checkpoint().at - since.at
     expect elapsed_ms < 1000
     expect receive("cora") == ["BYE stopping"]
+  })
+}
+
+test "of two specialists who claim a prefix at once, one gets it" {
+  with_server(() => {
+    sign_in(["ana", "ben"])
+    replies = simulate(only: [], () => tasks.map(["ana", "ben"], name => send(name, "CLAIM 64")[0]))
+    expect replies.sorted() == ["ERR taken", "OK"]
+  })
+}
+
+test "a claim ends with its connection" {
+  with_server(() => {
+    sign_in(["ana", "ben"])
+    expect send("ana", "CLAIM 64") == ["OK"]
+    close("ana")
+    expect receive("ben") == []
+    expect send("ben", "CLAIM 64") == ["OK"]
+  })
+}
+
+test "a second sign-in ends the first session, and keeps its claims" {
+  with_server(() => {
+    sign_in(["ana", "ben"])
+    expect send("ana", "CLAIM 64") == ["OK"]
+    expect hello("laptop", "ana") == ["OK ana specialist"]
+    expect send("ana", "RELEASE 64") == ["BYE replaced"]
+    close("ana")
+    expect receive("ben") == []
+    expect send("ben", "CLAIM 64") == ["ERR taken"]
   })
 }

@@ -35,3 +35,9 @@ fn respond(edit state: State, sender: Person, line: Str) -> Text {
     :command(command) => commands.run(edit state, sender, command)
   }
 }
+
+// Returns where each unanswered part of Cora's invoice A is, as in "3 specialist ana".
+pub fn Office.pending(edit self) -> List<Text> {
+  status = @send("cora", "STATUS A")
+  status.lines().filter_map(line => line.strip_prefix("PENDING ")).map(rest => copy rest)
+}

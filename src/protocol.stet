@@ -12,6 +12,8 @@ pub type Command =
   | amend(InvoiceName, LineNumber, Goods)
   | remove(InvoiceName, LineNumber)
   | delete(InvoiceName)
+  | add_claim(Code)
+  | release(Code)
 
 // Returns the token in a connection's first line.
 pub fn parse_hello(line: [u8]) -> Text? {
@@ -30,6 +32,8 @@ pub fn parse(role: Role, line: [u8]) -> Request {
     (:clerk, "AMEND") => :command(:amend(words.invoice(), words.number(), words.goods()))
     (:clerk, "REMOVE") => :command(:remove(words.invoice(), words.number()))
     (:clerk, "DELETE") => :command(:delete(words.invoice()))
+    (:specialist, "CLAIM") => :command(:add_claim(words.code()))
+    (:specialist, "RELEASE") => :command(:release(words.code()))
     else => fail Refusal.unknown_command
   }
 

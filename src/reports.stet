@@ -21,11 +21,15 @@ fn add_lines(edit text: Text, state: State, key: InvoiceKey) {
   for row in state.lines.all().under(key) {
     line = row.value()
     text.add("LINE {row.key().2} v{line.version} {line.goods}\n")
-    for part in line.parts { text.add("PART {part.goods}\n{outcome(part)}\n") }
+    for part in line.parts { text.add("PART {part.goods}\n{outcome(state, part)}\n") }
   }
 }
 
-fn outcome(part: Part) -> Text {
+fn outcome(state: State, part: Part) -> Text {
   if part.answer is some(answer) { return "ANSWER {answer.author} {answer.text}" }
-  "PENDING {part.job} unclaimed"
+  match state.dispatch.whereabouts(part.job) {
+    :specialist(name) => "PENDING {part.job} specialist {name}"
+    :supervisor => "PENDING {part.job} supervisor"
+    :unclaimed => "PENDING {part.job} unclaimed"
+  }
 }

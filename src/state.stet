@@ -9,10 +9,13 @@ import ./values { InvoiceKey, LineKey }
 // An invoice is finished once its clerk has asked for the review.
 pub data Invoice { is_finished: Bool = false }
 
+pub type SessionId = List<u8>
+
 pub type State {
   pub invoices: store.Table<InvoiceKey, Invoice> = store.Table(),
   pub lines: store.Table<LineKey, Line> = store.Table(),
   pub dispatch: Dispatch = Dispatch(),  // This has a job for each unanswered part of a line.
+  pub sessions: store.Table<Text, SessionId, store.Unsaved> = store.Table(),  // by person
 }
 
 pub State is store.Tables

@@ -6,6 +6,7 @@ import server/rules
 import ./commands
 import ./protocol
 import ./refusal { Refusal }
+import ./sessions { Replaced, Session }
 import ./staff { Person, Roster }
 import ./state { database }
 
@@ -28,13 +29,20 @@ pub fn handle_connection(edit connection: listener.Connection, roster: Roster) {
     :try_later => return connection.send("BYE busy\n")
   }
 
-  serve(edit connection, person) catch error.Error(failure) {
-    Log.line("the store failed: {failure}")
-    connection.send("BYE down\n")
+  serve(edit connection, person) catch e {
+    match e {
+      listener.EndReason(reason) => fail reason
+      Replaced(_) => connection.send("BYE replaced\n")
+      error.Error(failure) => {
+        Log.line("the store failed: {failure}")
+        connection.send("BYE down\n")
+      }
+    }
   }
 }
 
 fn serve(edit connection: listener.Connection, person: Person) {
+  session = sessions.sign_in(person)
   connection.idle_timeout = forever  // People wait for each other. TCP keepalive drops a dead peer.
   connection.send("OK {person.name} {person.role.name}\n")
   loop {
@@ -45,15 +53,17 @@ fn serve(edit connection: listener.Connection, person: Person) {
       continue
     }
 
-    reply = respond(person, line) catch Refusal(reason) { refusal_line(reason) }
+    reply = respond(session, line) catch Refusal(reason) { refusal_line(reason) }
     connection.send(reply)
   }
 }
 
-fn respond(person: Person, line: [u8]) -> Text {
+fn respond(session: Session, line: [u8]) -> Text {
+  person = session.person
   match protocol.parse(person.role, line) {
     :query(query) => commands.look_up(database.state(), person, query)
     :command(command) => database.change(rules.no_caller(), (state, _) => {
+      if not session.is_current(state) { fail Replaced {} }
       commands.run(edit state, person, command)
     })
   }
