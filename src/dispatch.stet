@@ -3,7 +3,7 @@
 import server/store
 import ./jobs { Job }
 import ./refusal { Refusal }
-import ./routing { Claim, Destination }
+import ./routing { Claim, Desk }
 import ./values { Code, JobNumber }
 
 const max_open_jobs = 50_000
@@ -59,16 +59,25 @@ pub fn Dispatch.open_job(self, number: JobNumber) -> Job {
   @jobs.get(number) else panic("the job is open")
 }
 
-pub fn Dispatch.whereabouts(self, number: JobNumber) -> Destination {
+// Returns none if the job is waiting for a claim, or has ended.
+pub fn Dispatch.desk_of(self, number: JobNumber) -> Desk? {
   if @holders.get(number) is some(name) { return :specialist(name) }
-  :unclaimed
+  none
+}
+
+// Returns the oldest jobs first.
+pub fn Dispatch.jobs_at(self, desk: Desk, limit: Size) -> List<JobNumber> {
+  match desk {
+    :specialist(name) => @holders.all_with_key(it => it.specialist, name).limit(limit).keys()
+    :supervisor => []
+  }
 }
 
 fn Dispatch.route(edit self, number: JobNumber) {
   job = @open_job(number)
   @holders.remove(number)
-  destination = routing.route(@claims_on(job.goods.code), job.goods.code, [])
-  if destination is :specialist(name) { @holders.put(number, name) }
+  desk = routing.route(@claims_on(job.goods.code), job.goods.code, [])
+  if desk is some(:specialist(name)) { @holders.put(number, name) }
 }
 
 // ## Claims
@@ -85,7 +94,7 @@ pub fn Dispatch.add_claim(edit self, specialist: Str, prefix: Code) {
 
   @claims.insert(prefix, specialist)
   for number in @jobs.all_by(it => it.code).with_prefix(prefix).keys() {
-    if @whereabouts(number) is :unclaimed { @route(number) }
+    if @desk_of(number) is none { @route(number) }
   }
 }
 

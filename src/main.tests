@@ -1,6 +1,8 @@
 // These tests run the real main on a simulated network, disk and clock.
 import tasks
-import server/scenarios { checkpoint, close, power_loss, send_sigterm, start, write_bytes }
+import server/scenarios {
+  checkpoint, close, power_loss, send_sigterm, set_disk_fault, start, write_bytes,
+}
 
 with scenarios
 
@@ -29,6 +31,11 @@ fn receive(connection: Str) -> List<Text> { exchange(connection, "") }
 
 fn exchange(connection: Str, text: Str) -> List<Text> {
   write_bytes(connection, text, 1s).bytes().utf8_lossy().lines().map(line => copy line)
+}
+
+// Sends commands that all have to be accepted.
+fn run(connection: Str, lines: [Str]) {
+  for line in lines { expect send(connection, line)[0] == "OK" }
 }
 
 // Signs each person in, on a connection that has their name.
@@ -116,9 +123,24 @@ test "a second sign-in ends the first session, and keeps its claims" {
     sign_in(["ana", "ben"])
     expect send("ana", "CLAIM 64") == ["OK"]
     expect hello("laptop", "ana") == ["OK ana specialist"]
-    expect send("ana", "RELEASE 64") == ["BYE replaced"]
+    expect receive("ana") == ["BYE replaced"]
     close("ana")
     expect receive("ben") == []
     expect send("ben", "CLAIM 64") == ["ERR taken"]
+  })
+}
+
+test "a job is pushed to its specialist, and to the next best if that one hangs up" {
+  with_server(() => {
+    sign_in(["cora", "ana", "ben"])
+    run("ana", ["CLAIM 6403"])
+    run("ben", ["CLAIM 64"])
+    run("cora", ["OPEN A", "ADD A 1 6403 10 100 shoes"])
+    expect receive("ana") == ["JOB 1 cora A 1 v1 6403 10 100.00 shoes"]
+    expect receive("ben") == []
+
+    set_disk_fault(each(:ok, :full), optional: true)  // Handing a job on needs no disk.
+    close("ana")
+    expect receive("ben") == ["JOB 1 cora A 1 v1 6403 10 100.00 shoes"]
   })
 }

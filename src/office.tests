@@ -1,10 +1,11 @@
 // A relay for tests, with no network and no disk.
 import ./commands
+import ./feed { Feed }
 import ./protocol
 import ./staff { Person }
 import ./state { State }
 
-pub type Office { pub state: State = State {} }
+pub type Office { pub state: State = State {}, feeds: Map<Text, Feed> = Map() }
 
 pub fn Office.new() -> Office { Office {} }
 
@@ -40,4 +41,13 @@ fn respond(edit state: State, sender: Person, line: Str) -> Text {
 pub fn Office.pending(edit self) -> List<Text> {
   status = @send("cora", "STATUS A")
   status.lines().filter_map(line => line.strip_prefix("PENDING ")).map(rest => copy rest)
+}
+
+// Returns the notices that this person hasn't seen yet.
+pub fn Office.notices(edit self, name: Str) -> List<Text> {
+  edit feed = @feeds.get_or_insert(name, Feed(person(name)))
+  var text = ""
+  while feed.has_news(@state) { text.add(feed.next_batch(@state)) }
+
+  text.lines().map(line => copy line)
 }

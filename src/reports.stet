@@ -27,9 +27,9 @@ fn add_lines(edit text: Text, state: State, key: InvoiceKey) {
 
 fn outcome(state: State, part: Part) -> Text {
   if part.answer is some(answer) { return "ANSWER {answer.author} {answer.text}" }
-  match state.dispatch.whereabouts(part.job) {
-    :specialist(name) => "PENDING {part.job} specialist {name}"
-    :supervisor => "PENDING {part.job} supervisor"
-    :unclaimed => "PENDING {part.job} unclaimed"
+  match state.dispatch.desk_of(part.job) {
+    some(:specialist(name)) => "PENDING {part.job} specialist {name}"
+    some(:supervisor) => "PENDING {part.job} supervisor"
+    none => "PENDING {part.job} unclaimed"
   }
 }

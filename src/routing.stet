@@ -6,14 +6,15 @@ pub data Claim { specialist: Text, prefix: Code }
 // Someone had a job under this code, and passed it on by a recode or a split.
 pub data Visit { name: Text, code: Code }
 
-pub type Destination = specialist(Text) | supervisor | unclaimed
+// Each specialist has a desk, and the supervisors share one.
+pub type Desk = specialist(Text) | supervisor
 
-pub fn route(claims: [Claim], code: Code, trail: [Visit]) -> Destination {
+pub fn route(claims: [Claim], code: Code, trail: [Visit]) -> Desk? {
   // A job waits only if nobody's prefix matches.
-  claim (result is :unclaimed) == not claims.any(each => code.starts_with(each.prefix))
+  claim (result is none) == not claims.any(each => code.starts_with(each.prefix))
 
   // **Matching.** It goes to no specialist but the most specific match.
-  claim if result is :specialist(name) {
+  claim if result is some(:specialist(name)) {
     any best in claims {
       best.specialist == name and is_best_match(best, claims, code)
     }
@@ -21,15 +22,15 @@ pub fn route(claims: [Claim], code: Code, trail: [Visit]) -> Destination {
 
   // **Returns.** It never goes back to someone under the same code, and a supervisor is troubled
   // only if it would have.
-  claim if result is :specialist(name) { not has_seen(trail, name, code) }
-  claim if result is :supervisor {
+  claim if result is some(:specialist(name)) { not has_seen(trail, name, code) }
+  claim if result is some(:supervisor) {
     any best in claims {
       is_best_match(best, claims, code) and has_seen(trail, best.specialist, code)
     }
   }
 
   matches = claims.filter(each => code.starts_with(each.prefix))
-  longest = matches.max_by(each => each.prefix.size) else return :unclaimed
+  longest = matches.max_by(each => each.prefix.size) else return none
   is_return = trail.has(Visit { name: longest.specialist, code })
   if is_return { :supervisor } else { :specialist(longest.specialist) }
 }

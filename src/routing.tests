@@ -9,8 +9,8 @@ test "the longest matching prefix wins" {
   expect route(claims, "6403", []) == :specialist("ben")
   expect route(claims, "640", []) == :specialist("ana")
   expect route(claims, "61", []) == :specialist("cy")
-  expect route(claims, "064", []) == :unclaimed
-  expect route([], "64", []) == :unclaimed
+  expect route(claims, "064", []) is none
+  expect route([], "64", []) is none
 }
 
 test "only the same specialist with the same code makes a return" {

@@ -4,6 +4,7 @@ import net
 import server/listener
 import server/rules
 import ./commands
+import ./feed { Feed }
 import ./protocol
 import ./refusal { Refusal }
 import ./sessions { Replaced, Session }
@@ -45,14 +46,26 @@ fn serve(edit connection: listener.Connection, person: Person) {
   session = sessions.sign_in(person)
   connection.idle_timeout = forever  // People wait for each other. TCP keepalive drops a dead peer.
   connection.send("OK {person.name} {person.role.name}\n")
+
+  var feed = Feed(person)
   loop {
+    if not session.is_current(database.state()) { fail Replaced {} }
+    notices = feed.next_batch(database.state())
+    connection.send(notices)
+
+    news = database.watch(state => not session.is_current(state) or feed.has_news(state))
     connection.mark_idle()  // A shutdown doesn't wait for a connection that is between commands.
-    line = connection.read_line(max_command_size) catch :too_long {
+    input = connection.read_line_or(
+      max_command_size,
+      news.key,
+      () => news.is_due(),
+    ) catch :too_long {
       connection.skip_line()
       connection.send(refusal_line(:too_long))
       continue
     }
 
+    line = input else continue
     reply = respond(session, line) catch Refusal(reason) { refusal_line(reason) }
     connection.send(reply)
   }
