@@ -4,6 +4,7 @@ import ./protocol { Command, Query }
 import ./reports
 import ./staff { Person }
 import ./state { State }
+import ./work
 
 // Returns the reply. If it fails, the caller has to discard `state`.
 pub fn run(edit state: State, sender: Person, command: Command) -> Text {
@@ -13,9 +14,11 @@ pub fn run(edit state: State, sender: Person, command: Command) -> Text {
     :add(invoice, line, goods) => invoices.add_line(edit state, (name, invoice, line), goods)
     :amend(invoice, line, goods) => invoices.amend_line(edit state, (name, invoice, line), goods)
     :remove(invoice, line) => invoices.remove_line(edit state, (name, invoice, line))
+    :finish(invoice) => invoices.finish(edit state, (name, invoice))
     :delete(invoice) => invoices.delete(edit state, (name, invoice))
     :add_claim(prefix) => state.dispatch.add_claim(name, prefix)
     :release(prefix) => state.dispatch.release(name, prefix)
+    :answer(job, text) => work.answer(edit state, sender, job, text)
   }
 
   "OK\n"

@@ -4,7 +4,7 @@ import server/store
 import ./jobs { Job }
 import ./refusal { Refusal }
 import ./routing { Claim, Desk }
-import ./values { Code, JobNumber }
+import ./values { Code, invoice_of, InvoiceKey, JobNumber }
 
 const max_open_jobs = 50_000
 const max_claims_per_specialist = 1_000
@@ -21,12 +21,15 @@ pub type Dispatch {
 
 pub Dispatch is store.Tables
 
-data JobIndexes { code: store.Index<Text> }
+data JobIndexes { code: store.Index<Text>, invoice: store.Index<InvoiceKey> }
 data ClaimIndexes { specialist: store.Index<Text> }
 data HolderIndexes { specialist: store.Index<Text> }
 
 JobIndexes is store.Indexes<JobNumber, Job> {
-  fn add_keys(edit self, _number: JobNumber, job: Job) { @code.add(job.goods.code) }
+  fn add_keys(edit self, _number: JobNumber, job: Job) {
+    @code.add(job.goods.code)
+    @invoice.add(invoice_of(job.line))
+  }
 }
 
 ClaimIndexes is store.Indexes<Text, Text> {
@@ -57,6 +60,10 @@ pub fn Dispatch.end(edit self, number: JobNumber) {
 
 pub fn Dispatch.open_job(self, number: JobNumber) -> Job {
   @jobs.get(number) else panic("the job is open")
+}
+
+pub fn Dispatch.has_jobs_for(self, invoice: InvoiceKey) -> Bool {
+  @jobs.count_by(it => it.invoice, invoice) > 0
 }
 
 // Returns none if the job is waiting for a claim, or has ended.

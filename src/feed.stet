@@ -2,10 +2,11 @@
 // what that connection has been shown, so nothing queues up for a slow reader, and a new connection
 // catches up in the same way as an old one.
 import ./jobs { Job }
+import ./reports
 import ./routing { Desk }
 import ./staff { Person }
 import ./state { State }
-import ./values { JobNumber }
+import ./values { InvoiceKey, JobNumber }
 
 // A person is shown this many jobs at a time, and more as those end.
 const max_shown = 1_000
@@ -13,9 +14,9 @@ const max_shown = 1_000
 // A batch of notices ends with the one that takes it past this size.
 const batch_size = 64 << 10
 
-pub type Feed { person: Person, jobs: Set<JobNumber> = Set() }
+pub type Feed { person: Person, jobs: Set<JobNumber> = Set(), reviews: Set<InvoiceKey> = Set() }
 
-type News = job(JobNumber) | job_gone(JobNumber)
+type News = job(JobNumber) | job_gone(JobNumber) | review(InvoiceKey) | review_gone(InvoiceKey)
 
 pub fn Feed.new(person: Person) -> Feed { Feed { person } }
 
@@ -33,10 +34,23 @@ pub fn Feed.next_batch(edit self, state: State) -> Text {
 }
 
 fn Feed.news(self, state: State) -> List<News> {
-  match @person.role {
-    :clerk | :supervisor => []
-    :specialist => @job_news(state, :specialist(@person.name))
+  if @person.desk() is some(desk) { return @job_news(state, desk) }
+  @review_news(state)
+}
+
+// A deleted invoice is forgotten first, so that a full batch can't put that off until its name has
+// been used again.
+fn Feed.review_news(self, state: State) -> List<News> {
+  var news = List<News>()
+  for key in @reviews {
+    if not state.invoices.has(key) { news.push(:review_gone(key)) }
   }
+
+  for row in state.invoices.all().under(@person.name) {
+    if row.value() is :reviewed and not @reviews.has(row.key()) { news.push(:review(row.key())) }
+  }
+
+  news
 }
 
 fn Feed.job_news(self, state: State, desk: Desk) -> List<News> {
@@ -57,6 +71,14 @@ fn Feed.show(edit self, state: State, news: News) -> Text {
     :job_gone(number) => {
       @jobs.swap_remove(number)
       "GONE {number}\n"
+    }
+    :review(key) => {
+      @reviews.add(key)
+      reports.review(state, key)
+    }
+    :review_gone(key) => {
+      @reviews.swap_remove(key)
+      ""
     }
   }
 }

@@ -2,7 +2,7 @@
 import ./jobs { Job }
 import ./lines { Line }
 import ./refusal { Refusal }
-import ./state { Invoice, State }
+import ./state { State }
 import ./values { Goods, invoice_of, InvoiceKey, LineKey }
 
 const max_invoices_per_clerk = 1_000
@@ -11,7 +11,19 @@ const max_lines_per_invoice = 1_000
 pub fn open(edit state: State, key: InvoiceKey) {
   if state.invoices.has(key) { fail Refusal.exists }
   if state.invoices.count_under(key.0) >= max_invoices_per_clerk { fail Refusal.over_quota }
-  state.invoices.insert(key, Invoice {})
+  state.invoices.insert(key, :open)
+}
+
+pub fn finish(edit state: State, key: InvoiceKey) {
+  if state.stage(key) is :open { state.invoices.put(key, :finished) }
+  review_if_complete(edit state, key)
+}
+
+// Call this whenever an invoice may have lost its last job.
+pub fn review_if_complete(edit state: State, key: InvoiceKey) {
+  if state.invoices.get(key) == :finished and not state.dispatch.has_jobs_for(key) {
+    state.invoices.put(key, :reviewed)
+  }
 }
 
 pub fn delete(edit state: State, key: InvoiceKey) {
@@ -25,7 +37,7 @@ pub fn delete(edit state: State, key: InvoiceKey) {
 }
 
 pub fn add_line(edit state: State, key: LineKey, goods: Goods) {
-  _ = state.invoice(invoice_of(key))
+  check_amendable(state, key)
   if state.lines.has(key) { fail Refusal.exists }
   if state.lines.count_under(invoice_of(key)) >= max_lines_per_invoice { fail Refusal.over_quota }
   job = state.dispatch.start(Job { line: key, version: 1, goods })
@@ -33,6 +45,7 @@ pub fn add_line(edit state: State, key: LineKey, goods: Goods) {
 }
 
 pub fn amend_line(edit state: State, key: LineKey, goods: Goods) {
+  check_amendable(state, key)
   var line = state.lines.get(key) else fail Refusal.missing
   if goods == line.goods { return }  // An amendment that's sent twice mustn't cost its answers.
 
@@ -43,9 +56,15 @@ pub fn amend_line(edit state: State, key: LineKey, goods: Goods) {
 }
 
 pub fn remove_line(edit state: State, key: LineKey) {
+  check_amendable(state, key)
   line = state.lines.get(key) else fail Refusal.missing
   end_jobs(edit state, line)
   state.lines.remove(key)
+  review_if_complete(edit state, invoice_of(key))
+}
+
+fn check_amendable(state: State, key: LineKey) {
+  if state.stage(invoice_of(key)) is :reviewed { fail Refusal.reviewed }
 }
 
 fn end_jobs(edit state: State, line: Line) {

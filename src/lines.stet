@@ -81,6 +81,8 @@ pub fn Line.divide(edit self, job: JobNumber, shares: [Share]) {
   @parts = @parts[..index] + new_parts + @parts[index + 1..]
 }
 
+pub fn Line.is_answered(self) -> Bool { @parts.all(part => part.answer is not none) }
+
 fn Line.find_unanswered(self, job: JobNumber) -> Int {
   @parts.find_where(part => part.job == job and part.answer is none) else fail Refusal.stale
 }

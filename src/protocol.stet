@@ -1,7 +1,7 @@
 // Parses the lines that clients send.
 import ./refusal { Refusal }
 import ./staff { Role }
-import ./values { Code, Goods, InvoiceName, LineNumber, Quantity, Remark, Value }
+import ./values { Code, Goods, InvoiceName, JobNumber, LineNumber, Quantity, Remark, Value }
 
 pub type Request = query(Query) | command(Command)
 pub type Query = list | status(InvoiceName)
@@ -11,9 +11,11 @@ pub type Command =
   | add(InvoiceName, LineNumber, Goods)
   | amend(InvoiceName, LineNumber, Goods)
   | remove(InvoiceName, LineNumber)
+  | finish(InvoiceName)
   | delete(InvoiceName)
   | add_claim(Code)
   | release(Code)
+  | answer(JobNumber, Remark)
 
 // Returns the token in a connection's first line.
 pub fn parse_hello(line: [u8]) -> Text? {
@@ -31,9 +33,11 @@ pub fn parse(role: Role, line: [u8]) -> Request {
     (:clerk, "ADD") => :command(:add(words.invoice(), words.number(), words.goods()))
     (:clerk, "AMEND") => :command(:amend(words.invoice(), words.number(), words.goods()))
     (:clerk, "REMOVE") => :command(:remove(words.invoice(), words.number()))
+    (:clerk, "FINISH") => :command(:finish(words.invoice()))
     (:clerk, "DELETE") => :command(:delete(words.invoice()))
     (:specialist, "CLAIM") => :command(:add_claim(words.code()))
     (:specialist, "RELEASE") => :command(:release(words.code()))
+    (:specialist | :supervisor, "ANSWER") => :command(:answer(words.number(), words.remark()))
     else => fail Refusal.unknown_command
   }
 

@@ -1,21 +1,28 @@
 // What a clerk is shown of their invoices.
 import ./lines { Part }
-import ./state { State }
+import ./state { Stage, State }
 import ./values { InvoiceKey }
 
 pub fn list(state: State, clerk: Str) -> Text {
   var text = ""
-  for key in state.invoices.all().under(clerk).keys() { text.add("INVOICE {key.1}\n") }
+  for row in state.invoices.all().under(clerk) { text.add(heading(row.key(), row.value())) }
 
   text
 }
 
 pub fn status(state: State, key: InvoiceKey) -> Text {
-  _ = state.invoice(key)
-  var text = "INVOICE {key.1}\n"
+  var text = heading(key, state.stage(key))
   add_lines(edit text, state, key)
   text
 }
+
+pub fn review(state: State, key: InvoiceKey) -> Text {
+  var text = "REVIEW {key.1}\n"
+  add_lines(edit text, state, key)
+  text + "END {key.1}\n"
+}
+
+fn heading(key: InvoiceKey, stage: Stage) -> Text { "INVOICE {key.1} {stage.name}\n" }
 
 fn add_lines(edit text: Text, state: State, key: InvoiceKey) {
   for row in state.lines.all().under(key) {

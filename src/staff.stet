@@ -2,6 +2,7 @@
 import net
 import server/auth_throttle
 import server/config
+import ./routing { Desk }
 
 // `number` stands for the role in the staff file.
 pub table Role | number: Int {
@@ -11,6 +12,14 @@ pub table Role | number: Int {
 }
 
 pub data Person { name: Text, role: Role }
+
+pub fn Person.desk(self) -> Desk? {
+  match @role {
+    :clerk => none
+    :specialist => :specialist(@name)
+    :supervisor => :supervisor
+  }
+}
 
 pub type Roster { tokens: config.Tokens, roles: Map<Text, Role> }
 

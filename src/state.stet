@@ -4,15 +4,16 @@ import server/store
 import ./dispatch { Dispatch }
 import ./lines { Line }
 import ./refusal { Refusal }
-import ./values { InvoiceKey, LineKey }
+import ./values { invoice_of, InvoiceKey, LineKey }
 
-// An invoice is finished once its clerk has asked for the review.
-pub data Invoice { is_finished: Bool = false }
+// An invoice is finished once its clerk has asked for the review, and can still be amended until
+// it's reviewed.
+pub type Stage = open | finished | reviewed
 
 pub type SessionId = List<u8>
 
 pub type State {
-  pub invoices: store.Table<InvoiceKey, Invoice> = store.Table(),
+  pub invoices: store.Table<InvoiceKey, Stage> = store.Table(),
   pub lines: store.Table<LineKey, Line> = store.Table(),
   pub dispatch: Dispatch = Dispatch(),  // This has a job for each unanswered part of a line.
   pub sessions: store.Table<Text, SessionId, store.Unsaved> = store.Table(),  // by person
@@ -23,9 +24,24 @@ pub State is store.Tables
 pub const database = saved_state.Database<State>.new()
 
 pub State is saved_state.Stored {
-  fn rules(_before: State, _after: State, edit _tx: saved_state.Tx) {}
+  // This runs after every change, and nothing is saved if a rule is broken.
+  fn rules(before: State, after: State, edit tx: saved_state.Tx) {
+    reviews_are_complete = after.invoices.all_changes(before.invoices, (key, _, stage) => {
+      stage != :reviewed or after.lines.all().under(key).values().all(line => line.is_answered())
+    })
+
+    tx.guard_rule("a review has an answer for every part", reviews_are_complete)
+
+    reviews_stay = after.invoices.all_changes(before.invoices, (_, old_stage, stage) => {
+      old_stage != :reviewed or stage is none
+    })
+
+    lines_stay = after.lines.all_changes(before.lines, (key, _, _) => {
+      before.invoices.get(invoice_of(key)) != :reviewed or not after.invoices.has(invoice_of(key))
+    })
+
+    tx.guard_rule("a review stays as it is until it's deleted", reviews_stay and lines_stay)
+  }
 }
 
-pub fn State.invoice(self, key: InvoiceKey) -> Invoice {
-  @invoices.get(key) else fail Refusal.missing
-}
+pub fn State.stage(self, key: InvoiceKey) -> Stage { @invoices.get(key) else fail Refusal.missing }

@@ -1,0 +1,27 @@
+// What a specialist or a supervisor does with a job.
+import ./invoices
+import ./jobs { Job }
+import ./lines { Answer, Line }
+import ./refusal { Refusal }
+import ./staff { Person }
+import ./state { State }
+import ./values { invoice_of, JobNumber, Remark }
+
+pub fn answer(edit state: State, sender: Person, number: JobNumber, text: Remark) {
+  job = held_job(state, sender, number)
+  edit line = line_of(edit state, job)
+  line.answer(number, Answer { version: job.version, author: sender.name, text })
+  state.dispatch.end(number)
+  invoices.review_if_complete(edit state, invoice_of(job.line))
+}
+
+fn held_job(state: State, sender: Person, number: JobNumber) -> Job {
+  desk = state.dispatch.desk_of(number) else fail Refusal.stale
+  if desk != sender.desk() { fail Refusal.stale }
+  state.dispatch.open_job(number)
+}
+
+fn line_of(edit state: State, job: Job) -> edit Line {
+  edit line = state.lines.get_to_edit(job.line) else panic("a line's jobs end with it")
+  line
+}

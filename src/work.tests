@@ -1,0 +1,82 @@
+import ./office { Office }
+
+// Ana has job 1, and Ben has job 2.
+fn shoes_and_glycol() -> Office {
+  var office = Office()
+  office.run("ana", ["CLAIM 64"])
+  office.run("ben", ["CLAIM 29", "CLAIM 34"])
+  office.run("cora", ["OPEN A", "ADD A 1 6403 10 100 shoes", "ADD A 2 2905 2.5 30 glycol"])
+  office
+}
+
+test "the review comes once, when the clerk has finished and the last answer is in" {
+  var office = shoes_and_glycol()
+  var steps = [("cora", "FINISH A"), ("ben", "ANSWER 2 needs a permit"), ("ana", "ANSWER 1 fine")]
+  steps.swap(each(0..3), 2)
+  for (name, line) in steps {
+    expect office.notices("cora") == []
+    office.run(name, [line])
+  }
+
+  expect office.notices("cora") == [
+    "REVIEW A",
+    "LINE 1 v1 6403 10 100.00 shoes",
+    "PART 6403 10 100.00 shoes",
+    "ANSWER ana fine",
+    "LINE 2 v1 2905 2.5 30.00 glycol",
+    "PART 2905 2.5 30.00 glycol",
+    "ANSWER ben needs a permit",
+    "END A",
+  ]
+  office.run("cora", ["FINISH A"])
+  expect office.notices("cora") == []
+  expect office.notices("carl") == []
+}
+
+test "only the holder of a job can answer it, and only once" {
+  var office = shoes_and_glycol()
+  expect office.send(each("ben", "sue"), "ANSWER 1 fine") == "ERR stale"
+  expect office.send("cora", "ANSWER 1 fine") == "ERR unknown_command"
+  office.run("ana", ["ANSWER 1 fine"])
+  expect office.send("ana", "ANSWER 1 not fine") == "ERR stale"
+}
+
+test "a late answer is refused, even if the line has come to look the same again" {
+  var office = shoes_and_glycol()
+  steps = each(
+    "AMEND A 1 6403 11 100 shoes;AMEND A 1 6403 10 100 shoes",
+    "REMOVE A 1;ADD A 1 6403 10 100 shoes",
+    "DELETE A;OPEN A;ADD A 1 6403 10 100 shoes",
+  )
+  office.run("cora", steps.split(';').list())
+  expect office.send("ana", "ANSWER 1 fine") == "ERR stale"
+}
+
+test "an amendment drops its line's answer, and the other lines keep theirs" {
+  var office = shoes_and_glycol()
+  office.run("ana", ["ANSWER 1 fine"])
+  office.run("ben", ["ANSWER 2 fine"])
+  office.run("cora", ["AMEND A 1 6403 10 100 boots", "FINISH A"])
+  status = office.send("cora", "STATUS A")
+  expect status.lines().filter(line => line.starts_with("ANSWER")) == ["ANSWER ben fine"]
+  expect office.pending() == ["3 specialist ana"]
+}
+
+test "removing the last unanswered line brings the review, which is final" {
+  var office = shoes_and_glycol()
+  office.run("ana", ["ANSWER 1 fine"])
+  office.run("cora", ["FINISH A", "REMOVE A 2"])
+  expect office.send("cora", "LIST") == "INVOICE A reviewed\nOK"
+  line = each("ADD A 3 64 1 1 x", "AMEND A 1 64 1 1 x", "REMOVE A 1")
+  expect office.send("cora", line) == "ERR reviewed"
+}
+
+test "a deleted invoice's name can be used again, and gets a review of its own" {
+  var office = Office()
+  for _ in 0..2 {
+    office.run("cora", ["OPEN A", "FINISH A"])
+    expect office.notices("cora") == ["REVIEW A", "END A"]
+    office.run("cora", ["DELETE A"])
+    expect office.notices("cora") == []
+  }
+}
