@@ -19,6 +19,8 @@ pub fn run(edit state: State, sender: Person, command: Command) -> Text {
     :add_claim(prefix) => state.dispatch.add_claim(name, prefix)
     :release(prefix) => state.dispatch.release(name, prefix)
     :answer(job, text) => work.answer(edit state, sender, job, text)
+    :recode(job, code) => work.recode(edit state, sender, job, code)
+    :split(job, parts) => work.pass_on(edit state, sender, job, parts)
   }
 
   "OK\n"

@@ -21,14 +21,20 @@ pub type Dispatch {
 
 pub Dispatch is store.Tables
 
-data JobIndexes { code: store.Index<Text>, invoice: store.Index<InvoiceKey> }
+data JobIndexes {
+  code: store.Index<Text>,
+  invoice: store.Index<InvoiceKey>,
+  escalated: store.Index<JobNumber>,
+}
+
 data ClaimIndexes { specialist: store.Index<Text> }
 data HolderIndexes { specialist: store.Index<Text> }
 
 JobIndexes is store.Indexes<JobNumber, Job> {
-  fn add_keys(edit self, _number: JobNumber, job: Job) {
+  fn add_keys(edit self, number: JobNumber, job: Job) {
     @code.add(job.goods.code)
     @invoice.add(invoice_of(job.line))
+    if job.is_escalated { @escalated.add(number) }
   }
 }
 
@@ -69,22 +75,25 @@ pub fn Dispatch.has_jobs_for(self, invoice: InvoiceKey) -> Bool {
 // Returns none if the job is waiting for a claim, or has ended.
 pub fn Dispatch.desk_of(self, number: JobNumber) -> Desk? {
   if @holders.get(number) is some(name) { return :specialist(name) }
-  none
+  if @jobs.count_by(it => it.escalated, number) > 0 { :supervisor } else { none }
 }
 
 // Returns the oldest jobs first.
 pub fn Dispatch.jobs_at(self, desk: Desk, limit: Size) -> List<JobNumber> {
   match desk {
     :specialist(name) => @holders.all_with_key(it => it.specialist, name).limit(limit).keys()
-    :supervisor => []
+    :supervisor => @jobs.all_by(it => it.escalated).limit(limit).keys()
   }
 }
 
 fn Dispatch.route(edit self, number: JobNumber) {
   job = @open_job(number)
   @holders.remove(number)
-  desk = routing.route(@claims_on(job.goods.code), job.goods.code, [])
-  if desk is some(:specialist(name)) { @holders.put(number, name) }
+  match routing.route(@claims_on(job.goods.code), job.goods.code, job.trail) {
+    some(:specialist(name)) => @holders.put(number, name)
+    some(:supervisor) => @jobs.put(number, Job { ..job, is_escalated: true })
+    none => {}
+  }
 }
 
 // ## Claims

@@ -86,5 +86,8 @@ fn Feed.show(edit self, state: State, news: News) -> Text {
 fn Feed.show_job(edit self, number: JobNumber, job: Job) -> Text {
   @jobs.add(number)
   (clerk, invoice, line) = job.line
-  "JOB {number} {clerk} {invoice} {line} v{job.version} {job.goods}\n"
+  var text = "JOB {number} {clerk} {invoice} {line} v{job.version} {job.goods}\n"
+  for visit in job.trail { text.add("VIA {number} {visit.name} {visit.code}\n") }
+
+  text
 }

@@ -1,5 +1,27 @@
 // A job asks for the answer to one part of a line. It lasts until that part is answered, passed on,
 // amended or removed.
+import ./refusal { Refusal }
+import ./routing { Visit }
 import ./values { Goods, LineKey }
 
-pub data Job { line: LineKey, version: Int, goods: Goods }
+const max_visits = 50
+
+pub data Job {
+  line: LineKey,
+  version: Int,
+  goods: Goods,
+  trail: List<Visit> = [],     // who has passed these goods on since the clerk last amended them
+  is_escalated: Bool = false,  // whether it has gone to the supervisors
+}
+
+// Returns the job that follows this one when `name` recodes it, or splits `goods` from it.
+pub fn Job.successor(self, name: Str, goods: Goods) -> Job {
+  // Passing a job on never forgets who had it under which code, and never freshens its version.
+  claim succeeds == (@trail.size < max_visits)
+  claim if succeeds { result.trail == @trail + [Visit { name, code: @goods.code }] }
+  claim if succeeds { result.line == @line and result.version == @version }
+
+  if @trail.size >= max_visits { fail Refusal.over_quota }
+  trail = @trail + [Visit { name, code: @goods.code }]
+  Job { line: @line, version: @version, goods, trail }
+}

@@ -1,7 +1,7 @@
 // These tests run the real main on a simulated network, disk and clock.
 import tasks
 import server/scenarios {
-  checkpoint, close, power_loss, send_sigterm, set_disk_fault, start, write_bytes,
+  checkpoint, close, power_loss, send_sigterm, set_disk_fault, start, wait, write_bytes,
 }
 
 with scenarios
@@ -69,7 +69,7 @@ test "a slip of the keyboard doesn't end a session" {
   with_server(() => {
     sign_in(["cora"])
     expect send("cora", "OPNE A") == ["ERR unknown_command"]
-    expect send("cora", "OPEN {"A".repeat(9_000)}") == ["ERR too_long"]
+    expect send("cora", "OPEN {"A".repeat(17_000)}") == ["ERR too_long"]
     expect send("cora", "OPEN A\r") == ["OK"]
   })
 }
@@ -142,5 +142,23 @@ test "a job is pushed to its specialist, and to the next best if that one hangs 
     set_disk_fault(each(:ok, :full), optional: true)  // Handing a job on needs no disk.
     close("ana")
     expect receive("ben") == ["JOB 1 cora A 1 v1 6403 10 100.00 shoes"]
+  })
+}
+
+test "a hang-up that sends a job to a supervisor outlasts a full disk" {
+  with_server(() => {
+    sign_in(["cora", "ana", "ben", "sue"])
+    run("ana", ["CLAIM 64"])
+    run("cora", ["OPEN A", "ADD A 1 6403 10 100 shoes"])
+    run("ben", ["CLAIM 6403"])
+    _ = receive("ana")
+    run("ana", ["RECODE 1 6403"])
+
+    set_disk_fault(:full)
+    close("ben")
+    wait(1m)
+    set_disk_fault(:ok)
+    wait(1m)
+    expect receive("sue") == ["JOB 2 cora A 1 v1 6403 10 100.00 shoes", "VIA 2 ana 6403"]
   })
 }

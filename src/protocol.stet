@@ -16,6 +16,8 @@ pub type Command =
   | add_claim(Code)
   | release(Code)
   | answer(JobNumber, Remark)
+  | recode(JobNumber, Code)
+  | split(JobNumber, List<Goods>)
 
 // Returns the token in a connection's first line.
 pub fn parse_hello(line: [u8]) -> Text? {
@@ -38,6 +40,8 @@ pub fn parse(role: Role, line: [u8]) -> Request {
     (:specialist, "CLAIM") => :command(:add_claim(words.code()))
     (:specialist, "RELEASE") => :command(:release(words.code()))
     (:specialist | :supervisor, "ANSWER") => :command(:answer(words.number(), words.remark()))
+    (:specialist | :supervisor, "RECODE") => :command(:recode(words.number(), words.code()))
+    (:specialist | :supervisor, "SPLIT") => :command(:split(words.number(), words.parts()))
     else => fail Refusal.unknown_command
   }
 
@@ -84,4 +88,17 @@ fn Words.remark(edit self) -> Remark {
 
 fn Words.goods(edit self) -> Goods {
   Goods { code: @code(), quantity: @quantity(), value: @value(), description: @remark() }
+}
+
+// Takes all that's left, as two or more goods with `|` between them.
+fn Words.parts(edit self) -> List<Goods> {
+  var parts = List<Goods>()
+  for text in @rest.split('|') {
+    var words = Words { rest: text }
+    parts.push(words.goods())
+  }
+
+  if parts.size < 2 { fail Refusal.bad_arguments }
+  @rest = ""
+  parts
 }

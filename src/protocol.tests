@@ -32,7 +32,12 @@ test "a clerk is told what's wrong with a command" {
 }
 
 test "no arguments make the parser panic" (role: Role, arguments: List<u8>) {
-  for start in ["", "ADD A 1 64 ", "ADD A 1 64 1 1 "] {
+  for start in ["", "ADD A 1 64 ", "ADD A 1 64 1 1 ", "SPLIT 1 64 1 1 x |"] {
     _ = refusal_of(role, concat([start, arguments]))
   }
+}
+
+test "a split needs at least two whole parts" {
+  line = each("SPLIT 1", "SPLIT 1 64 1 1 x", "SPLIT 1 64 1 1 x |", "SPLIT 1 64 1 1 x | 29 1")
+  expect refusal_of(:specialist, line) == :bad_arguments
 }

@@ -1,5 +1,7 @@
 // A person has one session at a time. Signing in again takes over the old one's claims and jobs, so
 // a dead connection never locks its owner out.
+import tasks
+import server/listener
 import server/rules
 import ./staff { Person }
 import ./state { database, SessionId, State }
@@ -23,13 +25,27 @@ pub fn sign_in(person: Person) -> Session {
 
 pub fn Session.is_current(self, state: State) -> Bool { state.sessions.get(@person.name) == @id }
 
+// This keeps trying while the store is failing, or jobs would stay with someone who has gone.
 fn sign_out(person: Person, id: SessionId) {
+  tasks.uncanceled(forever, () => {
+    // Claims aren't saved, so a shutdown ends them all without handing their jobs around.
+    while not listener.is_stopping() {
+      end_session(person, id) catch failure {
+        Log.line("couldn't sign {person.name} out yet: {failure}")
+        _ = tasks.sleep(2s)
+        continue
+      }
+
+      return
+    }
+  })
+}
+
+fn end_session(person: Person, id: SessionId) {
   database.change(rules.no_caller(), (state, tx) => {
     if state.sessions.get(person.name) != id { return }
     tx.allow_when_full()
     state.sessions.remove(person.name)
     state.dispatch.release_all(person.name)
-  }) catch failure {
-    Log.line("couldn't release the claims of {person.name}: {failure}")
-  }
+  })
 }

@@ -12,7 +12,7 @@ import ./staff { Person, Roster }
 import ./state { database }
 
 const max_hello_size = 512
-const max_command_size = 8_192
+const max_command_size = 16_384  // This has room for the largest split.
 
 pub const options: listener.Options = listener.Options {
   files_per_connection: 0,

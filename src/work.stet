@@ -1,11 +1,11 @@
 // What a specialist or a supervisor does with a job.
 import ./invoices
 import ./jobs { Job }
-import ./lines { Answer, Line }
+import ./lines { Answer, Line, Share }
 import ./refusal { Refusal }
 import ./staff { Person }
 import ./state { State }
-import ./values { invoice_of, JobNumber, Remark }
+import ./values { Code, Goods, invoice_of, JobNumber, Remark }
 
 pub fn answer(edit state: State, sender: Person, number: JobNumber, text: Remark) {
   job = held_job(state, sender, number)
@@ -13,6 +13,24 @@ pub fn answer(edit state: State, sender: Person, number: JobNumber, text: Remark
   line.answer(number, Answer { version: job.version, author: sender.name, text })
   state.dispatch.end(number)
   invoices.review_if_complete(edit state, invoice_of(job.line))
+}
+
+pub fn recode(edit state: State, sender: Person, number: JobNumber, code: Code) {
+  job = held_job(state, sender, number)
+  pass_on(edit state, sender, number, [Goods { ..job.goods, code }])
+}
+
+// Ends a job, and starts one for each of `parts`.
+pub fn pass_on(edit state: State, sender: Person, number: JobNumber, parts: [Goods]) {
+  job = held_job(state, sender, number)
+  state.dispatch.end(number)
+
+  var shares = List<Share>()
+  for goods in parts {
+    shares.push(Share { job: state.dispatch.start(job.successor(sender.name, goods)), goods })
+  }
+
+  line_of(edit state, job).divide(number, shares)
 }
 
 fn held_job(state: State, sender: Person, number: JobNumber) -> Job {
