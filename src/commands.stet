@@ -14,11 +14,13 @@ pub fn run(edit state: State, sender: Person, command: Command) -> Text {
     :add(invoice, line, goods) => invoices.add_line(edit state, (name, invoice, line), goods)
     :amend(invoice, line, goods) => invoices.amend_line(edit state, (name, invoice, line), goods)
     :remove(invoice, line) => invoices.remove_line(edit state, (name, invoice, line))
+    :reply(question, text) => state.dispatch.reply(name, question, text)
     :finish(invoice) => invoices.finish(edit state, (name, invoice))
     :delete(invoice) => invoices.delete(edit state, (name, invoice))
     :add_claim(prefix) => state.dispatch.add_claim(name, prefix)
     :release(prefix) => state.dispatch.release(name, prefix)
     :answer(job, text) => work.answer(edit state, sender, job, text)
+    :ask(job, question) => work.ask(edit state, sender, job, question)
     :recode(job, code) => work.recode(edit state, sender, job, code)
     :split(job, parts) => work.pass_on(edit state, sender, job, parts)
   }

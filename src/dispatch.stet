@@ -1,10 +1,11 @@
 // The jobs that are open, the specialists' claims, and who holds which job. A job is routed when it
 // starts, when its holder lets go of it, and when a claim matches it while it waits.
 import server/store
+import ./conversation { Progress }
 import ./jobs { Job }
 import ./refusal { Refusal }
 import ./routing { Claim, Desk }
-import ./values { Code, invoice_of, InvoiceKey, JobNumber }
+import ./values { Code, invoice_of, InvoiceKey, JobNumber, QuestionId, Remark }
 
 const max_open_jobs = 50_000
 const max_claims_per_specialist = 1_000
@@ -25,6 +26,7 @@ data JobIndexes {
   code: store.Index<Text>,
   invoice: store.Index<InvoiceKey>,
   escalated: store.Index<JobNumber>,
+  open_question: store.Index<(Text, JobNumber, Int)>,  // by clerk
 }
 
 data ClaimIndexes { specialist: store.Index<Text> }
@@ -35,6 +37,9 @@ JobIndexes is store.Indexes<JobNumber, Job> {
     @code.add(job.goods.code)
     @invoice.add(invoice_of(job.line))
     if job.is_escalated { @escalated.add(number) }
+    for question in job.conversation.open_questions() {
+      @open_question.add((job.clerk(), number, question))
+    }
   }
 }
 
@@ -94,6 +99,36 @@ fn Dispatch.route(edit self, number: JobNumber) {
     some(:supervisor) => @jobs.put(number, Job { ..job, is_escalated: true })
     none => {}
   }
+}
+
+// ## Questions
+
+pub fn Dispatch.ask(edit self, asker: Str, number: JobNumber, question: Remark) {
+  var job = @open_job(number)
+  job.conversation.ask(asker, question)
+  @jobs.put(number, job)
+}
+
+pub fn Dispatch.reply(edit self, clerk: Str, id: QuestionId, text: Remark) {
+  (number, question) = id
+  var job = @jobs.get(number) else fail Refusal.stale
+  if job.clerk() != clerk { fail Refusal.stale }
+  job.conversation.reply(question, text)
+  @jobs.put(number, job)
+}
+
+// Returns the open questions about the oldest jobs first.
+pub fn Dispatch.questions_for(self, clerk: Str, limit: Size) -> List<QuestionId> {
+  rows = @jobs.all_by(it => it.open_question).under(clerk).limit(limit)
+  rows.map(row => (row.key(), row.walk_key().2))
+}
+
+pub fn Dispatch.is_open_question(self, id: QuestionId) -> Bool {
+  @jobs.read(id.0, job => job.conversation.open_questions().has(id.1)) == true
+}
+
+pub fn Dispatch.progress(self, number: JobNumber) -> Progress {
+  @jobs.read(number, job => job.conversation.progress()) else panic("the job is open")
 }
 
 // ## Claims

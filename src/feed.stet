@@ -1,22 +1,34 @@
 // The notices that a connection is sent unasked. They're worked out by comparing the state with
 // what that connection has been shown, so nothing queues up for a slow reader, and a new connection
 // catches up in the same way as an old one.
+import ./conversation { Progress }
 import ./jobs { Job }
 import ./reports
 import ./routing { Desk }
 import ./staff { Person }
 import ./state { State }
-import ./values { InvoiceKey, JobNumber }
+import ./values { InvoiceKey, JobNumber, QuestionId }
 
-// A person is shown this many jobs at a time, and more as those end.
+// A person is shown this many jobs or questions at a time, and more as those end.
 const max_shown = 1_000
 
 // A batch of notices ends with the one that takes it past this size.
 const batch_size = 64 << 10
 
-pub type Feed { person: Person, jobs: Set<JobNumber> = Set(), reviews: Set<InvoiceKey> = Set() }
+pub type Feed {
+  person: Person,
+  jobs: Map<JobNumber, Progress> = Map(),
+  questions: Set<QuestionId> = Set(),
+  reviews: Set<InvoiceKey> = Set(),
+}
 
-type News = job(JobNumber) | job_gone(JobNumber) | review(InvoiceKey) | review_gone(InvoiceKey)
+type News =
+  | job(JobNumber)  // It's new, or its conversation has moved on.
+  | job_gone(JobNumber)
+  | question(QuestionId)
+  | question_gone(QuestionId)
+  | review(InvoiceKey)
+  | review_gone(InvoiceKey)
 
 pub fn Feed.new(person: Person) -> Feed { Feed { person } }
 
@@ -35,7 +47,7 @@ pub fn Feed.next_batch(edit self, state: State) -> Text {
 
 fn Feed.news(self, state: State) -> List<News> {
   if @person.desk() is some(desk) { return @job_news(state, desk) }
-  @review_news(state)
+  @review_news(state) + @question_news(state)
 }
 
 // A deleted invoice is forgotten first, so that a full batch can't put that off until its name has
@@ -53,10 +65,29 @@ fn Feed.review_news(self, state: State) -> List<News> {
   news
 }
 
+fn Feed.question_news(self, state: State) -> List<News> {
+  var news = List<News>(), room = max_shown
+  for id in @questions {
+    if state.dispatch.is_open_question(id) { room -= 1 } else { news.push(:question_gone(id)) }
+  }
+
+  waiting = state.dispatch.questions_for(@person.name, max_shown)
+  unshown = waiting.filter(id => not @questions.has(id))
+  for id in unshown.first_items(room) { news.push(:question(id)) }
+
+  news
+}
+
 fn Feed.job_news(self, state: State, desk: Desk) -> List<News> {
   var news = List<News>(), room = max_shown
-  for number in @jobs {
-    if state.dispatch.desk_of(number) == desk { room -= 1 } else { news.push(:job_gone(number)) }
+  for number, shown in @jobs {
+    if state.dispatch.desk_of(number) != desk {
+      news.push(:job_gone(number))
+      continue
+    }
+
+    room -= 1
+    if state.dispatch.progress(number) != shown { news.push(:job(number)) }
   }
 
   unshown = state.dispatch.jobs_at(desk, max_shown).filter(number => not @jobs.has(number))
@@ -72,6 +103,14 @@ fn Feed.show(edit self, state: State, news: News) -> Text {
       @jobs.swap_remove(number)
       "GONE {number}\n"
     }
+    :question(id) => {
+      @questions.add(id)
+      question_notice(id, state.dispatch.open_job(id.0))
+    }
+    :question_gone(id) => {
+      @questions.swap_remove(id)
+      "GONE {id.0}.{id.1}\n"
+    }
     :review(key) => {
       @reviews.add(key)
       reports.review(state, key)
@@ -83,11 +122,37 @@ fn Feed.show(edit self, state: State, news: News) -> Text {
   }
 }
 
+// Returns whatever hasn't been shown of a job and its conversation.
 fn Feed.show_job(edit self, number: JobNumber, job: Job) -> Text {
-  @jobs.add(number)
+  var text = if @jobs.has(number) { "" } else { job_notice(number, job) }
+  edit shown = @jobs.get_or_insert(number, [])
+  for index, exchange in job.conversation.exchanges {
+    id = "{number}.{index + 1}"
+    if index >= shown.size {
+      text.add("ASKED {id} {exchange.asker} {exchange.question}\n")
+    }
+
+    if exchange.reply is some(reply) and shown.get(index) != true {
+      text.add("REPLIED {id} {reply}\n")
+    }
+  }
+
+  shown = job.conversation.progress()
+  text
+}
+
+fn job_notice(number: JobNumber, job: Job) -> Text {
   (clerk, invoice, line) = job.line
   var text = "JOB {number} {clerk} {invoice} {line} v{job.version} {job.goods}\n"
   for visit in job.trail { text.add("VIA {number} {visit.name} {visit.code}\n") }
 
   text
+}
+
+fn question_notice(id: QuestionId, job: Job) -> Text {
+  (number, question) = id
+  (_, invoice, line) = job.line
+  exchange = job.conversation.exchanges[question - 1]
+  subject = "{invoice} {line} {job.goods.code}"
+  "QUESTION {number}.{question} {subject} {exchange.asker} {exchange.question}\n"
 }

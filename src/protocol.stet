@@ -1,7 +1,9 @@
 // Parses the lines that clients send.
 import ./refusal { Refusal }
 import ./staff { Role }
-import ./values { Code, Goods, InvoiceName, JobNumber, LineNumber, Quantity, Remark, Value }
+import ./values {
+  Code, Goods, InvoiceName, JobNumber, LineNumber, Quantity, QuestionId, Remark, Value,
+}
 
 pub type Request = query(Query) | command(Command)
 pub type Query = list | status(InvoiceName)
@@ -11,11 +13,13 @@ pub type Command =
   | add(InvoiceName, LineNumber, Goods)
   | amend(InvoiceName, LineNumber, Goods)
   | remove(InvoiceName, LineNumber)
+  | reply(QuestionId, Remark)
   | finish(InvoiceName)
   | delete(InvoiceName)
   | add_claim(Code)
   | release(Code)
   | answer(JobNumber, Remark)
+  | ask(JobNumber, Remark)
   | recode(JobNumber, Code)
   | split(JobNumber, List<Goods>)
 
@@ -35,11 +39,13 @@ pub fn parse(role: Role, line: [u8]) -> Request {
     (:clerk, "ADD") => :command(:add(words.invoice(), words.number(), words.goods()))
     (:clerk, "AMEND") => :command(:amend(words.invoice(), words.number(), words.goods()))
     (:clerk, "REMOVE") => :command(:remove(words.invoice(), words.number()))
+    (:clerk, "REPLY") => :command(:reply(words.question(), words.remark()))
     (:clerk, "FINISH") => :command(:finish(words.invoice()))
     (:clerk, "DELETE") => :command(:delete(words.invoice()))
     (:specialist, "CLAIM") => :command(:add_claim(words.code()))
     (:specialist, "RELEASE") => :command(:release(words.code()))
     (:specialist | :supervisor, "ANSWER") => :command(:answer(words.number(), words.remark()))
+    (:specialist | :supervisor, "ASK") => :command(:ask(words.number(), words.remark()))
     (:specialist | :supervisor, "RECODE") => :command(:recode(words.number(), words.code()))
     (:specialist | :supervisor, "SPLIT") => :command(:split(words.number(), words.parts()))
     else => fail Refusal.unknown_command
@@ -63,9 +69,17 @@ fn Words.invoice(edit self) -> InvoiceName { InvoiceName.of(@next()) else fail R
 
 fn Words.code(edit self) -> Code { Code.of(@next()) else fail Refusal.bad_code }
 
+fn Words.number(edit self) -> Int { parse_number(@next()) }
+
+fn Words.question(edit self) -> QuestionId {
+  word = @next()
+  (job, some(question)) = word.cut('.') else fail Refusal.bad_number
+  (parse_number(job), parse_number(question))
+}
+
 // Everything that's numbered counts from 1.
-fn Words.number(edit self) -> Int {
-  if @next().parse_digits(10) is some(number) and number >= 1 { return number }
+fn parse_number(word: Str) -> Int {
+  if word.parse_digits(10) is some(number) and number >= 1 { return number }
   fail Refusal.bad_number
 }
 

@@ -14,5 +14,5 @@ pub type Refusal =
   | exists           // There's already such an invoice or line.
   | over_quota       // It would go over one of the limits in README.md.
   | reviewed         // The invoice has had its review, so it can't be amended.
-  | stale            // The job has ended, or someone else has it.
+  | stale            // The job or the question has ended, or someone else has it.
   | unbalanced       // The parts of a split don't add up to what was split.

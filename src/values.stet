@@ -35,6 +35,9 @@ pub fn invoice_of(line: LineKey) -> InvoiceKey { (line.0, line.1) }
 // A job is one part of one version of a line, under one code. No number is ever used twice.
 pub type JobNumber = Int where 1 <= it
 
+// A job's number, and the number of a question about it.
+pub type QuestionId = (JobNumber, Int)
+
 fn is_invoice_name(text: Str) -> Bool {
   1 <= text.size <= 64 and text.bytes.all(byte => byte is '!'..='~')
 }

@@ -15,6 +15,11 @@ pub fn answer(edit state: State, sender: Person, number: JobNumber, text: Remark
   invoices.review_if_complete(edit state, invoice_of(job.line))
 }
 
+pub fn ask(edit state: State, sender: Person, number: JobNumber, question: Remark) {
+  _ = held_job(state, sender, number)
+  state.dispatch.ask(sender.name, number, question)
+}
+
 pub fn recode(edit state: State, sender: Person, number: JobNumber, code: Code) {
   job = held_job(state, sender, number)
   pass_on(edit state, sender, number, [Goods { ..job.goods, code }])

@@ -1,0 +1,46 @@
+// The questions that have been asked about a job, and the clerk's replies.
+import server/store
+import ./refusal { Refusal }
+import ./values { Remark }
+
+const max_questions = 20
+
+pub data Exchange { asker: Text, question: Remark, reply: Remark? = none }
+
+// Questions are numbered from 1, in the order that they were asked.
+pub type Conversation { pub readonly exchanges: List<Exchange> = [] }
+
+pub Conversation is store.Row
+
+// For each question, whether it has a reply.
+pub type Progress = List<Bool>
+
+pub fn Conversation.new() -> Conversation { Conversation {} }
+
+pub fn Conversation.ask(edit self, asker: Str, question: Remark) {
+  if @exchanges.size >= max_questions { fail Refusal.over_quota }
+  @exchanges.push(Exchange { asker, question })
+}
+
+pub fn Conversation.reply(edit self, number: Int, text: Remark) {
+  if not @open_questions().has(number) { fail Refusal.stale }
+  @exchanges[number - 1].reply = text
+}
+
+pub fn Conversation.open_questions(self) -> List<Int> {
+  var numbers = List<Int>()
+  for index, exchange in @exchanges {
+    if exchange.reply is none { numbers.push(index + 1) }
+  }
+
+  numbers
+}
+
+pub fn Conversation.progress(self) -> Progress {
+  @exchanges.map(exchange => exchange.reply is not none)
+}
+
+// What the clerk has said goes with a job that's passed on, so that nobody has to ask it again.
+pub fn Conversation.without_open_questions(self) -> Conversation {
+  Conversation { exchanges: @exchanges.filter(exchange => exchange.reply is not none) }
+}
