@@ -162,3 +162,92 @@ test "a hang-up that sends a job to a supervisor outlasts a full disk" {
     expect receive("sue") == ["JOB 2 cora A 1 v1 6403 10 100.00 shoes", "VIA 2 ana 6403"]
   })
 }
+
+// ## Races and faults
+
+// Ana has been sent job 1, which is the only line of an invoice that Cora has finished.
+fn with_one_job(scenario: fn()) {
+  with_server(() => {
+    sign_in(["cora", "ana"])
+    run("cora", ["OPEN A", "ADD A 1 6403 10 100 shoes", "FINISH A"])
+    run("ana", ["CLAIM 64"])
+    scenario()
+  })
+}
+
+const review: List<Text> = [
+  "REVIEW A",
+  "LINE 1 v1 6403 10 100.00 shoes",
+  "PART 6403 10 100.00 shoes",
+  "ANSWER ana fine",
+  "END A",
+]
+
+test "when an amendment races the last answer, exactly one of them counts" {
+  with_one_job(() => {
+    (amended, answered) = simulate(
+      only: [],
+      () => tasks.all(
+        () => send("cora", "AMEND A 1 6403 12 120 shoes"),
+        () => send("ana", "ANSWER 1 fine"),
+      ),
+    )
+    if answered.has("OK") {
+      expect amended.sorted() == (review + ["ERR reviewed"]).sorted()
+    } else {
+      expect amended == ["OK"]
+      expect answered.sorted() == ["ERR stale", "GONE 1", "JOB 2 cora A 1 v2 6403 12 120.00 shoes"]
+    }
+  })
+}
+
+test "of two supervisors who answer at once, one is in the review" {
+  with_one_job(() => {
+    run("ana", ["RECODE 1 6403"])
+    names = ["sue", "sam"]
+    sign_in(names)
+    replies = simulate(only: [], () => tasks.map(names, name => send(name, "ANSWER 2 fine")))
+    winner = replies.find_where(reply => reply.has("OK")) else panic("neither was accepted")
+    expect replies[1 - winner].has("ERR stale")
+    expect receive("cora")[3] == "ANSWER {names[winner]} fine"
+  })
+}
+
+test "after a power failure, everyone picks up where they were" {
+  with_one_job(() => {
+    run("ana", ["ASK 1 Leather?"])
+    power_loss()
+    start([])
+
+    expect hello("cora-2", "cora")[1..] == ["QUESTION 1.1 A 1 6403 ana Leather?"]
+    run("cora-2", ["REPLY 1.1 Yes", "OPEN B", "ADD B 1 2905 1 1 glycol"])
+    expect send("cora-2", "STATUS B").has("PENDING 2 unclaimed")
+    expect hello("ana-2", "ana") == ["OK ana specialist"]
+    expect send("ana-2", "CLAIM 64")[2..] == ["ASKED 1.1 ana Leather?", "REPLIED 1.1 Yes"]
+    run("ana-2", ["ANSWER 1 fine"])
+    expect receive("cora-2") == review
+  })
+}
+
+test "an answer that can't be saved makes no review, and can be sent again" {
+  with_one_job(() => {
+    set_disk_fault(:full)
+    expect send("ana", "ANSWER 1 fine") == ["ERR try_later"]
+    expect receive("cora") == []
+
+    set_disk_fault(:ok)
+    wait(1m)
+    run("ana", ["ANSWER 1 fine"])
+    expect receive("cora") == review
+  })
+}
+
+test "whatever fails, an answer and its review are saved together, and kept if confirmed" {
+  with_one_job(() => {
+    reply = simulate(() => send("ana", "ANSWER 1 fine"))
+    wait(1m)
+    notices = hello("cora-2", "cora")[1..]
+    is_pending = send("cora-2", "STATUS A").any(line => line.starts_with("PENDING 1 "))
+    if is_pending { expect notices == [] and not reply.has("OK") } else { expect notices == review }
+  })
+}

@@ -16,3 +16,4 @@ pub type Refusal =
   | reviewed         // The invoice has had its review, so it can't be amended.
   | stale            // The job or the question has ended, or someone else has it.
   | unbalanced       // The parts of a split don't add up to what was split.
+  | try_later        // It couldn't be saved, and had no effect.

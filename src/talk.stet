@@ -66,7 +66,15 @@ fn serve(edit connection: listener.Connection, person: Person) {
     }
 
     line = input else continue
-    reply = respond(session, line) catch Refusal(reason) { refusal_line(reason) }
+    reply = respond(session, line) catch e {
+      match e {
+        Refusal(reason) => refusal_line(reason)
+        error.Error(failure) if failure.had_no_effect() => refusal_line(:try_later)
+        error.Error(failure) => fail failure
+        Replaced(_) => fail Replaced {}
+      }
+    }
+
     connection.send(reply)
   }
 }
