@@ -8,14 +8,14 @@ const max_questions = 20
 pub data Exchange { asker: Text, question: Remark, reply: Remark? = none }
 
 // Questions are numbered from 1, in the order that they were asked.
-pub type Conversation { pub readonly exchanges: List<Exchange> = [] }
+pub type Conversation { pub readonly clerk: Text, pub readonly exchanges: List<Exchange> = [] }
 
 pub Conversation is store.Row
 
 // For each question, whether it has a reply.
 pub type Progress = List<Bool>
 
-pub fn Conversation.new() -> Conversation { Conversation {} }
+pub fn Conversation.new(clerk: Str) -> Conversation { Conversation { clerk } }
 
 pub fn Conversation.ask(edit self, asker: Str, question: Remark) {
   if @exchanges.size >= max_questions { fail Refusal.over_quota }
@@ -42,5 +42,8 @@ pub fn Conversation.progress(self) -> Progress {
 
 // What the clerk has said goes with a job that's passed on, so that nobody has to ask it again.
 pub fn Conversation.without_open_questions(self) -> Conversation {
-  Conversation { exchanges: @exchanges.filter(exchange => exchange.reply is not none) }
+  Conversation {
+    clerk: @clerk,
+    exchanges: @exchanges.filter(exchange => exchange.reply is not none),
+  }
 }

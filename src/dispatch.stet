@@ -1,7 +1,7 @@
 // The jobs that are open, the specialists' claims, and who holds which job. A job is routed when it
 // starts, when its holder lets go of it, and when a claim matches it while it waits.
 import server/store
-import ./conversation { Progress }
+import ./conversation { Conversation, Progress }
 import ./jobs { Job }
 import ./refusal { Refusal }
 import ./routing { Claim, Desk }
@@ -13,6 +13,8 @@ const max_claims_per_specialist = 1_000
 // Claims and holders last only as long as a connection, so they aren't saved.
 pub type Dispatch {
   jobs: store.Table<JobNumber, Job, store.InMemory, JobIndexes> = store.Table(),
+  conversations: store.Table<JobNumber, Conversation, store.InMemory, QuestionIndexes> =
+    store.Table(),
   claims: store.Table<Text, Text, store.Unsaved, ClaimIndexes> = store.Table(),
   holders: store.Table<JobNumber, Text, store.Unsaved, HolderIndexes> = store.Table(),
 
@@ -26,9 +28,9 @@ data JobIndexes {
   code: store.Index<Text>,
   invoice: store.Index<InvoiceKey>,
   escalated: store.Index<JobNumber>,
-  open_question: store.Index<(Text, JobNumber, Int)>,  // by clerk
 }
 
+data QuestionIndexes { open: store.Index<(Text, JobNumber, Int)> }
 data ClaimIndexes { specialist: store.Index<Text> }
 data HolderIndexes { specialist: store.Index<Text> }
 
@@ -37,8 +39,13 @@ JobIndexes is store.Indexes<JobNumber, Job> {
     @code.add(job.goods.code)
     @invoice.add(invoice_of(job.line))
     if job.is_escalated { @escalated.add(number) }
-    for question in job.conversation.open_questions() {
-      @open_question.add((job.clerk(), number, question))
+  }
+}
+
+QuestionIndexes is store.Indexes<JobNumber, Conversation> {
+  fn add_keys(edit self, number: JobNumber, conversation: Conversation) {
+    for question in conversation.open_questions() {
+      @open.add((conversation.clerk, number, question))
     }
   }
 }
@@ -66,6 +73,7 @@ pub fn Dispatch.start(edit self, take job: Job) -> JobNumber {
 
 pub fn Dispatch.end(edit self, number: JobNumber) {
   @jobs.remove(number)
+  @conversations.remove(number)
   @holders.remove(number)
 }
 
@@ -103,32 +111,34 @@ fn Dispatch.route(edit self, number: JobNumber) {
 
 // ## Questions
 
-pub fn Dispatch.ask(edit self, asker: Str, number: JobNumber, question: Remark) {
-  var job = @open_job(number)
-  job.conversation.ask(asker, question)
-  @jobs.put(number, job)
+pub fn Dispatch.conversation(self, number: JobNumber) -> Conversation? {
+  @conversations.get(number)
+}
+
+pub fn Dispatch.set_conversation(edit self, number: JobNumber, take conversation: Conversation) {
+  @conversations.put(number, conversation)
 }
 
 pub fn Dispatch.reply(edit self, clerk: Str, id: QuestionId, text: Remark) {
   (number, question) = id
-  var job = @jobs.get(number) else fail Refusal.stale
-  if job.clerk() != clerk { fail Refusal.stale }
-  job.conversation.reply(question, text)
-  @jobs.put(number, job)
+  var conversation = @conversations.get(number) else fail Refusal.stale
+  if conversation.clerk != clerk { fail Refusal.stale }
+  conversation.reply(question, text)
+  @conversations.put(number, conversation)
 }
 
 // Returns the open questions about the oldest jobs first.
 pub fn Dispatch.questions_for(self, clerk: Str, limit: Size) -> List<QuestionId> {
-  rows = @jobs.all_by(it => it.open_question).under(clerk).limit(limit)
+  rows = @conversations.all_by(it => it.open).under(clerk).limit(limit)
   rows.map(row => (row.key(), row.walk_key().2))
 }
 
-pub fn Dispatch.is_open_question(self, id: QuestionId) -> Bool {
-  @jobs.read(id.0, job => job.conversation.open_questions().has(id.1)) == true
+pub fn Dispatch.is_open_question(self, clerk: Str, id: QuestionId) -> Bool {
+  @conversations.count_by(it => it.open, (clerk, id.0, id.1)) > 0
 }
 
 pub fn Dispatch.progress(self, number: JobNumber) -> Progress {
-  @jobs.read(number, job => job.conversation.progress()) else panic("the job is open")
+  @conversations.read(number, conversation => conversation.progress()) else []
 }
 
 // ## Claims

@@ -68,7 +68,11 @@ fn Feed.review_news(self, state: State) -> List<News> {
 fn Feed.question_news(self, state: State) -> List<News> {
   var news = List<News>(), room = max_shown
   for id in @questions {
-    if state.dispatch.is_open_question(id) { room -= 1 } else { news.push(:question_gone(id)) }
+    if state.dispatch.is_open_question(@person.name, id) {
+      room -= 1
+    } else {
+      news.push(:question_gone(id))
+    }
   }
 
   waiting = state.dispatch.questions_for(@person.name, max_shown)
@@ -98,14 +102,14 @@ fn Feed.job_news(self, state: State, desk: Desk) -> List<News> {
 
 fn Feed.show(edit self, state: State, news: News) -> Text {
   match news {
-    :job(number) => @show_job(number, state.dispatch.open_job(number))
+    :job(number) => @show_job(state, number)
     :job_gone(number) => {
       @jobs.swap_remove(number)
       "GONE {number}\n"
     }
     :question(id) => {
       @questions.add(id)
-      question_notice(id, state.dispatch.open_job(id.0))
+      question_notice(state, id)
     }
     :question_gone(id) => {
       @questions.swap_remove(id)
@@ -123,10 +127,16 @@ fn Feed.show(edit self, state: State, news: News) -> Text {
 }
 
 // Returns whatever hasn't been shown of a job and its conversation.
-fn Feed.show_job(edit self, number: JobNumber, job: Job) -> Text {
-  var text = if @jobs.has(number) { "" } else { job_notice(number, job) }
+fn Feed.show_job(edit self, state: State, number: JobNumber) -> Text {
+  var text = if @jobs.has(number) {
+    ""
+  } else {
+    job_notice(number, state.dispatch.open_job(number))
+  }
+
   edit shown = @jobs.get_or_insert(number, [])
-  for index, exchange in job.conversation.exchanges {
+  conversation = state.dispatch.conversation(number) else return text
+  for index, exchange in conversation.exchanges {
     id = "{number}.{index + 1}"
     if index >= shown.size {
       text.add("ASKED {id} {exchange.asker} {exchange.question}\n")
@@ -137,7 +147,7 @@ fn Feed.show_job(edit self, number: JobNumber, job: Job) -> Text {
     }
   }
 
-  shown = job.conversation.progress()
+  shown = conversation.progress()
   text
 }
 
@@ -149,10 +159,12 @@ fn job_notice(number: JobNumber, job: Job) -> Text {
   text
 }
 
-fn question_notice(id: QuestionId, job: Job) -> Text {
+fn question_notice(state: State, id: QuestionId) -> Text {
   (number, question) = id
+  job = state.dispatch.open_job(number)
   (_, invoice, line) = job.line
-  exchange = job.conversation.exchanges[question - 1]
+  conversation = state.dispatch.conversation(number) else panic("the question is open")
+  exchange = conversation.exchanges[question - 1]
   subject = "{invoice} {line} {job.goods.code}"
   "QUESTION {number}.{question} {subject} {exchange.asker} {exchange.question}\n"
 }

@@ -1,6 +1,5 @@
 // A job asks for the answer to one part of a line. It lasts until that part is answered, passed on,
 // amended or removed.
-import ./conversation { Conversation }
 import ./refusal { Refusal }
 import ./routing { Visit }
 import ./values { Goods, LineKey }
@@ -11,12 +10,9 @@ pub data Job {
   line: LineKey,
   version: Int,
   goods: Goods,
-  conversation: Conversation = Conversation(),
   trail: List<Visit> = [],     // who has passed these goods on since the clerk last amended them
   is_escalated: Bool = false,  // whether it has gone to the supervisors
 }
-
-pub fn Job.clerk(self) -> Str { @line.0 }
 
 // Returns the job that follows this one when `name` recodes it, or splits `goods` from it.
 pub fn Job.successor(self, name: Str, goods: Goods) -> Job {
@@ -27,6 +23,5 @@ pub fn Job.successor(self, name: Str, goods: Goods) -> Job {
 
   if @trail.size >= max_visits { fail Refusal.over_quota }
   trail = @trail + [Visit { name, code: @goods.code }]
-  conversation = @conversation.without_open_questions()
-  Job { line: @line, version: @version, goods, conversation, trail }
+  Job { line: @line, version: @version, goods, trail }
 }

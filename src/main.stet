@@ -18,6 +18,9 @@ data Options is cli.Cli {
   data: cli.File,       // the folder that holds the invoices
 }
 
+// One hang-up can send every open job to the supervisors, and that change mustn't be refused.
+const store_options: saved_state.Options = saved_state.Options { max_change_bytes: system.no_limit }
+
 fn serve(address: net.Address, roster: staff.Roster) {
   has_listened = listener.serve(
     address.host,
@@ -34,7 +37,7 @@ fn main() {
   system.private_file_modes()  // so that this machine's other users can't read what it saves
   options = cli.read<Options>("relay")
   roster = staff.read_roster(options.staff.path())
-  with saved_state.Store = database.open_in(options.data.path(), saved_state.Options {}) {
+  with saved_state.Store = database.open_in(options.data.path(), store_options) {
     database.upkeep().run(() => serve(options.listen, roster))
   }
 }

@@ -1,4 +1,5 @@
 // What a specialist or a supervisor does with a job.
+import ./conversation { Conversation }
 import ./invoices
 import ./jobs { Job }
 import ./lines { Answer, Line, Share }
@@ -16,8 +17,10 @@ pub fn answer(edit state: State, sender: Person, number: JobNumber, text: Remark
 }
 
 pub fn ask(edit state: State, sender: Person, number: JobNumber, question: Remark) {
-  _ = held_job(state, sender, number)
-  state.dispatch.ask(sender.name, number, question)
+  (clerk, _, _) = held_job(state, sender, number).line
+  var conversation = state.dispatch.conversation(number) else Conversation(clerk)
+  conversation.ask(sender.name, question)
+  state.dispatch.set_conversation(number, conversation)
 }
 
 pub fn recode(edit state: State, sender: Person, number: JobNumber, code: Code) {
@@ -28,11 +31,14 @@ pub fn recode(edit state: State, sender: Person, number: JobNumber, code: Code) 
 // Ends a job, and starts one for each of `parts`.
 pub fn pass_on(edit state: State, sender: Person, number: JobNumber, parts: [Goods]) {
   job = held_job(state, sender, number)
+  replies = state.dispatch.conversation(number)?.without_open_questions()
   state.dispatch.end(number)
 
   var shares = List<Share>()
   for goods in parts {
-    shares.push(Share { job: state.dispatch.start(job.successor(sender.name, goods)), goods })
+    successor = state.dispatch.start(job.successor(sender.name, goods))
+    if replies is some(conversation) { state.dispatch.set_conversation(successor, conversation) }
+    shares.push(Share { job: successor, goods })
   }
 
   line_of(edit state, job).divide(number, shares)
