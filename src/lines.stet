@@ -65,6 +65,15 @@ pub fn Line.answer(edit self, job: JobNumber, answer: Answer) {
 
 // Puts shares in place of an unanswered part. A recode is a division into one share.
 pub fn Line.divide(edit self, job: JobNumber, shares: [Share]) {
+  // Any division that adds up and fits is accepted.
+  spec fits = (old @parts).size - 1 + shares.size <= max_parts
+  spec target = (old @parts).first_where(part => part.job == job and part.answer is none)
+
+  claim succeeds
+    == (fits
+      and target is some(part)
+      and shares.sum(share => share.goods.quantity.units) == part.goods.quantity.units
+      and shares.sum(share => share.goods.value.units) == part.goods.value.units)
   claim @version == old @version and @goods == old @goods
   claim every part in old @parts { part.answer is none or @parts.has(part) }
 
