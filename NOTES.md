@@ -15,3 +15,17 @@
 5. A line that I passed on never comes back to me under the code that I had it under. It goes to a supervisor.
 6. I get one review, only when every part of every line is answered, and it never changes afterward.
 7. Nothing that the relay has confirmed about an invoice is lost when someone hangs up or the relay restarts.
+
+## Other rules that a user would notice
+- Each clerk has their own invoices, and can't see or change another's.
+- An amendment that changes nothing keeps the line's version and answers, so it's safe to send twice.
+- A line that's removed and added again is back at version 1, under a new job number.
+- An invoice that's finished with no lines gets an empty review.
+- When a specialist hangs up, their jobs are routed again, with their numbers and questions. Getting one back after reconnecting isn't a return.
+- Releasing a prefix hands on only the jobs that none of that specialist's other claims match.
+- A job that has gone to the supervisors waits for one, even if none is connected. What a supervisor recodes or splits is routed as usual.
+- A question doesn't stop its job from being answered or passed on, and either withdraws it. Questions that have replies go on with the job, and count toward the next job's limit.
+- A split has at least two parts, and their descriptions can't contain `|`.
+- Signing in again closes that person's earlier connection, and takes over its claims and jobs.
+- A bad first line closes the connection. After sign-in, a bad line only gets `ERR`, and a connection may stay idle indefinitely.
+- The staff file is read at startup, and a name that doesn't have exactly one of the three roles stops the relay from starting.
