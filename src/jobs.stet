@@ -21,6 +21,9 @@ pub fn Job.successor(self, name: Str, goods: Goods) -> Job {
   claim if succeeds { result.trail == @trail + [Visit { name, code: @goods.code }] }
   claim if succeeds { result.line == @line and result.version == @version }
 
+  // The next person is asked about the goods that were passed on, and is found by routing afresh.
+  claim if succeeds { result.goods == goods and not result.is_escalated }
+
   if @trail.size >= max_visits { fail Refusal.over_quota }
   trail = @trail + [Visit { name, code: @goods.code }]
   Job { line: @line, version: @version, goods, trail }

@@ -31,14 +31,14 @@ pub type Line {
 pub Line is store.Row
 
 pub fn Line.new(goods: Goods, job: JobNumber) -> Line {
-  claim result.goods == goods and result.parts == [Part { job, goods }]
+  claim result.version == 1 and result.goods == goods and result.parts == [Part { job, goods }]
 
   Line { version: 1, goods, parts: [Part { job, goods }] }
 }
 
 // Starts a new version, which is whole and unanswered.
 pub fn Line.amend(edit self, goods: Goods, job: JobNumber) {
-  claim @version > old @version
+  claim @version == old @version + 1
   claim @goods == goods and @parts == [Part { job, goods }]
 
   @version += 1
@@ -57,6 +57,13 @@ pub fn Line.answer(edit self, job: JobNumber, answer: Answer) {
 
   claim @version == old @version and @goods == old @goods
   claim every part in old @parts { part.answer is none or @parts.has(part) }
+
+  // That part gains the answer, and every other part stays as it was, answered or not.
+  claim if fails { @parts == old @parts }
+  claim if succeeds {
+    (old self).place_of(job) is some(at)
+      and @parts == (old @parts).with_item_at(at, Part { ..(old @parts)[at], answer })
+  }
 
   if answer.version != @version { fail Refusal.stale }
   index = @find_unanswered(job)
@@ -77,6 +84,15 @@ pub fn Line.divide(edit self, job: JobNumber, shares: [Share]) {
   claim @version == old @version and @goods == old @goods
   claim every part in old @parts { part.answer is none or @parts.has(part) }
 
+  // The shares take that part's place, in order and unanswered, and no other part changes.
+  spec added = shares.map(share => Part { job: share.job, goods: share.goods, answer: none })
+
+  claim if fails { @parts == old @parts }
+  claim if succeeds {
+    (old self).place_of(job) is some(at)
+      and @parts == (old @parts)[..at] + added + (old @parts)[at + 1..]
+  }
+
   index = @find_unanswered(job)
   if @parts.size - 1 + shares.size > max_parts { fail Refusal.over_quota }
 
@@ -94,4 +110,9 @@ pub fn Line.is_answered(self) -> Bool { @parts.all(part => part.answer is not no
 
 fn Line.find_unanswered(self, job: JobNumber) -> Int {
   @parts.find_where(part => part.job == job and part.answer is none) else fail Refusal.stale
+}
+
+// The position of the part that's waiting for this job's answer.
+pub spec fn Line.place_of(self, job: Int) -> Int? {
+  @parts.find_where(part => part.job == job and part.answer is none)
 }
