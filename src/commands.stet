@@ -1,4 +1,5 @@
 // Carries out a request. Nothing here waits.
+import ./invariants
 import ./invoices
 import ./protocol { Command, Query }
 import ./reports
@@ -8,6 +9,8 @@ import ./work
 
 // Returns the reply. If it fails, the caller has to discard `state`.
 pub fn run(edit state: State, sender: Person, command: Command) -> Text {
+  claim if succeeds { invariants.are_kept(old state, state) }
+
   name = sender.name
   match command {
     :open(invoice) => invoices.open(edit state, (name, invoice))

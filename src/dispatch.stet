@@ -2,7 +2,7 @@
 // starts, when its holder lets go of it, and when a claim matches it while it waits.
 import server/store
 import ./conversation { Conversation, Progress }
-import ./jobs { Job }
+import ./jobs { Job, Subject }
 import ./refusal { Refusal }
 import ./routing { Claim, Desk }
 import ./values { Code, invoice_of, InvoiceKey, JobNumber, QuestionId, Remark }
@@ -63,6 +63,17 @@ pub fn Dispatch.new() -> Dispatch { Dispatch {} }
 // ## Jobs
 
 pub fn Dispatch.start(edit self, take job: Job) -> JobNumber {
+  claim succeeds == ((old @jobs).size() < 50_000)
+  claim if succeeds {
+    result == (old self).last_number() + 1 and @last_number() == result
+  }
+
+  claim if succeeds {
+    (old self).subject(result) is none and @subject(result) == (old job).subject()
+  }
+
+  claim if succeeds { @has_same_jobs_but(old self, result) }
+
   if @jobs.size() >= max_open_jobs { fail Refusal.over_quota }
   number = (@counters.get("jobs") else 0) + 1
   @counters.put("jobs", number)
@@ -72,6 +83,9 @@ pub fn Dispatch.start(edit self, take job: Job) -> JobNumber {
 }
 
 pub fn Dispatch.end(edit self, number: JobNumber) {
+  claim @subject(number) is none and @has_same_jobs_but(old self, number)
+  claim @last_number() == (old self).last_number()
+
   @jobs.remove(number)
   @conversations.remove(number)
   @holders.remove(number)
@@ -100,6 +114,8 @@ pub fn Dispatch.jobs_at(self, desk: Desk, limit: Size) -> List<JobNumber> {
 }
 
 fn Dispatch.route(edit self, number: JobNumber) {
+  claim @has_same_jobs(old self)
+
   job = @open_job(number)
   @holders.remove(number)
   match routing.route(@claims_on(job.goods.code), job.goods.code, job.trail) {
@@ -144,6 +160,8 @@ pub fn Dispatch.progress(self, number: JobNumber) -> Progress {
 // ## Claims
 
 pub fn Dispatch.add_claim(edit self, specialist: Str, prefix: Code) {
+  claim @has_same_jobs(old self)
+
   if @claims.get(prefix) is some(owner) {
     if owner != specialist { fail Refusal.taken }
     return
@@ -161,6 +179,8 @@ pub fn Dispatch.add_claim(edit self, specialist: Str, prefix: Code) {
 
 // The specialist keeps any job that another of their claims matches.
 pub fn Dispatch.release(edit self, specialist: Str, prefix: Code) {
+  claim @has_same_jobs(old self)
+
   if @claims.get(prefix) != specialist { fail Refusal.missing }
   @claims.remove(prefix)
   for number in @holders.all_with_key(it => it.specialist, specialist).keys() {
@@ -170,6 +190,8 @@ pub fn Dispatch.release(edit self, specialist: Str, prefix: Code) {
 }
 
 pub fn Dispatch.release_all(edit self, specialist: Str) {
+  claim @has_same_jobs(old self)
+
   for prefix in @claims.all_with_key(it => it.specialist, specialist).keys() {
     @claims.remove(prefix)
   }
@@ -185,4 +207,25 @@ fn Dispatch.claims_on(self, code: Code) -> List<Claim> {
   }
 
   found
+}
+
+// ## Terms for claims
+
+// What a job asks about, or none if it isn't open.
+pub spec fn Dispatch.subject(self, number: JobNumber) -> Subject? {
+  if @jobs.row(number) is some(job) { job.subject() } else { none }
+}
+
+// The highest number that a job has ever had.
+pub spec fn Dispatch.last_number(self) -> Int { @counters.row("jobs") else 0 }
+
+pub spec fn Dispatch.has_same_jobs(self, before: Dispatch) -> Bool {
+  @last_number() == before.last_number()
+    and every number: JobNumber { @subject(number) == before.subject(number) }
+}
+
+pub spec fn Dispatch.has_same_jobs_but(self, before: Dispatch, changed: JobNumber) -> Bool {
+  every number: JobNumber {
+    number == changed or @subject(number) == before.subject(number)
+  }
 }

@@ -1,4 +1,5 @@
 // What a clerk does to an invoice.
+import ./invariants
 import ./jobs { Job }
 import ./lines { Line }
 import ./refusal { Refusal }
@@ -9,12 +10,16 @@ const max_invoices_per_clerk = 1_000
 const max_lines_per_invoice = 1_000
 
 pub fn open(edit state: State, key: InvoiceKey) {
+  claim if succeeds { invariants.are_kept(old state, state) }
+
   if state.invoices.has(key) { fail Refusal.exists }
   if state.invoices.count_under(key.0) >= max_invoices_per_clerk { fail Refusal.over_quota }
   state.invoices.insert(key, :open)
 }
 
 pub fn finish(edit state: State, key: InvoiceKey) {
+  claim if succeeds { invariants.are_kept(old state, state) }
+
   if state.stage(key) is :open { state.invoices.put(key, :finished) }
   review_if_complete(edit state, key)
 }
@@ -27,6 +32,8 @@ pub fn review_if_complete(edit state: State, key: InvoiceKey) {
 }
 
 pub fn delete(edit state: State, key: InvoiceKey) {
+  claim if succeeds { invariants.are_kept(old state, state) }
+
   if not state.invoices.has(key) { fail Refusal.missing }
   for (line_key, line) in state.lines.all().under(key).to_list() {
     end_jobs(edit state, line)
@@ -37,6 +44,8 @@ pub fn delete(edit state: State, key: InvoiceKey) {
 }
 
 pub fn add_line(edit state: State, key: LineKey, goods: Goods) {
+  claim if succeeds { invariants.are_kept(old state, state) }
+
   check_amendable(state, key)
   if state.lines.has(key) { fail Refusal.exists }
   if state.lines.count_under(invoice_of(key)) >= max_lines_per_invoice { fail Refusal.over_quota }
@@ -45,6 +54,8 @@ pub fn add_line(edit state: State, key: LineKey, goods: Goods) {
 }
 
 pub fn amend_line(edit state: State, key: LineKey, goods: Goods) {
+  claim if succeeds { invariants.are_kept(old state, state) }
+
   check_amendable(state, key)
   var line = state.lines.get(key) else fail Refusal.missing
   if goods == line.goods { return }  // An amendment that's sent twice mustn't cost its answers.
@@ -56,6 +67,8 @@ pub fn amend_line(edit state: State, key: LineKey, goods: Goods) {
 }
 
 pub fn remove_line(edit state: State, key: LineKey) {
+  claim if succeeds { invariants.are_kept(old state, state) }
+
   check_amendable(state, key)
   line = state.lines.get(key) else fail Refusal.missing
   end_jobs(edit state, line)

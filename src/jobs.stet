@@ -28,3 +28,10 @@ pub fn Job.successor(self, name: Str, goods: Goods) -> Job {
   trail = @trail + [Visit { name, code: @goods.code }]
   Job { line: @line, version: @version, goods, trail }
 }
+
+// All that a job's holder is shown of it. This stays the same wherever the job is routed.
+pub spec data Subject { line: LineKey, version: Int, goods: Goods, trail: List<Visit> }
+
+pub spec fn Job.subject(self) -> Subject {
+  Subject { line: @line, version: @version, goods: @goods, trail: @trail }
+}

@@ -2,6 +2,7 @@
 import server/saved_state
 import server/store
 import ./dispatch { Dispatch }
+import ./invariants
 import ./lines { Line }
 import ./refusal { Refusal }
 import ./values { invoice_of, InvoiceKey, LineKey }
@@ -41,6 +42,11 @@ pub State is saved_state.Stored {
     })
 
     tx.guard_rule("a review stays as it is until it's deleted", reviews_stay and lines_stay)
+
+    // Only a test may skip this, to break a rule on purpose.
+    if not tx.skips_proof {
+      proved require invariants.are_kept(before, after)
+    }
   }
 }
 

@@ -1,5 +1,6 @@
 // What a specialist or a supervisor does with a job.
 import ./conversation { Conversation }
+import ./invariants
 import ./invoices
 import ./jobs { Job }
 import ./lines { Answer, Line, Share }
@@ -9,6 +10,8 @@ import ./state { State }
 import ./values { Code, Goods, invoice_of, JobNumber, Remark }
 
 pub fn answer(edit state: State, sender: Person, number: JobNumber, text: Remark) {
+  claim if succeeds { invariants.are_kept(old state, state) }
+
   job = held_job(state, sender, number)
   edit line = line_of(edit state, job)
   line.answer(number, Answer { version: job.version, author: sender.name, text })
@@ -17,6 +20,8 @@ pub fn answer(edit state: State, sender: Person, number: JobNumber, text: Remark
 }
 
 pub fn ask(edit state: State, sender: Person, number: JobNumber, question: Remark) {
+  claim if succeeds { invariants.are_kept(old state, state) }
+
   (clerk, _, _) = held_job(state, sender, number).line
   var conversation = state.dispatch.conversation(number) else Conversation(clerk)
   conversation.ask(sender.name, question)
@@ -24,12 +29,16 @@ pub fn ask(edit state: State, sender: Person, number: JobNumber, question: Remar
 }
 
 pub fn recode(edit state: State, sender: Person, number: JobNumber, code: Code) {
+  claim if succeeds { invariants.are_kept(old state, state) }
+
   job = held_job(state, sender, number)
   pass_on(edit state, sender, number, [Goods { ..job.goods, code }])
 }
 
 // Ends a job, and starts one for each of `parts`.
 pub fn pass_on(edit state: State, sender: Person, number: JobNumber, parts: [Goods]) {
+  claim if succeeds { invariants.are_kept(old state, state) }
+
   job = held_job(state, sender, number)
   replies = state.dispatch.conversation(number)?.without_open_questions()
   state.dispatch.end(number)
