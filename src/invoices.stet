@@ -1,10 +1,11 @@
 // What a clerk does to an invoice.
+import ./dispatch { Dispatch }
 import ./invariants
 import ./jobs { Job }
 import ./lines { Line }
 import ./refusal { Refusal }
 import ./state { State }
-import ./values { Goods, invoice_of, InvoiceKey, LineKey }
+import ./values { Goods, invoice_of, InvoiceKey, JobNumber, LineKey }
 
 const max_invoices_per_clerk = 1_000
 const max_lines_per_invoice = 1_000
@@ -36,7 +37,7 @@ pub fn delete(edit state: State, key: InvoiceKey) {
 
   if not state.invoices.has(key) { fail Refusal.missing }
   for (line_key, line) in state.lines.all().under(key).to_list() {
-    end_jobs(edit state, line)
+    end_jobs(edit state.dispatch, line)
     state.lines.remove(line_key)
   }
 
@@ -60,7 +61,7 @@ pub fn amend_line(edit state: State, key: LineKey, goods: Goods) {
   var line = state.lines.get(key) else fail Refusal.missing
   if goods == line.goods { return }  // An amendment that's sent twice mustn't cost its answers.
 
-  end_jobs(edit state, line)
+  end_jobs(edit state.dispatch, line)
   job = state.dispatch.start(Job { line: key, version: line.version + 1, goods })
   line.amend(goods, job)
   state.lines.put(key, line)
@@ -71,7 +72,7 @@ pub fn remove_line(edit state: State, key: LineKey) {
 
   check_amendable(state, key)
   line = state.lines.get(key) else fail Refusal.missing
-  end_jobs(edit state, line)
+  end_jobs(edit state.dispatch, line)
   state.lines.remove(key)
   review_if_complete(edit state, invoice_of(key))
 }
@@ -80,8 +81,14 @@ fn check_amendable(state: State, key: LineKey) {
   if state.stage(invoice_of(key)) is :reviewed { fail Refusal.reviewed }
 }
 
-fn end_jobs(edit state: State, line: Line) {
+fn end_jobs(edit dispatch: Dispatch, line: Line) {
+  claim dispatch.last_number() == (old dispatch).last_number()
+  claim every number: JobNumber {
+    dispatch.subject(number)
+      == if line.awaits(number) { none } else { (old dispatch).subject(number) }
+  }
+
   for part in line.parts {
-    if part.answer is none { state.dispatch.end(part.job) }
+    if part.answer is none { dispatch.end(part.job) }
   }
 }

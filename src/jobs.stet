@@ -35,3 +35,7 @@ pub spec data Subject { line: LineKey, version: Int, goods: Goods, trail: List<V
 pub spec fn Job.subject(self) -> Subject {
   Subject { line: @line, version: @version, goods: @goods, trail: @trail }
 }
+
+pub spec fn Subject.passed_on(self, name: Str, goods: Goods) -> Subject {
+  Subject { ..self, goods, trail: @trail + [Visit { name, code: @goods.code }] }
+}

@@ -93,6 +93,15 @@ pub fn Line.divide(edit self, job: JobNumber, shares: [Share]) {
       and @parts == (old @parts)[..at] + added + (old @parts)[at + 1..]
   }
 
+  // Shares that have new jobs of their own leave each part with a job of its own.
+  spec are_new = every i, share in shares {
+    not (old self).awaits(share.job) and every j in 0..i { shares[j].job != share.job }
+  }
+
+  claim if succeeds and are_new and (old self).has_distinct_jobs() {
+    @has_distinct_jobs() and not @awaits(job)
+  }
+
   index = @find_unanswered(job)
   if @parts.size - 1 + shares.size > max_parts { fail Refusal.over_quota }
 
@@ -115,4 +124,17 @@ fn Line.find_unanswered(self, job: JobNumber) -> Int {
 // The position of the part that's waiting for this job's answer.
 pub spec fn Line.place_of(self, job: Int) -> Int? {
   @parts.find_where(part => part.job == job and part.answer is none)
+}
+
+pub spec fn Line.awaits(self, job: Int) -> Bool {
+  any part in @parts { part.job == job and part.answer is none }
+}
+
+// No two unanswered parts are waiting for the same job.
+pub spec fn Line.has_distinct_jobs(self) -> Bool {
+  every i, first in @parts {
+    every j, second in @parts {
+      if i != j and first.answer is none and second.answer is none { first.job != second.job }
+    }
+  }
 }

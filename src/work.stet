@@ -1,5 +1,6 @@
 // What a specialist or a supervisor does with a job.
 import ./conversation { Conversation }
+import ./dispatch { Dispatch }
 import ./invariants
 import ./invoices
 import ./jobs { Job }
@@ -13,8 +14,9 @@ pub fn answer(edit state: State, sender: Person, number: JobNumber, text: Remark
   claim if succeeds { invariants.are_kept(old state, state) }
 
   job = held_job(state, sender, number)
-  edit line = line_of(edit state, job)
+  var line = line_of(state, job)
   line.answer(number, Answer { version: job.version, author: sender.name, text })
+  state.lines.put(job.line, line)
   state.dispatch.end(number)
   invoices.review_if_complete(edit state, invoice_of(job.line))
 }
@@ -42,15 +44,74 @@ pub fn pass_on(edit state: State, sender: Person, number: JobNumber, parts: [Goo
   job = held_job(state, sender, number)
   replies = state.dispatch.conversation(number)?.without_open_questions()
   state.dispatch.end(number)
+  shares = start_successors(edit state.dispatch, job, sender.name, parts, replies)
+  var line = line_of(state, job)
+  spec undivided = line.parts
+  prove if invariants.is_valid(old state) {
+    every share in shares { not line.awaits(share.job) }
+  }
+
+  line.divide(number, shares)
+  prove every part in line.parts {
+    undivided.has(part)
+      or any share in shares { share.job == part.job and share.goods == part.goods }
+  }
+
+  prove if invariants.is_valid(old state) { line.has_distinct_jobs() and not line.awaits(number) }
+  prove if invariants.is_valid(old state) {
+    every part in line.parts {
+      if part.answer is none { invariants.has_job_for(state, job.line, line.version, part) }
+    }
+  }
+
+  state.lines.put(job.line, line)
+}
+
+fn start_successors(
+  edit dispatch: Dispatch,
+  job: Job,
+  name: Str,
+  parts: [Goods],
+  replies: Conversation?,
+) -> List<Share> {
+  spec last = (old dispatch).last_number()
+
+  claim if succeeds {
+    result.size == parts.size and dispatch.last_number() == last + parts.size
+  }
+
+  claim if succeeds {
+    every at, share in result { share.job == last + 1 + at and share.goods == parts[at] }
+  }
+
+  claim if succeeds {
+    every number: JobNumber {
+      if last < number <= last + parts.size {
+        dispatch.subject(number) == job.subject().passed_on(name, parts[number - last - 1])
+      } else {
+        dispatch.subject(number) == (old dispatch).subject(number)
+      }
+    }
+  }
 
   var shares = List<Share>()
-  for goods in parts {
-    successor = state.dispatch.start(job.successor(sender.name, goods))
-    if replies is some(conversation) { state.dispatch.set_conversation(successor, conversation) }
+  for done, goods in parts {
+    invariant shares.size == done and dispatch.last_number() == last + done
+    invariant every at, share in shares { share.job == last + 1 + at and share.goods == parts[at] }
+    invariant every number: JobNumber {
+      if last < number <= last + done {
+        dispatch.subject(number) == job.subject().passed_on(name, parts[number - last - 1])
+      } else {
+        dispatch.subject(number) == (old dispatch).subject(number)
+      }
+    }
+
+    successor = dispatch.start(job.successor(name, goods))
+    if replies is some(conversation) { dispatch.set_conversation(successor, conversation) }
     shares.push(Share { job: successor, goods })
   }
 
-  line_of(edit state, job).divide(number, shares)
+  shares
 }
 
 fn held_job(state: State, sender: Person, number: JobNumber) -> Job {
@@ -59,7 +120,6 @@ fn held_job(state: State, sender: Person, number: JobNumber) -> Job {
   state.dispatch.open_job(number)
 }
 
-fn line_of(edit state: State, job: Job) -> edit Line {
-  edit line = state.lines.get_to_edit(job.line) else panic("a line's jobs end with it")
-  line
+fn line_of(state: State, job: Job) -> Line {
+  state.lines.get(job.line) else panic("a line's jobs end with it")
 }
