@@ -5,11 +5,18 @@ import ./protocol { Command, Query }
 import ./reports
 import ./staff { Person }
 import ./state { State }
+import ./values { LineKey }
 import ./work
 
 // Returns the reply. If it fails, the caller has to discard `state`.
 pub fn run(edit state: State, sender: Person, command: Command) -> Text {
   claim if succeeds { invariants.are_kept(old state, state) }
+
+  // **Untouched lines.** A line that the command doesn't name stays exactly as it was.
+  claim every key: LineKey {
+    names_line(old state, sender, command, key)
+      or state.lines.row(key) == (old state).lines.row(key)
+  }
 
   name = sender.name
   match command {
@@ -38,4 +45,16 @@ pub fn look_up(state: State, sender: Person, query: Query) -> Text {
   }
 
   listing + "OK\n"
+}
+
+// A clerk can only name a line of their own, and anyone else the line of a job that they hold.
+spec fn names_line(state: State, sender: Person, command: Command, key: LineKey) -> Bool {
+  match command {
+    :add(invoice, line, _) | :amend(invoice, line, _) | :remove(invoice, line) =>
+      key == (sender.name, invoice, line)
+    :delete(invoice) => key.0 == sender.name and key.1 == invoice
+    :answer(job, _) | :recode(job, _) | :split(job, _) =>
+      work.holds(state, sender, job) and state.dispatch.subject(job)?.line == key
+    :open(_) | :reply(_, _) | :finish(_) | :add_claim(_) | :release(_) | :ask(_, _) => false
+  }
 }

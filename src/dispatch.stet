@@ -101,6 +101,12 @@ pub fn Dispatch.has_jobs_for(self, invoice: InvoiceKey) -> Bool {
 
 // Returns none if the job is waiting for a claim, or has ended.
 pub fn Dispatch.desk_of(self, number: JobNumber) -> Desk? {
+  claim match result {
+    some(:specialist(name)) => @holder(number) == name
+    some(:supervisor) => @holder(number) is none and @is_escalated(number)
+    none => @holder(number) is none and not @is_escalated(number)
+  }
+
   if @holders.get(number) is some(name) { return :specialist(name) }
   if @jobs.count_by(it => it.escalated, number) > 0 { :supervisor } else { none }
 }
@@ -214,6 +220,12 @@ fn Dispatch.claims_on(self, code: Code) -> List<Claim> {
 // What a job asks about, or none if it isn't open.
 pub spec fn Dispatch.subject(self, number: JobNumber) -> Subject? {
   if @jobs.row(number) is some(job) { job.subject() } else { none }
+}
+
+pub spec fn Dispatch.holder(self, number: JobNumber) -> Text? { @holders.row(number) }
+
+pub spec fn Dispatch.is_escalated(self, number: JobNumber) -> Bool {
+  @jobs.row(number)?.is_escalated == true
 }
 
 // The highest number that a job has ever had.

@@ -6,7 +6,12 @@ import ./state { State }
 import ./values { JobNumber, LineKey }
 
 pub spec fn are_kept(before: State, after: State) -> Bool {
-  keeps_numbers(before, after) and if is_valid(before) { is_valid(after) }
+  keeps_numbers(before, after)
+    and if is_valid(before) {
+      is_valid(after)
+        and (every key: LineKey { uses_current_answers(before, after, key) })
+        and every key: LineKey { keeps_answers(before, after, key) }
+    }
 }
 
 // ## What's true of every state
@@ -52,4 +57,27 @@ spec fn keeps_numbers(before: State, after: State) -> Bool {
       or now.subject(number) == was.subject(number)
       or was.last_number() < number <= now.last_number()
   }
+}
+
+// **Outdated answers.** Each answer on a line was either on that version already, or is to a job
+// that was open until now, and asked about just that line, version and goods.
+spec fn uses_current_answers(before: State, after: State, key: LineKey) -> Bool {
+  line = after.lines.row(key) else return true
+  every part in line.parts {
+    part.answer is none
+      or has_job_for(before, key, line.version, part)
+      or (before.lines.row(key) is some(was)
+        and was.version == line.version
+        and was.parts.has(part))
+  }
+}
+
+// **Kept answers.** A line gets a higher version when its goods change. Until then it keeps its
+// version, and every answer.
+spec fn keeps_answers(before: State, after: State, key: LineKey) -> Bool {
+  was = before.lines.row(key) else return true
+  line = after.lines.row(key) else return true
+  if line.goods != was.goods { return line.version > was.version }
+  line.version == was.version
+    and every part in was.parts { part.answer is none or line.parts.has(part) }
 }

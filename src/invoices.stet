@@ -34,9 +34,30 @@ pub fn review_if_complete(edit state: State, key: InvoiceKey) {
 
 pub fn delete(edit state: State, key: InvoiceKey) {
   claim if succeeds { invariants.are_kept(old state, state) }
+  claim every line: LineKey {
+    if succeeds and invoice_of(line) == key {
+      state.lines.row(line) is none
+    } else {
+      state.lines.row(line) == (old state).lines.row(line)
+    }
+  }
 
   if not state.invoices.has(key) { fail Refusal.missing }
-  for (line_key, line) in state.lines.all().under(key).to_list() {
+  rows = state.lines.all().under(key).to_list()
+  prove every row in rows { invoice_of(row.0) == key }
+  prove every other: LineKey {
+    if invoice_of(other) == key and state.lines.row(other) is not none {
+      any row in rows { row.0 == other }
+    }
+  }
+
+  for done, (line_key, line) in rows {
+    invariant every i in 0..done { state.lines.row(rows[i].0) is none }
+    invariant every other: LineKey {
+      state.lines.row(other) == (old state).lines.row(other)
+        or (invoice_of(other) == key and state.lines.row(other) is none)
+    }
+
     end_jobs(edit state.dispatch, line)
     state.lines.remove(line_key)
   }
@@ -46,6 +67,11 @@ pub fn delete(edit state: State, key: InvoiceKey) {
 
 pub fn add_line(edit state: State, key: LineKey, goods: Goods) {
   claim if succeeds { invariants.are_kept(old state, state) }
+  claim if succeeds {
+    (old state).lines.row(key) is none and state.lines.row(key)?.goods == goods
+  }
+
+  claim state.has_same_lines_but(old state, key)
 
   check_amendable(state, key)
   if state.lines.has(key) { fail Refusal.exists }
@@ -56,6 +82,9 @@ pub fn add_line(edit state: State, key: LineKey, goods: Goods) {
 
 pub fn amend_line(edit state: State, key: LineKey, goods: Goods) {
   claim if succeeds { invariants.are_kept(old state, state) }
+  claim if succeeds { state.lines.row(key)?.goods == goods }
+  claim if (old state).lines.row(key)?.goods == goods { identical(state, old state) }
+  claim state.has_same_lines_but(old state, key)
 
   check_amendable(state, key)
   var line = state.lines.get(key) else fail Refusal.missing
@@ -69,6 +98,8 @@ pub fn amend_line(edit state: State, key: LineKey, goods: Goods) {
 
 pub fn remove_line(edit state: State, key: LineKey) {
   claim if succeeds { invariants.are_kept(old state, state) }
+  claim if succeeds { state.lines.row(key) is none }
+  claim state.has_same_lines_but(old state, key)
 
   check_amendable(state, key)
   line = state.lines.get(key) else fail Refusal.missing

@@ -51,3 +51,7 @@ pub State is saved_state.Stored {
 }
 
 pub fn State.stage(self, key: InvoiceKey) -> Stage { @invoices.get(key) else fail Refusal.missing }
+
+pub spec fn State.has_same_lines_but(self, before: State, changed: LineKey?) -> Bool {
+  every key: LineKey { changed == key or @lines.row(key) == before.lines.row(key) }
+}

@@ -8,10 +8,21 @@ import ./lines { Answer, Line, Share }
 import ./refusal { Refusal }
 import ./staff { Person }
 import ./state { State }
-import ./values { Code, Goods, invoice_of, JobNumber, Remark }
+import ./values { Code, Goods, invoice_of, JobNumber, LineKey, Remark }
 
 pub fn answer(edit state: State, sender: Person, number: JobNumber, text: Remark) {
   claim if succeeds { invariants.are_kept(old state, state) }
+  claim stays_within_job(old state, state, sender, number)
+
+  // An answer is taken from whoever holds the job and nobody else, and is saved in their name.
+  claim if invariants.is_valid(old state) { succeeds == holds(old state, sender, number) }
+  claim if succeeds {
+    (old state).dispatch.subject(number) is some(asked)
+      and state.lines.row(asked.line) is some(saved)
+      and any part in saved.parts {
+        part.job == number and part.answer?.author == sender.name and part.answer?.text == text
+      }
+  }
 
   job = held_job(state, sender, number)
   var line = line_of(state, job)
@@ -32,6 +43,7 @@ pub fn ask(edit state: State, sender: Person, number: JobNumber, question: Remar
 
 pub fn recode(edit state: State, sender: Person, number: JobNumber, code: Code) {
   claim if succeeds { invariants.are_kept(old state, state) }
+  claim stays_within_job(old state, state, sender, number)
 
   job = held_job(state, sender, number)
   pass_on(edit state, sender, number, [Goods { ..job.goods, code }])
@@ -40,6 +52,7 @@ pub fn recode(edit state: State, sender: Person, number: JobNumber, code: Code) 
 // Ends a job, and starts one for each of `parts`.
 pub fn pass_on(edit state: State, sender: Person, number: JobNumber, parts: [Goods]) {
   claim if succeeds { invariants.are_kept(old state, state) }
+  claim stays_within_job(old state, state, sender, number)
 
   job = held_job(state, sender, number)
   replies = state.dispatch.conversation(number)?.without_open_questions()
@@ -115,6 +128,9 @@ fn start_successors(
 }
 
 fn held_job(state: State, sender: Person, number: JobNumber) -> Job {
+  claim succeeds == holds(state, sender, number)
+  claim if succeeds { state.dispatch.subject(number) == result.subject() }
+
   desk = state.dispatch.desk_of(number) else fail Refusal.stale
   if desk != sender.desk() { fail Refusal.stale }
   state.dispatch.open_job(number)
@@ -122,4 +138,26 @@ fn held_job(state: State, sender: Person, number: JobNumber) -> Job {
 
 fn line_of(state: State, job: Job) -> Line {
   state.lines.get(job.line) else panic("a line's jobs end with it")
+}
+
+// ## Terms for claims
+
+// Whether the job is open, and is on this person's desk.
+pub spec fn holds(state: State, person: Person, number: JobNumber) -> Bool {
+  state.dispatch.subject(number) is not none and match person.role {
+    :clerk => false
+    :specialist => state.dispatch.holder(number) == person.name
+    :supervisor => state.dispatch.holder(number) is none and state.dispatch.is_escalated(number)
+  }
+}
+
+// Only a job's holder changes a line, and only that job's. What the clerk entered never changes.
+spec fn stays_within_job(before: State, after: State, sender: Person, number: JobNumber) -> Bool {
+  every key: LineKey {
+    if holds(before, sender, number) and before.dispatch.subject(number)?.line == key {
+      after.lines.row(key)?.goods == before.lines.row(key)?.goods
+    } else {
+      after.lines.row(key) == before.lines.row(key)
+    }
+  }
 }
