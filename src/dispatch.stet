@@ -96,6 +96,13 @@ pub fn Dispatch.open_job(self, number: JobNumber) -> Job {
 }
 
 pub fn Dispatch.has_jobs_for(self, invoice: InvoiceKey) -> Bool {
+  claim result == @is_busy_with(invoice)
+
+  spec numbers = @jobs.rows_with(it => it.invoice, invoice).keys()
+  prove if numbers.size > 0 {
+    @subject(numbers[0]) is some(job) and invoice_of(job.line) == invoice
+  }
+
   @jobs.count_by(it => it.invoice, invoice) > 0
 }
 
@@ -226,6 +233,12 @@ pub spec fn Dispatch.holder(self, number: JobNumber) -> Text? { @holders.row(num
 
 pub spec fn Dispatch.is_escalated(self, number: JobNumber) -> Bool {
   @jobs.row(number)?.is_escalated == true
+}
+
+pub spec fn Dispatch.is_busy_with(self, invoice: InvoiceKey) -> Bool {
+  any number: JobNumber {
+    @subject(number) is some(job) and invoice_of(job.line) == invoice
+  }
 }
 
 // The highest number that a job has ever had.

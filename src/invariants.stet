@@ -3,26 +3,26 @@
 // small, and points to the command at fault.
 import ./lines { Part }
 import ./state { State }
-import ./values { JobNumber, LineKey }
+import ./values { invoice_of, InvoiceKey, JobNumber, LineKey }
 
 pub spec fn are_kept(before: State, after: State) -> Bool {
   keeps_numbers(before, after)
-    and if is_valid(before) {
-      is_valid(after)
-        and (every key: LineKey { uses_current_answers(before, after, key) })
-        and every key: LineKey { keeps_answers(before, after, key) }
-    }
+    and if is_valid(before) { is_valid(after) and is_fair_change(before, after) }
 }
 
 // ## What's true of every state
 
-// **Jobs and parts.** The open jobs and the unanswered parts match, one for one.
 pub spec fn is_valid(state: State) -> Bool {
-  (every number: JobNumber { has_its_part(state, number) })
-    and every key: LineKey { has_its_jobs(state, key) }
+  jobs_match_parts(state) and reviews_are_complete(state) and reviews_are_prompt(state)
 }
 
 pub proof fn new_state_is_valid() { claim is_valid(State {}) }
+
+// **Jobs and parts.** The open jobs and the unanswered parts match, one for one.
+spec fn jobs_match_parts(state: State) -> Bool {
+  (every number: JobNumber { has_its_part(state, number) })
+    and every key: LineKey { has_its_jobs(state, key) }
+}
 
 // An open job is awaited by a part of its line.
 spec fn has_its_part(state: State, number: JobNumber) -> Bool {
@@ -46,7 +46,30 @@ pub spec fn has_job_for(state: State, key: LineKey, version: Int, part: Part) ->
     and job.goods == part.goods
 }
 
+// **Reviews.** Every line belongs to an invoice, which isn't reviewed while an answer is missing.
+spec fn reviews_are_complete(state: State) -> Bool {
+  every key: LineKey {
+    if state.lines.row(key) is some(line) {
+      state.invoices.row(invoice_of(key)) is some(stage)
+        and (stage != :reviewed or every part in line.parts { part.answer is not none })
+    }
+  }
+}
+
+// A clerk who has asked for a review is only kept waiting by an open job.
+spec fn reviews_are_prompt(state: State) -> Bool {
+  every key: InvoiceKey {
+    if state.invoices.row(key) == :finished { state.dispatch.is_busy_with(key) }
+  }
+}
+
 // ## What's true of every change
+
+spec fn is_fair_change(before: State, after: State) -> Bool {
+  (every key: LineKey { uses_current_answers(before, after, key) })
+    and (every key: LineKey { keeps_answers(before, after, key) })
+    and keeps_reviews(before, after)
+}
 
 // **Job numbers.** A number means one thing forever. Each open job either asks about what it did
 // before, or has a number higher than any that had been given out.
@@ -80,4 +103,20 @@ spec fn keeps_answers(before: State, after: State, key: LineKey) -> Bool {
   if line.goods != was.goods { return line.version > was.version }
   line.version == was.version
     and every part in was.parts { part.answer is none or line.parts.has(part) }
+}
+
+// **Final reviews.** A reviewed invoice and its lines stay as they are until it's deleted.
+spec fn keeps_reviews(before: State, after: State) -> Bool {
+  (every key: InvoiceKey {
+    if is_kept_review(before, after, key) { after.invoices.row(key) == :reviewed }
+  })
+    and every key: LineKey {
+      if is_kept_review(before, after, invoice_of(key)) {
+        after.lines.row(key) == before.lines.row(key)
+      }
+    }
+}
+
+spec fn is_kept_review(before: State, after: State, key: InvoiceKey) -> Bool {
+  before.invoices.row(key) == :reviewed and after.invoices.row(key) is not none
 }

@@ -43,25 +43,7 @@ pub fn delete(edit state: State, key: InvoiceKey) {
   }
 
   if not state.invoices.has(key) { fail Refusal.missing }
-  rows = state.lines.all().under(key).to_list()
-  prove every row in rows { invoice_of(row.0) == key }
-  prove every other: LineKey {
-    if invoice_of(other) == key and state.lines.row(other) is not none {
-      any row in rows { row.0 == other }
-    }
-  }
-
-  for done, (line_key, line) in rows {
-    invariant every i in 0..done { state.lines.row(rows[i].0) is none }
-    invariant every other: LineKey {
-      state.lines.row(other) == (old state).lines.row(other)
-        or (invoice_of(other) == key and state.lines.row(other) is none)
-    }
-
-    end_jobs(edit state.dispatch, line)
-    state.lines.remove(line_key)
-  }
-
+  remove_lines(edit state, key)
   state.invoices.remove(key)
 }
 
@@ -110,6 +92,60 @@ pub fn remove_line(edit state: State, key: LineKey) {
 
 fn check_amendable(state: State, key: LineKey) {
   if state.stage(invoice_of(key)) is :reviewed { fail Refusal.reviewed }
+}
+
+// Removes all of an invoice's lines, and ends their jobs.
+fn remove_lines(edit state: State, invoice: InvoiceKey) {
+  spec before = old state
+
+  claim identical(state.invoices, before.invoices) and jobs_end_with_lines(before, state)
+  claim every key: LineKey {
+    if invoice_of(key) == invoice { state.lines.row(key) is none }
+  }
+
+  claim every key: LineKey {
+    invoice_of(key) == invoice or state.lines.row(key) == before.lines.row(key)
+  }
+
+  rows = state.lines.all().under(invoice).to_list()
+  prove every row in rows {
+    invoice_of(row.0) == invoice and before.lines.row(row.0) == row.1
+  }
+
+  prove every key: LineKey {
+    if invoice_of(key) == invoice and state.lines.row(key) is not none {
+      any row in rows { row.0 == key }
+    }
+  }
+
+  for done, (key, line) in rows {
+    invariant every i in 0..done { state.lines.row(rows[i].0) is none }
+    invariant every other: LineKey {
+      state.lines.row(other) == before.lines.row(other)
+        or (invoice_of(other) == invoice and state.lines.row(other) is none)
+    }
+
+    invariant jobs_end_with_lines(before, state)
+
+    end_jobs(edit state.dispatch, line)
+    state.lines.remove(key)
+  }
+}
+
+// No job has started, and those that have ended are just those whose lines have gone.
+spec fn jobs_end_with_lines(before: State, after: State) -> Bool {
+  (was, now) = (before.dispatch, after.dispatch)
+  now.last_number() == was.last_number()
+    and (every number: JobNumber {
+      now.subject(number) is none or now.subject(number) == was.subject(number)
+    })
+    and if invariants.is_valid(before) {
+      every number: JobNumber {
+        if was.subject(number) is some(job) {
+          (now.subject(number) is none) == (after.lines.row(job.line) is none)
+        }
+      }
+    }
 }
 
 fn end_jobs(edit dispatch: Dispatch, line: Line) {

@@ -77,6 +77,9 @@ pub fn pass_on(edit state: State, sender: Person, number: JobNumber, parts: [Goo
     }
   }
 
+  // A split has at least one part, so it doesn't leave a finished invoice with nothing to wait for.
+  prove shares.size > 0 and state.dispatch.subject(shares[0].job)?.line == job.line
+  prove state.dispatch.is_busy_with(invoice_of(job.line))
   state.lines.put(job.line, line)
 }
 
