@@ -73,6 +73,10 @@ pub fn Dispatch.start(edit self, take job: Job) -> JobNumber {
   }
 
   claim if succeeds { @has_same_jobs_but(old self, result) }
+  claim if succeeds { @moves_only(old self, result) }
+  claim if succeeds and not (old job).is_escalated {
+    @is_in_place(result) and @is_freshly_routed(result)
+  }
 
   if @jobs.size() >= max_open_jobs { fail Refusal.over_quota }
   number = (@counters.get("jobs") else 0) + 1
@@ -85,6 +89,7 @@ pub fn Dispatch.start(edit self, take job: Job) -> JobNumber {
 pub fn Dispatch.end(edit self, number: JobNumber) {
   claim @subject(number) is none and @has_same_jobs_but(old self, number)
   claim @last_number() == (old self).last_number()
+  claim @holder(number) is none and @moves_only(old self, number)
 
   @jobs.remove(number)
   @conversations.remove(number)
@@ -127,7 +132,10 @@ pub fn Dispatch.jobs_at(self, desk: Desk, limit: Size) -> List<JobNumber> {
 }
 
 fn Dispatch.route(edit self, number: JobNumber) {
-  claim @has_same_jobs(old self)
+  claim @has_same_jobs(old self) and @moves_only(old self, number)
+  claim if not (old self).is_escalated(number) {
+    @is_in_place(number) and @is_freshly_routed(number)
+  }
 
   job = @open_job(number)
   @holders.remove(number)
@@ -174,6 +182,18 @@ pub fn Dispatch.progress(self, number: JobNumber) -> Progress {
 
 pub fn Dispatch.add_claim(edit self, specialist: Str, prefix: Code) {
   claim @has_same_jobs(old self)
+  claim @keeps_routing(old self)
+
+  // A claim takes neither a prefix nor a job from anyone.
+  claim if succeeds { @claims.row(prefix) == specialist }
+  claim every other: Code {
+    @claims.row(other) == (old @claims).row(other)
+      or (other == prefix and (old @claims).row(other) is none)
+  }
+
+  claim every number: JobNumber {
+    if (old self).is_sent(number) { @has_stayed(old self, number) }
+  }
 
   if @claims.get(prefix) is some(owner) {
     if owner != specialist { fail Refusal.taken }
@@ -185,7 +205,26 @@ pub fn Dispatch.add_claim(edit self, specialist: Str, prefix: Code) {
   }
 
   @claims.insert(prefix, specialist)
-  for number in @jobs.all_by(it => it.code).with_prefix(prefix).keys() {
+  numbers = @jobs.all_by(it => it.code).with_prefix(prefix).keys()
+  spec unrouted = self
+  prove if (old self).is_routed() {
+    every number: JobNumber {
+      if @is_sent(number) { @is_in_place(number) }
+    }
+  }
+
+  prove if (old self).is_routed() { @is_routed_but(numbers) }
+  for done, number in numbers {
+    invariant @has_same_jobs(old self)
+    invariant if (old self).is_routed() { @only_reroutes(unrouted) }
+    invariant if (old self).is_routed() {
+      every i in 0..done { @is_in_place(numbers[i]) }
+    }
+
+    invariant every other: JobNumber {
+      if (old self).is_sent(other) { @has_stayed(old self, other) }
+    }
+
     if @desk_of(number) is none { @route(number) }
   }
 }
@@ -193,10 +232,25 @@ pub fn Dispatch.add_claim(edit self, specialist: Str, prefix: Code) {
 // The specialist keeps any job that another of their claims matches.
 pub fn Dispatch.release(edit self, specialist: Str, prefix: Code) {
   claim @has_same_jobs(old self)
+  claim @keeps_routing(old self)
+  claim succeeds == ((old @claims).row(prefix) == specialist)
+  claim every other: Code {
+    @claims.row(other) == if succeeds and other == prefix { none } else { (old @claims).row(other) }
+  }
 
   if @claims.get(prefix) != specialist { fail Refusal.missing }
   @claims.remove(prefix)
-  for number in @holders.all_with_key(it => it.specialist, specialist).keys() {
+  numbers = @holders.all_with_key(it => it.specialist, specialist).keys()
+  spec unrouted = self
+  prove if (old self).is_routed() { @is_routed_but(numbers) }
+  for done, number in numbers {
+    invariant @has_same_jobs(old self)
+    invariant every i in done..numbers.size { @has_stayed(unrouted, numbers[i]) }
+    invariant if (old self).is_routed() { @only_reroutes(unrouted) }
+    invariant if (old self).is_routed() {
+      every i in 0..done { @is_in_place(numbers[i]) }
+    }
+
     matches = @claims_on(@open_job(number).goods.code)
     if not matches.any(each => each.specialist == specialist) { @route(number) }
   }
@@ -204,18 +258,75 @@ pub fn Dispatch.release(edit self, specialist: Str, prefix: Code) {
 
 pub fn Dispatch.release_all(edit self, specialist: Str) {
   claim @has_same_jobs(old self)
+  claim @keeps_routing(old self)
 
-  for prefix in @claims.all_with_key(it => it.specialist, specialist).keys() {
-    @claims.remove(prefix)
+  // Nothing is left with someone who has gone.
+  claim every prefix: Code { @claims.row(prefix) != specialist }
+  claim if (old self).is_routed() {
+    every number: JobNumber { @holder(number) != specialist }
   }
 
-  for number in @holders.all_with_key(it => it.specialist, specialist).keys() { @route(number) }
+  remove_claims(edit @claims, specialist)
+  numbers = @holders.all_with_key(it => it.specialist, specialist).keys()
+  spec unrouted = self
+  prove if (old self).is_routed() { @is_routed_but(numbers) }
+  for done, number in numbers {
+    invariant @has_same_jobs(old self)
+    invariant every i in done..numbers.size { @has_stayed(unrouted, numbers[i]) }
+    invariant if (old self).is_routed() { @only_reroutes(unrouted) }
+    invariant if (old self).is_routed() {
+      every i in 0..done { @is_in_place(numbers[i]) }
+    }
+
+    @route(number)
+  }
+}
+
+fn remove_claims(edit claims: Claims, specialist: Str) {
+  claim every prefix: Code {
+    claims.row(prefix)
+      == if (old claims).row(prefix) == specialist { none } else { (old claims).row(prefix) }
+  }
+
+  prefixes = claims.all_with_key(it => it.specialist, specialist).keys()
+  prove every prefix in prefixes { claims.row(prefix) == specialist }
+  prove every prefix: Code {
+    if claims.row(prefix) == specialist { prefixes.has(prefix) }
+  }
+
+  for done, prefix in prefixes {
+    invariant every other: Code {
+      claims.row(other) == if prefixes[..done].has(other) { none } else { (old claims).row(other) }
+    }
+
+    claims.remove(prefix)
+  }
 }
 
 fn Dispatch.claims_on(self, code: Code) -> List<Claim> {
+  claim every each in result {
+    code.starts_with(each.prefix) and @claims.row(each.prefix) == each.specialist
+  }
+
+  claim every prefix: Code {
+    if code.starts_with(prefix) and @claims.row(prefix) is not none {
+      any each in result { each.prefix == prefix }
+    }
+  }
+
   var found = List<Claim>()
-  for size in 1..=code.size {
-    prefix = code.first_bytes(size)
+  for last in 0..code.size {
+    invariant every each in found {
+      code.starts_with(each.prefix) and @claims.row(each.prefix) == each.specialist
+    }
+
+    invariant every shorter: Code {
+      if code.starts_with(shorter) and shorter.size <= last and @claims.row(shorter) is not none {
+        any each in found { each.prefix == shorter }
+      }
+    }
+
+    prefix = code[..last + 1]
     if @claims.get(prefix) is some(specialist) { found.push(Claim { specialist, prefix }) }
   }
 
@@ -235,6 +346,10 @@ pub spec fn Dispatch.is_escalated(self, number: JobNumber) -> Bool {
   @jobs.row(number)?.is_escalated == true
 }
 
+spec fn Dispatch.is_sent(self, number: JobNumber) -> Bool {
+  @holder(number) is not none or @is_escalated(number)
+}
+
 pub spec fn Dispatch.is_busy_with(self, invoice: InvoiceKey) -> Bool {
   any number: JobNumber {
     @subject(number) is some(job) and invoice_of(job.line) == invoice
@@ -252,5 +367,87 @@ pub spec fn Dispatch.has_same_jobs(self, before: Dispatch) -> Bool {
 pub spec fn Dispatch.has_same_jobs_but(self, before: Dispatch, changed: JobNumber) -> Bool {
   every number: JobNumber {
     number == changed or @subject(number) == before.subject(number)
+  }
+}
+
+// ## The rules of routing
+
+// If every job was in its place, then each still is, and any that has moved was routed rightly.
+pub spec fn Dispatch.keeps_routing(self, before: Dispatch) -> Bool {
+  if before.is_routed() { @is_routed() and @has_moved_rightly(before) }
+}
+
+pub spec fn Dispatch.is_routed(self) -> Bool {
+  every number: JobNumber { @is_in_place(number) }
+}
+
+spec fn Dispatch.has_moved_rightly(self, before: Dispatch) -> Bool {
+  every number: JobNumber { @has_stayed(before, number) or @is_freshly_routed(number) }
+}
+
+// **Returns.** A specialist only holds a job that one of their claims matches, and that they
+// haven't passed on under its code. A job only waits if no claim matches it.
+spec fn Dispatch.is_in_place(self, number: JobNumber) -> Bool {
+  job = @subject(number) else return @holder(number) is none
+  code = job.goods.code
+  name = @holder(number) else return @is_escalated(number) or is_unclaimed(@claims, code)
+  not @is_escalated(number)
+    and has_match(@claims, name, code)
+    and not routing.has_seen(job.trail, name, code)
+}
+
+// **Matching.** A job is with its most specific match, or with the supervisors because that person
+// has passed it on under this code.
+spec fn Dispatch.is_freshly_routed(self, number: JobNumber) -> Bool {
+  job = @subject(number) else return true
+  code = job.goods.code
+  if @holder(number) is some(name) { return has_best_match(@claims, name, code) }
+  if @is_escalated(number) {
+    any visit in job.trail {
+      visit.code == code and has_best_match(@claims, visit.name, code)
+    }
+  } else {
+    is_unclaimed(@claims, code)
+  }
+}
+
+// The claims are as they were, and any job that has moved is now in its place.
+pub spec fn Dispatch.only_reroutes(self, before: Dispatch) -> Bool {
+  identical(@claims, before.claims) and every number: JobNumber {
+    @has_stayed(before, number) or (@is_in_place(number) and @is_freshly_routed(number))
+  }
+}
+
+spec fn Dispatch.is_routed_but(self, numbers: [JobNumber]) -> Bool {
+  every number: JobNumber { numbers.has(number) or @is_in_place(number) }
+}
+
+spec fn Dispatch.has_stayed(self, before: Dispatch, number: JobNumber) -> Bool {
+  @holder(number) == before.holder(number) and @jobs.row(number) == before.jobs.row(number)
+}
+
+spec fn Dispatch.moves_only(self, before: Dispatch, moved: JobNumber) -> Bool {
+  identical(@claims, before.claims)
+    and every number: JobNumber { number == moved or @has_stayed(before, number) }
+}
+
+// The specialist who has claimed each prefix.
+type Claims = store.Table<Text, Text, store.Unsaved, ClaimIndexes>
+
+spec fn is_unclaimed(claims: Claims, code: Code) -> Bool {
+  every prefix: Code {
+    if code.starts_with(prefix) { claims.row(prefix) is none }
+  }
+}
+
+spec fn has_match(claims: Claims, name: Text, code: Code) -> Bool {
+  any prefix: Code { code.starts_with(prefix) and claims.row(prefix) == name }
+}
+
+spec fn has_best_match(claims: Claims, name: Text, code: Code) -> Bool {
+  any best: Code {
+    code.starts_with(best) and claims.row(best) == name and every other: Code {
+      if code.starts_with(other) and other.size > best.size { claims.row(other) is none }
+    }
   }
 }

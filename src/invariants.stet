@@ -7,6 +7,7 @@ import ./values { invoice_of, InvoiceKey, JobNumber, LineKey }
 
 pub spec fn are_kept(before: State, after: State) -> Bool {
   keeps_numbers(before, after)
+    and after.dispatch.keeps_routing(before.dispatch)
     and if is_valid(before) { is_valid(after) and is_fair_change(before, after) }
 }
 
@@ -16,7 +17,7 @@ pub spec fn is_valid(state: State) -> Bool {
   jobs_match_parts(state) and reviews_are_complete(state) and reviews_are_prompt(state)
 }
 
-pub proof fn new_state_is_valid() { claim is_valid(State {}) }
+pub proof fn new_state_is_valid() { claim is_valid(State {}) and State {}.dispatch.is_routed() }
 
 // **Jobs and parts.** The open jobs and the unanswered parts match, one for one.
 spec fn jobs_match_parts(state: State) -> Bool {
@@ -65,7 +66,7 @@ spec fn reviews_are_prompt(state: State) -> Bool {
 
 // ## What's true of every change
 
-spec fn is_fair_change(before: State, after: State) -> Bool {
+pub spec fn is_fair_change(before: State, after: State) -> Bool {
   (every key: LineKey { uses_current_answers(before, after, key) })
     and (every key: LineKey { keeps_answers(before, after, key) })
     and keeps_reviews(before, after)

@@ -136,6 +136,7 @@ fn remove_lines(edit state: State, invoice: InvoiceKey) {
 spec fn jobs_end_with_lines(before: State, after: State) -> Bool {
   (was, now) = (before.dispatch, after.dispatch)
   now.last_number() == was.last_number()
+    and now.only_reroutes(was)
     and (every number: JobNumber {
       now.subject(number) is none or now.subject(number) == was.subject(number)
     })
@@ -149,6 +150,7 @@ spec fn jobs_end_with_lines(before: State, after: State) -> Bool {
 }
 
 fn end_jobs(edit dispatch: Dispatch, line: Line) {
+  claim dispatch.only_reroutes(old dispatch)
   claim dispatch.last_number() == (old dispatch).last_number()
   claim every number: JobNumber {
     dispatch.subject(number)
@@ -156,6 +158,8 @@ fn end_jobs(edit dispatch: Dispatch, line: Line) {
   }
 
   for part in line.parts {
+    invariant dispatch.only_reroutes(old dispatch)
+
     if part.answer is none { dispatch.end(part.job) }
   }
 }

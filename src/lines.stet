@@ -83,24 +83,7 @@ pub fn Line.divide(edit self, job: JobNumber, shares: [Share]) {
       and shares.sum(share => share.goods.value.units) == part.goods.value.units)
   claim @version == old @version and @goods == old @goods
   claim every part in old @parts { part.answer is none or @parts.has(part) }
-
-  // The shares take that part's place, in order and unanswered, and no other part changes.
-  spec added = shares.map(share => Part { job: share.job, goods: share.goods, answer: none })
-
-  claim if fails { @parts == old @parts }
-  claim if succeeds {
-    (old self).place_of(job) is some(at)
-      and @parts == (old @parts)[..at] + added + (old @parts)[at + 1..]
-  }
-
-  // Shares that have new jobs of their own leave each part with a job of its own.
-  spec are_new = every i, share in shares {
-    not (old self).awaits(share.job) and every j in 0..i { shares[j].job != share.job }
-  }
-
-  claim if succeeds and are_new and (old self).has_distinct_jobs() {
-    @has_distinct_jobs() and not @awaits(job)
-  }
+  claim if succeeds { @is_division_of(old self, job, shares) } else { @parts == old @parts }
 
   index = @find_unanswered(job)
   if @parts.size - 1 + shares.size > max_parts { fail Refusal.over_quota }
@@ -121,8 +104,19 @@ fn Line.find_unanswered(self, job: JobNumber) -> Int {
   @parts.find_where(part => part.job == job and part.answer is none) else fail Refusal.stale
 }
 
+// ## Terms for claims
+
+// The shares have taken the place of the job's part, in order and unanswered, and that's all.
+pub spec fn Line.is_division_of(self, was: Line, job: JobNumber, shares: [Share]) -> Bool {
+  at = was.place_of(job) else return false
+  added = shares.map(share => Part { job: share.job, goods: share.goods, answer: none })
+  @version == was.version
+    and @goods == was.goods
+    and @parts == was.parts[..at] + added + was.parts[at + 1..]
+}
+
 // The position of the part that's waiting for this job's answer.
-pub spec fn Line.place_of(self, job: Int) -> Int? {
+spec fn Line.place_of(self, job: Int) -> Int? {
   @parts.find_where(part => part.job == job and part.answer is none)
 }
 

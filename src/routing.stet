@@ -41,6 +41,6 @@ spec fn is_best_match(best: Claim, claims: [Claim], code: Code) -> Bool {
   }
 }
 
-spec fn has_seen(trail: [Visit], name: Str, code: Code) -> Bool {
+pub spec fn has_seen(trail: [Visit], name: Str, code: Code) -> Bool {
   any visit in trail { visit.name == name and visit.code == code }
 }

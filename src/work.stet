@@ -1,9 +1,11 @@
 // What a specialist or a supervisor does with a job.
+part proofs/work
+
 import ./conversation { Conversation }
 import ./dispatch { Dispatch }
 import ./invariants
 import ./invoices
-import ./jobs { Job }
+import ./jobs { Job, Subject }
 import ./lines { Answer, Line, Share }
 import ./refusal { Refusal }
 import ./staff { Person }
@@ -44,6 +46,10 @@ pub fn ask(edit state: State, sender: Person, number: JobNumber, question: Remar
 pub fn recode(edit state: State, sender: Person, number: JobNumber, code: Code) {
   claim if succeeds { invariants.are_kept(old state, state) }
   claim stays_within_job(old state, state, sender, number)
+  claim if succeeds {
+    (old state).dispatch.subject(number) is some(was)
+      and is_passed_on(old state, state, was, sender, [Goods { ..was.goods, code }])
+  }
 
   job = held_job(state, sender, number)
   pass_on(edit state, sender, number, [Goods { ..job.goods, code }])
@@ -53,34 +59,19 @@ pub fn recode(edit state: State, sender: Person, number: JobNumber, code: Code) 
 pub fn pass_on(edit state: State, sender: Person, number: JobNumber, parts: [Goods]) {
   claim if succeeds { invariants.are_kept(old state, state) }
   claim stays_within_job(old state, state, sender, number)
+  claim if succeeds {
+    (old state).dispatch.subject(number) is some(was)
+      and is_passed_on(old state, state, was, sender, parts)
+  }
 
   job = held_job(state, sender, number)
   replies = state.dispatch.conversation(number)?.without_open_questions()
   state.dispatch.end(number)
   shares = start_successors(edit state.dispatch, job, sender.name, parts, replies)
   var line = line_of(state, job)
-  spec undivided = line.parts
-  prove if invariants.is_valid(old state) {
-    every share in shares { not line.awaits(share.job) }
-  }
-
   line.divide(number, shares)
-  prove every part in line.parts {
-    undivided.has(part)
-      or any share in shares { share.job == part.job and share.goods == part.goods }
-  }
-
-  prove if invariants.is_valid(old state) { line.has_distinct_jobs() and not line.awaits(number) }
-  prove if invariants.is_valid(old state) {
-    every part in line.parts {
-      if part.answer is none { invariants.has_job_for(state, job.line, line.version, part) }
-    }
-  }
-
-  // A split has at least one part, so it doesn't leave a finished invoice with nothing to wait for.
-  prove shares.size > 0 and state.dispatch.subject(shares[0].job)?.line == job.line
-  prove state.dispatch.is_busy_with(invoice_of(job.line))
   state.lines.put(job.line, line)
+  proof division_is_fair(old state, state, number, shares)
 }
 
 fn start_successors(
@@ -92,6 +83,7 @@ fn start_successors(
 ) -> List<Share> {
   spec last = (old dispatch).last_number()
 
+  claim if succeeds { dispatch.only_reroutes(old dispatch) }
   claim if succeeds {
     result.size == parts.size and dispatch.last_number() == last + parts.size
   }
@@ -112,6 +104,7 @@ fn start_successors(
 
   var shares = List<Share>()
   for done, goods in parts {
+    invariant dispatch.only_reroutes(old dispatch)
     invariant shares.size == done and dispatch.last_number() == last + done
     invariant every at, share in shares { share.job == last + 1 + at and share.goods == parts[at] }
     invariant every number: JobNumber {
@@ -161,6 +154,22 @@ spec fn stays_within_job(before: State, after: State, sender: Person, number: Jo
       after.lines.row(key)?.goods == before.lines.row(key)?.goods
     } else {
       after.lines.row(key) == before.lines.row(key)
+    }
+  }
+}
+
+// Each part has a new job, which remembers all who had it before, and the sender too.
+spec fn is_passed_on(
+  before: State,
+  after: State,
+  job: Subject,
+  sender: Person,
+  parts: [Goods],
+) -> Bool {
+  last = before.dispatch.last_number()
+  after.dispatch.last_number() == last + parts.size and every number: JobNumber {
+    if last < number <= last + parts.size {
+      after.dispatch.subject(number) == job.passed_on(sender.name, parts[number - last - 1])
     }
   }
 }
