@@ -7,6 +7,7 @@ import server/scenarios {
 with scenarios
 
 const staff_file = """
+  # name role token
   cora 1 secret-token-of-cora
   carl 1 secret-token-of-carl
   ana 2 secret-token-of-ana
@@ -53,6 +54,34 @@ test "a token decides a person's name and role" {
     expect hello("b", "ana") == ["OK ana specialist"]
     expect hello("c", "sue") == ["OK sue supervisor"]
     expect send("b", "OPEN A") == ["ERR unknown_command"]
+  })
+}
+
+test "the relay won't start unless each name has exactly one of the three roles" {
+  entries = each(
+    "eve 0 secret-token-of-eve",
+    "eve 4 secret-token-of-eve",
+    "eve 1 secret-token-of-eve\neve 3 second-token-of-eve",
+    "eve 3 secret-token-of-eve\neve 0 second-token-of-eve",
+  )
+  scenarios.run(main, autostart: false, files: [("staff.txt", "{staff_file}\n{entries}\n")], () => {
+    relay = scenarios.start_command("--listen 127.0.0.1:8090 --staff staff.txt --data data")
+    expect relay.wait_for_exit(10s) == 2
+    expect relay.stderr().lines() == [`error: "eve" needs exactly one of the roles 1, 2 and 3`]
+    expect relay.stdout() == ""
+  })
+}
+
+test "a token is never logged or saved" {
+  with_server(() => {
+    since = checkpoint()
+    sign_in(["cora"])
+    run("cora", ["OPEN A"])
+    expect send("cora", "HELLO secret-token-of-cora") == ["ERR unknown_command"]
+    expect hello("stranger", "corra") == ["BYE denied"]
+    send_sigterm()
+    expect since.places_reached("secret-token") == []
+    expect scenarios.count_writes_containing("secret-token") == 0
   })
 }
 

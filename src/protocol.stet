@@ -31,6 +31,8 @@ pub fn parse_hello(line: [u8]) -> Text? {
 
 // Each role has its own commands, so this is also what keeps one role from doing another's work.
 pub fn parse(role: Role, line: [u8]) -> Request {
+  claim if succeeds { may_send(role, result) }
+
   var words = Words { rest: line.utf8() else fail Refusal.bad_text }
   request: Request = match (role, words.next()) {
     (:clerk, "LIST") => :query(:list)
@@ -53,6 +55,16 @@ pub fn parse(role: Role, line: [u8]) -> Request {
 
   if not words.rest.is_blank() { fail Refusal.bad_arguments }
   request
+}
+
+spec fn may_send(role: Role, request: Request) -> Bool {
+  :command(command) = request else return role is :clerk
+  match command {
+    :open(_) | :finish(_) | :delete(_) | :reply(_, _) => role is :clerk
+    :add(_, _, _) | :amend(_, _, _) | :remove(_, _) => role is :clerk
+    :add_claim(_) | :release(_) => role is :specialist
+    :answer(_, _) | :ask(_, _) | :recode(_, _) | :split(_, _) => role is not :clerk
+  }
 }
 
 // The part of a command that hasn't been read yet.

@@ -8,6 +8,34 @@ test "a description is the rest of the line" {
   expect parse(:clerk, " ADD  A 7 0901 2.5 0 café,  ground ") == :command(:add("A", 7, goods))
 }
 
+test "each role can send its own commands, and no others" {
+  clerks: List<Role> = [:clerk]
+  specialists: List<Role> = [:specialist]
+  holders: List<Role> = [:specialist, :supervisor]
+  for (line, roles) in [
+    ("LIST", clerks),
+    ("STATUS A", clerks),
+    ("OPEN A", clerks),
+    ("ADD A 1 64 1 1 x", clerks),
+    ("AMEND A 1 64 1 1 x", clerks),
+    ("REMOVE A 1", clerks),
+    ("REPLY 1.1 x", clerks),
+    ("FINISH A", clerks),
+    ("DELETE A", clerks),
+    ("CLAIM 64", specialists),
+    ("RELEASE 64", specialists),
+    ("ANSWER 1 x", holders),
+    ("ASK 1 x", holders),
+    ("RECODE 1 64", holders),
+    ("SPLIT 1 64 1 1 x | 29 1 1 y", holders),
+  ] {
+    for role in Role.all {
+      expect refusal_of(role, line)
+        == if roles.has(role) { none } else { some(Refusal.unknown_command) }
+    }
+  }
+}
+
 test "a clerk is told what's wrong with a command" {
   for (line, reason) in [
     ("", "bad_arguments"),
@@ -16,6 +44,7 @@ test "a clerk is told what's wrong with a command" {
     ("OPEN é", "bad_name"),
     ("REMOVE A 0", "bad_number"),
     ("REMOVE A 99999999999999999999", "bad_number"),
+    ("REPLY 1 Yes", "bad_number"),
     ("ADD A 1 64.03 1 1 x", "bad_code"),
     ("ADD A 1 64 0 1 x", "bad_quantity"),
     ("ADD A 1 64 1.0005 1 x", "bad_quantity"),
@@ -29,6 +58,16 @@ test "a clerk is told what's wrong with a command" {
   ] {
     expect refusal_of(:clerk, line)?.name == reason
   }
+}
+
+test "a name, a code and a text can be as long as README.md says, and no longer" {
+  (start, end, limit, reason) = each(
+    ("OPEN ", "", 64, "bad_name"),
+    ("ADD A 1 ", " 1 1 x", 16, "bad_code"),
+    ("REPLY 1.1 ", "", 500, "bad_text"),
+  )
+  expect refusal_of(:clerk, "{start}{"7".repeat(limit)}{end}") is none
+  expect refusal_of(:clerk, "{start}{"7".repeat(limit + 1)}{end}")?.name == reason
 }
 
 test "no arguments make the parser panic" (role: Role, arguments: List<u8>) {
