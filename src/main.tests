@@ -1,8 +1,10 @@
 // These tests run the real main on a simulated network, disk and clock.
+import random
 import tasks
 import server/scenarios {
-  checkpoint, close, power_loss, send_sigterm, set_disk_fault, start, wait, write_bytes,
+  checkpoint, close, kill, power_loss, send_sigterm, set_disk_fault, start, wait, write_bytes,
 }
+import ./model { clerks, everyone, Event, Model }
 
 with scenarios
 
@@ -12,6 +14,7 @@ const staff_file = """
   carl 1 secret-token-of-carl
   ana 2 secret-token-of-ana
   ben 2 secret-token-of-ben
+  cy 2 secret-token-of-cy
   sue 3 secret-token-of-sue
   sam 3 secret-token-of-sam
   """
@@ -278,5 +281,110 @@ test "whatever fails, an answer and its review are saved together, and kept if c
     notices = hello("cora-2", "cora")[1..]
     is_pending = send("cora-2", "STATUS A").any(line => line.starts_with("PENDING 1 "))
     if is_pending { expect notices == [] and not reply.has("OK") } else { expect notices == review }
+  })
+}
+
+// ## Restarts
+
+type Outage = shutdown | crash | power_cut
+
+// Starts the relay again, and lets go of the connections that it had.
+fn restart(outage: Outage, connections: [Text]) {
+  match outage {
+    :shutdown => send_sigterm()
+    :crash => kill()
+    :power_cut => power_loss()
+  }
+
+  for connection in connections { close(connection) }
+  start([])
+}
+
+test "a return is noticed after a restart" {
+  outage = each(Outage.all)
+  with_one_job(() => {
+    run("ana", [each("RECODE 1 3405", "SPLIT 1 3405 2 10 polish | 2905 8 90 glycol")])
+    restart(outage, ["cora", "ana"])
+
+    sign_in(["cora", "ana", "ben", "sue"])
+    run("ana", ["CLAIM 64"])
+    run("ben", ["CLAIM 34", "RECODE 2 6403"])
+    expect receive("ana") == []
+    visits = receive("sue").filter(line => line.starts_with("VIA "))
+    expect visits.map(line => line.last_bytes(8)) == ["ana 6403", "ben 3405"]
+  })
+}
+
+test "after a restart, a split keeps its answers, and the supervisors keep their job" {
+  outage = each(Outage.all)
+  with_one_job(() => {
+    run("ana", ["SPLIT 1 6403 7.5 89.99 shoes | 6406 2.5 10.01 laces", "ANSWER 3 cotton"])
+    restart(outage, ["cora", "ana"])
+
+    sign_in(["cora", "ben"])
+    expect send("ben", "CLAIM 6403") == ["OK"]
+    expect hello("sue", "sue")[1..] == ["JOB 2 cora A 1 v1 6403 7.5 89.99 shoes", "VIA 2 ana 6403"]
+    run("sue", ["ANSWER 2 leather"])
+    expect receive("cora") == [
+      "REVIEW A",
+      "LINE 1 v1 6403 10 100.00 shoes",
+      "PART 6403 7.5 89.99 shoes",
+      "ANSWER sue leather",
+      "PART 6406 2.5 10.01 laces",
+      "ANSWER ana cotton",
+      "END A",
+    ]
+  })
+}
+
+test "a job's number isn't used again after a restart, even if no job was left" {
+  outage = each(Outage.all)
+  with_one_job(() => {
+    run("cora", ["DELETE A"])
+    restart(outage, ["cora", "ana"])
+
+    sign_in(["cora", "ana"])
+    run("cora", ["OPEN A", "ADD A 1 6403 10 100 shoes"])
+    expect send("ana", "CLAIM 64") == ["OK", "JOB 2 cora A 1 v1 6403 10 100.00 shoes"]
+    expect send("ana", "ANSWER 1 fine") == ["ERR stale"]
+  })
+}
+
+// Has the relay go through an event that the model has been through.
+fn play(edit model: Model, event: Event) {
+  match event {
+    :send(step) => {
+      lines = send(step.sender, step.command)
+      expect lines[0] == step.reply
+      model.expect_notices(step.sender, lines[1..])
+    }
+    :hang_up(name) => {
+      close(name)
+      wait(1s)
+      model.expect_notices(name, hello(name, name)[1..])
+    }
+  }
+
+  for name in everyone { model.expect_notices(name, receive(name)) }
+}
+
+test "the whole relay agrees with the model, through each kind of restart" (seed: u64) {
+  set_time_limit(120s)
+  with_server(() => {
+    var rng = random.new(seed), model = Model()
+    sign_in(everyone.map(name => name[..]))
+    for outage in [Outage.shutdown, :crash, :power_cut, :shutdown] {
+      for _ in 0..40 {
+        event = model.next_event(edit rng)
+        play(edit model, event)
+      }
+
+      restart(outage, everyone)
+      model.restart()
+      for name in everyone { model.expect_notices(name, hello(name, name)[1..]) }
+      for step in clerks.flat_map(clerk => model.queries(clerk)) {
+        expect send(step.sender, step.command).join("\n") == step.reply
+      }
+    }
   })
 }

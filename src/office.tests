@@ -30,6 +30,11 @@ pub fn Office.run(edit self, name: Str, lines: [Str]) {
   for line in lines { expect @send(name, line).first_bytes(2) == "OK" }
 }
 
+pub fn Office.hang_up(edit self, name: Str) {
+  @state.dispatch.release_all(name)
+  _ = @feeds.swap_remove(name)
+}
+
 fn respond(edit state: State, sender: Person, line: Str) -> Text {
   match protocol.parse(sender.role, line) {
     :query(query) => commands.look_up(state, sender, query)
