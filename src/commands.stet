@@ -5,7 +5,7 @@ import ./protocol { Command, Query }
 import ./reports
 import ./staff { Person }
 import ./state { State }
-import ./values { LineKey }
+import ./values { InvoiceKey, LineKey }
 import ./work
 
 // Returns the reply. If it fails, the caller has to discard `state`.
@@ -16,6 +16,15 @@ pub fn run(edit state: State, sender: Person, command: Command) -> Text {
   claim every key: LineKey {
     names_line(old state, sender, command, key)
       or state.lines.row(key) == (old state).lines.row(key)
+  }
+
+  // **Ownership.** All that a command can do to someone else's invoice is complete its review.
+  claim every key: InvoiceKey {
+    key.0 == sender.name
+      or state.invoices.row(key) == (old state).invoices.row(key)
+      or (command is :answer(_, _)
+        and (old state).invoices.row(key) == :finished
+        and state.invoices.row(key) == :reviewed)
   }
 
   name = sender.name

@@ -35,6 +35,31 @@ test "a clerk can't see or change another's invoice" {
   expect office.send("carl", "LIST") == "OK"
 }
 
+// Cora has invoice A, with a question about job 1, and B, which is reviewed.
+fn with_secrets() -> Office {
+  var office = Office()
+  office.run("cora", ["OPEN A", "ADD A 1 64 1 1 x", "OPEN B", "ADD B 1 64 1 1 x", "FINISH B"])
+  office.run("ana", ["CLAIM 64", "ASK 1 Leather?", "ANSWER 2 fine"])
+  office
+}
+
+const probes: List<Text> = [
+  "LIST", "STATUS #", "OPEN #", "ADD # 1 64 1 1 x", "AMEND # 1 64 2 2 x", "REMOVE # 1", "FINISH #",
+  "DELETE #", "REPLY 1.1 Yes", "REPLY 2.1 Yes",
+]
+
+// Both offices have used the same job numbers, since those are shared by all clerks.
+test "nothing that a clerk is sent depends on another's invoices" {
+  var full = with_secrets(), empty = with_secrets()
+  empty.run("cora", ["DELETE A", "DELETE B"])
+  invoice = each("A", "B")
+  for _ in 0..3 {
+    line = each(probes).replace("#", invoice)
+    expect full.send("carl", line) == empty.send("carl", line)
+    expect full.notices("carl") == empty.notices("carl")
+  }
+}
+
 test "deleting an invoice takes its lines, and no others" {
   var office = Office()
   office.run("cora", ["OPEN A", "ADD A 1 64 1 1 x", "OPEN AB", "ADD AB 1 64 1 1 x"])
@@ -54,4 +79,6 @@ test "a clerk has room for 1,000 invoices, of 1,000 lines" {
   expect open(edit state, ("cora", "more")) fails :over_quota
   expect add_line(edit state, ("cora", "1", 1_001), goods) fails :over_quota
   open(edit state, ("carl", "more"))
+  open(edit state, ("carl", "1"))
+  add_line(edit state, ("carl", "1", 1_001), goods)
 }
