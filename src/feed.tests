@@ -26,3 +26,17 @@ test "a specialist is shown 1,000 jobs at a time" {
   office.run("cora", ["DELETE B"])
   expect office.notices("ana") == ["GONE 1", "JOB 1001 cora A 1000 v1 64 1 1.00 {"x".repeat(100)}"]
 }
+
+test "a clerk is shown 1,000 questions at a time" {
+  var office = Office()
+  office.run("cora", ["OPEN A"])
+  office.run("ana", ["CLAIM 64"])
+  for job in 1..=51 {
+    office.run("cora", ["ADD A {job} 64 1 1 x"])
+    for _ in 0..20 { office.run("ana", ["ASK {job} Why?"]) }
+  }
+
+  expect office.notices("cora").size == 1_000
+  office.run("cora", ["REPLY 1.1 Because"])
+  expect office.notices("cora") == ["GONE 1.1", "QUESTION 51.1 A 51 64 ana Why?"]
+}

@@ -233,6 +233,42 @@ test "when an amendment races the last answer, exactly one of them counts" {
   })
 }
 
+test "when an amendment races a split, only the new version is left to answer" {
+  with_one_job(() => {
+    (amended, split) = simulate(
+      only: [],
+      () => tasks.all(
+        () => send("cora", "AMEND A 1 6403 12 120 shoes"),
+        () => send("ana", "SPLIT 1 6402 8 90 sandals | 6406 2 10 laces"),
+      ),
+    )
+    expect amended == ["OK"]
+    expect split.has("OK") != split.has("ERR stale")
+    job = if split.has("OK") { 4 } else { 2 }
+    expect send("cora", "STATUS A")[2..]
+      == ["PART 6403 12 120.00 shoes", "PENDING {job} specialist ana", "OK"]
+    for earlier in 1..job { expect send("ana", "ANSWER {earlier} fine") == ["ERR stale"] }
+  })
+}
+
+test "a claim that races a second sign-in doesn't outlive both connections" {
+  with_server(() => {
+    sign_in(["ana", "ben"])
+    _ = simulate(
+      only: [],
+      () => tasks.all(
+        () => send("ana", "CLAIM 64"),
+        () => {
+          expect hello("laptop", "ana") == ["OK ana specialist"]
+          close("laptop")
+        },
+      ),
+    )
+    wait(1s)
+    expect send("ben", "CLAIM 64") == ["OK"]
+  })
+}
+
 test "of two supervisors who answer at once, one is in the review" {
   with_one_job(() => {
     run("ana", ["RECODE 1 6403"])
@@ -281,6 +317,35 @@ test "whatever fails, an answer and its review are saved together, and kept if c
     notices = hello("cora-2", "cora")[1..]
     is_pending = send("cora-2", "STATUS A").any(line => line.starts_with("PENDING 1 "))
     if is_pending { expect notices == [] and not reply.has("OK") } else { expect notices == review }
+  })
+}
+
+test "whatever fails, a split or an amendment is saved whole or not at all, and kept if confirmed" {
+  (name, command, changed) = each(
+    (
+      "ana",
+      "SPLIT 1 3405 2 10 polish | 3401 8 90 soap",
+      "LINE 1 v1 6403 10 100.00 shoes;PART 3405 2 10.00 polish;PART 3401 8 90.00 soap",
+    ),
+    (
+      "cora",
+      "AMEND A 1 3405 2 10 polish",
+      "LINE 1 v2 3405 2 10.00 polish;PART 3405 2 10.00 polish",
+    ),
+  )
+  with_one_job(() => {
+    reply = simulate(() => send(name, command))
+    wait(1m)
+    _ = hello("cora-2", "cora")
+    status = send("cora-2", "STATUS A")
+    saved = status.filter(line => line.cut(' ').0 is "LINE" | "PART")
+    is_saved = saved.join(";") == changed
+    if not is_saved { expect saved == review[1..3] and not reply.has("OK") }
+
+    // The jobs were saved with the line: there's one for each new part, or none.
+    _ = hello("ben", "ben")
+    jobs = send("ben", "CLAIM 34").count(line => line.starts_with("JOB "))
+    expect jobs == if is_saved { saved.size - 1 } else { 0 }
   })
 }
 
