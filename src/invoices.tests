@@ -48,16 +48,23 @@ const probes: List<Text> = [
   "DELETE #", "REPLY 1.1 Yes", "REPLY 2.1 Yes",
 ]
 
+// Expects that no sequence of that many probes lets Carl tell the two offices apart.
+fn expect_alike(first: Office, second: Office, invoice: Str, steps: Int) {
+  for probe in probes {
+    var one = copy first, other = copy second
+    line = probe.replace("#", invoice)
+    expect one.send("carl", line) == other.send("carl", line)
+    expect one.notices("carl") == other.notices("carl")
+    if steps > 1 { expect_alike(one, other, invoice, steps - 1) }
+  }
+}
+
 // Both offices have used the same job numbers, since those are shared by all clerks.
 test "nothing that a clerk is sent depends on another's invoices" {
-  var full = with_secrets(), empty = with_secrets()
+  full = with_secrets()
+  var empty = with_secrets()
   empty.run("cora", ["DELETE A", "DELETE B"])
-  invoice = each("A", "B")
-  for _ in 0..3 {
-    line = each(probes).replace("#", invoice)
-    expect full.send("carl", line) == empty.send("carl", line)
-    expect full.notices("carl") == empty.notices("carl")
-  }
+  expect_alike(full, empty, each("A", "B"), 3)
 }
 
 test "deleting an invoice takes its lines, and no others" {
