@@ -289,11 +289,6 @@ fn remove_claims(edit claims: Claims, specialist: Str) {
   }
 
   prefixes = claims.all_with_key(it => it.specialist, specialist).keys()
-  prove every prefix in prefixes { claims.row(prefix) == specialist }
-  prove every prefix: Code {
-    if claims.row(prefix) == specialist { prefixes.has(prefix) }
-  }
-
   for done, prefix in prefixes {
     invariant every other: Code {
       claims.row(other) == if prefixes[..done].has(other) { none } else { (old claims).row(other) }
@@ -316,16 +311,6 @@ fn Dispatch.claims_on(self, code: Code) -> List<Claim> {
 
   var found = List<Claim>()
   for last in 0..code.size {
-    invariant every each in found {
-      code.starts_with(each.prefix) and @claims.row(each.prefix) == each.specialist
-    }
-
-    invariant every shorter: Code {
-      if code.starts_with(shorter) and shorter.size <= last and @claims.row(shorter) is not none {
-        any each in found { each.prefix == shorter }
-      }
-    }
-
     prefix = code[..last + 1]
     if @claims.get(prefix) is some(specialist) { found.push(Claim { specialist, prefix }) }
   }

@@ -76,6 +76,9 @@ pub fn amend_line(edit state: State, key: LineKey, goods: Goods) {
   job = state.dispatch.start(Job { line: key, version: line.version + 1, goods })
   line.amend(goods, job)
   state.lines.put(key, line)
+
+  // The proof is quicker and steadier in two halves.
+  prove if invariants.is_valid(old state) { invariants.is_valid(state) }
 }
 
 pub fn remove_line(edit state: State, key: LineKey) {

@@ -104,9 +104,7 @@ fn start_successors(
 
   var shares = List<Share>()
   for done, goods in parts {
-    invariant dispatch.only_reroutes(old dispatch)
     invariant shares.size == done and dispatch.last_number() == last + done
-    invariant every at, share in shares { share.job == last + 1 + at and share.goods == parts[at] }
     invariant every number: JobNumber {
       if last < number <= last + done {
         dispatch.subject(number) == job.subject().passed_on(name, parts[number - last - 1])

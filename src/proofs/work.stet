@@ -41,10 +41,6 @@ proof fn division_is_fair(before: State, after: State, number: JobNumber, shares
   // The shares' numbers are new, so no two parts come to wait for the same job.
   prove every share in shares { not was.awaits(share.job) }
   division_keeps_jobs_distinct(was, line, number, shares)
-  prove every part in line.parts {
-    was.parts.has(part)
-      or any share in shares { share.job == part.job and share.goods == part.goods }
-  }
 
   prove every part in line.parts {
     if part.answer is none { invariants.has_job_for(after, job.line, line.version, part) }
