@@ -355,6 +355,11 @@ pub spec fn Dispatch.has_same_jobs_but(self, before: Dispatch, changed: JobNumbe
   }
 }
 
+// What a restart leaves.
+pub spec fn Dispatch.saved_part(self) -> Dispatch {
+  Dispatch { jobs: @jobs, conversations: @conversations, counters: @counters }
+}
+
 // ## The rules of routing
 
 // If every job was in its place, then each still is, and any that has moved was routed rightly.

@@ -19,6 +19,15 @@ pub spec fn is_valid(state: State) -> Bool {
 
 pub proof fn new_state_is_valid() { claim is_valid(State {}) and State {}.dispatch.is_routed() }
 
+pub proof fn restarted_state_is_valid(state: State) {
+  require is_valid(state)
+
+  spec dispatch = state.dispatch.saved_part()
+
+  claim is_valid(State { invoices: state.invoices, lines: state.lines, dispatch })
+  claim dispatch.is_routed()
+}
+
 // **Jobs and parts.** The open jobs and the unanswered parts match, one for one.
 spec fn jobs_match_parts(state: State) -> Bool {
   (every number: JobNumber { has_its_part(state, number) })
