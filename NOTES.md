@@ -3,6 +3,7 @@
 ## Open questions about the spec
 - **Does an amended line "return" to its specialist?** Taken as no. An amendment makes a new version with no history, or every corrected quantity would go to a supervisor.
 - **Does a part of a split "return" if it keeps the line's code?** Taken as yes, since a split is "for others to handle". If it would go back to the specialist who split it, it goes to a supervisor.
+- **Does one part of a split "return" to someone who passed on a different part under that code?** Taken as no, since they haven't seen those goods. Each part has its own history from the split on.
 - **What if no connected specialist matches a line?** It waits for one. It doesn't go to a supervisor.
 - **Does a more specific claim take work that's already been sent?** Taken as no, since its holder may be halfway through. The holder can hand it over by recoding it to the same code.
 - **Can two specialists claim the same prefix?** Taken as no, so that there's always one most specific match.
@@ -15,9 +16,11 @@
 5. A line that I passed on never comes back to me under the code that I had it under. It goes to a supervisor.
 6. I get one review, only when every part of every line is answered, and it never changes afterward.
 7. Nothing that the relay has confirmed about an invoice is lost when someone hangs up or the relay restarts.
+8. Each unanswered part has exactly one open job, which shows its line, version and goods. No job's number is used twice.
+9. Another clerk can't see or change my invoices, and nobody can use another role's commands.
 
 ## Other rules that a user would notice
-- Each clerk has their own invoices, and can't see or change another's.
+- All clerks share one run of job numbers and one limit on open jobs, so a clerk can tell how busy the others are.
 - An amendment that changes nothing keeps the line's version and answers, so it's safe to send twice.
 - A line that's removed and added again is back at version 1, under a new job number.
 - An invoice that's finished with no lines gets an empty review.

@@ -128,6 +128,14 @@ test "a line may come back under another code" {
   expect office.pending()[0] == "4 specialist ana"
 }
 
+test "one part of a split doesn't return to someone who passed on another" {
+  var office = shoes_and_glycol()
+  office.run("ana", ["SPLIT 1 3405 2 10 polish | 6402 8 90 wax"])
+  office.run("ben", ["RECODE 3 2905"])
+  office.run("ana", ["RECODE 4 3405"])
+  expect office.pending()[1] == "6 specialist ben"
+}
+
 test "a part that would return to its splitter goes to a supervisor, who can pass it on" {
   var office = shoes_and_glycol()
   office.run("ana", ["SPLIT 1 6403 8 90 shoes | 3405 2 10 polish"])
