@@ -5,12 +5,13 @@ import ./protocol { Command, Query }
 import ./reports
 import ./staff { Person }
 import ./state { State }
-import ./values { InvoiceKey, LineKey }
+import ./values { Goods, InvoiceKey, LineKey }
 import ./work
 
 // Returns the reply. If it fails, the caller has to discard `state`.
 pub fn run(edit state: State, sender: Person, command: Command) -> Text {
   claim if succeeds { invariants.are_kept(old state, state) }
+  claim if succeeds { is_carried_out(old state, state, sender, command) }
 
   // **Untouched lines.** A line that the command doesn't name stays exactly as it was.
   claim every key: LineKey {
@@ -65,5 +66,24 @@ spec fn names_line(state: State, sender: Person, command: Command, key: LineKey)
     :answer(job, _) | :recode(job, _) | :split(job, _) =>
       work.holds(state, sender, job) and state.dispatch.subject(job)?.line == key
     :open(_) | :reply(_, _) | :finish(_) | :add_claim(_) | :release(_) | :ask(_, _) => false
+  }
+}
+
+// What an accepted command has done to an invoice. The other commands don't change one.
+spec fn is_carried_out(before: State, after: State, sender: Person, command: Command) -> Bool {
+  name = sender.name
+  match command {
+    :open(invoice) => after.invoices.row((name, invoice)) == :open
+    :add(invoice, line, goods) | :amend(invoice, line, goods) =>
+      after.lines.row((name, invoice, line))?.goods == goods
+    :remove(invoice, line) => after.lines.row((name, invoice, line)) is none
+    :finish(invoice) => after.invoices.row((name, invoice)) is some(:finished | :reviewed)
+    :delete(invoice) => after.invoices.row((name, invoice)) is none
+    :answer(job, text) => work.is_answered(before, after, sender, job, text)
+    :recode(job, code) => before.dispatch.subject(job) is some(was)
+      and work.is_passed_on(before, after, was, sender, [Goods { ..was.goods, code }])
+    :split(job, parts) => before.dispatch.subject(job) is some(was)
+      and work.is_passed_on(before, after, was, sender, parts)
+    :reply(_, _) | :add_claim(_) | :release(_) | :ask(_, _) => true
   }
 }

@@ -18,13 +18,7 @@ pub fn answer(edit state: State, sender: Person, number: JobNumber, text: Remark
 
   // An answer is taken from whoever holds the job and nobody else, and is saved in their name.
   claim if invariants.is_valid(old state) { succeeds == holds(old state, sender, number) }
-  claim if succeeds {
-    (old state).dispatch.subject(number) is some(asked)
-      and state.lines.row(asked.line) is some(saved)
-      and any part in saved.parts {
-        part.job == number and part.answer?.author == sender.name and part.answer?.text == text
-      }
-  }
+  claim if succeeds { is_answered(old state, state, sender, number, text) }
 
   job = held_job(state, sender, number)
   var line = line_of(state, job)
@@ -156,8 +150,22 @@ spec fn stays_within_job(before: State, after: State, sender: Person, number: Jo
   }
 }
 
+pub spec fn is_answered(
+  before: State,
+  after: State,
+  sender: Person,
+  number: JobNumber,
+  text: Remark,
+) -> Bool {
+  job = before.dispatch.subject(number) else return false
+  line = after.lines.row(job.line) else return false
+  any part in line.parts {
+    part.job == number and part.answer?.author == sender.name and part.answer?.text == text
+  }
+}
+
 // Each part has a new job, which remembers all who had it before, and the sender too.
-spec fn is_passed_on(
+pub spec fn is_passed_on(
   before: State,
   after: State,
   job: Subject,
