@@ -60,6 +60,10 @@ test "a clerk is told what's wrong with a command" {
   }
 }
 
+test "a value with a point between its thousands is refused" {
+  expect refusal_of(:clerk, "ADD A 1 6403 120 25.000 shoes") == :bad_value
+}
+
 test "a name, a code and a text can be as long as README.md says, and no longer" {
   (start, end, limit, reason) = each(
     ("OPEN ", "", 64, "bad_name"),
