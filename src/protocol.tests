@@ -64,6 +64,43 @@ test "a value with a point between its thousands is refused" {
   expect refusal_of(:clerk, "ADD A 1 6403 120 25.000 shoes") == :bad_value
 }
 
+// Returns the number of hundredths or thousandths in digits that have at most one point among them.
+fn plain_units(word: Str, places: Int) -> Int? {
+  var units: Int? = none, decimals: Int? = none
+  for byte in word.bytes {
+    if byte == '.' and decimals is none {
+      decimals = 0
+    } else {
+      units = (units else 0) * 10 + Int(try byte.to_digit(10))
+      decimals = decimals.map(count => count + 1)
+    }
+  }
+
+  missing = try Size.of(places - (decimals else 0))
+  (try units) * 10.pow(missing)
+}
+
+fn parse_goods(quantity: Str, value: Str) -> Goods? {
+  request = parse(:clerk, "ADD A 1 64 {quantity} {value} x") catch _ { return none }
+  :command(:add(_, _, goods)) = request else panic("it's an ADD")
+  goods
+}
+
+fn is_read_rightly(word: Str) -> Bool {
+  thousandths = plain_units(word, 3)
+  quantity = if thousandths == 0 { none } else { thousandths }
+  parse_goods(word, "1")?.quantity.units == quantity
+    and parse_goods("1", word)?.value.units == plain_units(word, 2)
+}
+
+test "every short amount is read as plain digits with no extra decimals, or else refused" {
+  var words: List<Text> = [""]
+  for _ in 0..5 {
+    words = words.flat_map(word => "07.,eE+-".char_list().map(char => "{word}{char}"))
+    expect words.filter(word => not is_read_rightly(word)) == []
+  }
+}
+
 test "a name, a code and a text can be as long as README.md says, and no longer" {
   (start, end, limit, reason) = each(
     ("OPEN ", "", 64, "bad_name"),
