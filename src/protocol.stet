@@ -2,7 +2,8 @@
 import ./refusal { Refusal }
 import ./staff { Role }
 import ./values {
-  Code, Goods, InvoiceName, JobNumber, LineNumber, Quantity, QuestionId, Remark, Value,
+  Code, Goods, InvoiceName, JobNumber, LineNumber, Money, Quantity, QuestionId, Remark, Thousandths,
+  Value,
 }
 
 pub type Request = query(Query) | command(Command)
@@ -96,13 +97,20 @@ fn parse_number(word: Str) -> Int {
 }
 
 fn Words.quantity(edit self) -> Quantity {
-  amount = values.Thousandths.read(@next()) else fail Refusal.bad_quantity
+  amount = parse_amount<Thousandths>(@next()) else fail Refusal.bad_quantity
   Quantity.of(amount) else fail Refusal.bad_quantity
 }
 
 fn Words.value(edit self) -> Value {
-  amount = values.Money.read(@next()) else fail Refusal.bad_value
+  amount = parse_amount<Money>(@next()) else fail Refusal.bad_value
   Value.of(amount) else fail Refusal.bad_value
+}
+
+// `D.read` alone would take 25.000 as 25.00, and a part number such as 12E4 as 120000.
+fn parse_amount<D: Decimal>(word: Str) -> D? {
+  if not word.bytes.all(byte => byte.is_digit() or byte == '.') { return none }
+  if word.cut('.') is (_, some(decimals)) and decimals.size > D.places { return none }
+  D.read(word)
 }
 
 // Takes all that's left.
