@@ -310,6 +310,13 @@ test "an answer that can't be saved makes no review, and can be sent again" {
   })
 }
 
+test "someone whose answer meets a broken disk is told at once that the relay is down" {
+  with_one_job(() => {
+    set_disk_fault(:error)
+    expect send("ana", "ANSWER 1 fine") == ["BYE down"]
+  })
+}
+
 test "whatever fails, an answer and its review are saved together, and kept if confirmed" {
   with_one_job(() => {
     reply = simulate(() => send("ana", "ANSWER 1 fine"))
