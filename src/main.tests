@@ -317,6 +317,40 @@ test "someone whose answer meets a broken disk is told at once that the relay is
   })
 }
 
+test "while the disk is failing, nobody is left waiting, and afterward they can carry on" {
+  var requests = [
+    ("cora", "AMEND A 1 6403 12 120 shoes"),
+    ("ana", "ASK 1 Leather?"),
+    ("carl", "OPEN A"),
+  ]
+  requests.swap(0, each(0..3))
+  is_broken = each(true, false)
+  with_one_job(() => {
+    sign_in(["carl"])
+    since = checkpoint()
+    set_disk_fault(if is_broken { :error } else { :full })
+
+    // Only the write that finds the disk broken has an unknown outcome.
+    for index, (name, command) in requests {
+      is_unknown = is_broken and index == 0
+      reply = write_bytes(name, "TYPO\n{command}\n", 1s)
+      last_line = if is_unknown { "BYE down" } else { "ERR try_later" }
+      expect reply.bytes() == "ERR unknown_command\n{last_line}\n"
+      expect reply.is_closed() == is_unknown
+    }
+
+    // A client that keeps dialing mustn't leave a task behind each time.
+    expect hello("sue", "sue") == [if is_broken { "BYE down" } else { "OK sue supervisor" }]
+    expect not since.was_logged("couldn't sign sue out")
+
+    set_disk_fault(:ok)
+    close("ana")
+    wait(1m)
+    sign_in(["ben"])
+    run("ben", ["CLAIM 64"])
+  })
+}
+
 test "whatever fails, an answer and its review are saved together, and kept if confirmed" {
   with_one_job(() => {
     reply = simulate(() => send("ana", "ANSWER 1 fine"))
