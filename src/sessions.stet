@@ -6,22 +6,24 @@ import server/rules
 import ./staff { Person }
 import ./state { database, SessionId, State }
 
-// However a connection ends, its Session is dropped.
+// However a connection ends, its Session is dropped. That waits until the store works.
 pub unique type Session { pub readonly person: Person, id: SessionId } cleanup sign_out(person, id)
 
 // The person has signed in on another connection.
 pub data Replaced {}
 
-pub fn sign_in(person: Person) -> Session {
-  // This is built first, since the task may be stopped while the change is being made.
-  session = Session { person, id: Random.bytes(16) }
+// A session is built before it's signed in, since the task may be stopped during that change.
+pub fn Session.new(person: Person) -> Session { Session { person, id: Random.bytes(16) } }
+
+pub fn Session.sign_in(self) {
   database.change(rules.no_caller(), (state, tx) => {
     tx.allow_when_full()
-    state.sessions.put(person.name, session.id)
+    state.sessions.put(@person.name, @id)
   })
-
-  session
 }
+
+// Drops a session that was never signed in, without waiting for the store.
+pub fn Session.abandon(take self) { @cancel_cleanup() }
 
 pub fn Session.is_current(self, state: State) -> Bool { state.sessions.get(@person.name) == @id }
 

@@ -30,20 +30,36 @@ pub fn handle_connection(edit connection: listener.Connection, roster: Roster) {
     :try_later => return connection.send("BYE busy\n")
   }
 
-  serve(edit connection, person) catch e {
+  session = Session(person)
+  session.sign_in() catch failure {
+    report_down(edit connection, failure)
+    if failure.had_no_effect() { session.abandon() }
+    return
+  }
+
+  serve(edit connection, session) catch e {
     match e {
       listener.EndReason(reason) => fail reason
-      Replaced(_) => connection.send("BYE replaced\n")
-      error.Error(failure) => {
-        Log.line("the store failed: {failure}")
-        connection.send("BYE down\n")
-      }
+      Replaced(_) => hang_up(edit connection, "BYE replaced\n")
+      error.Error(failure) => report_down(edit connection, failure)
     }
   }
 }
 
-fn serve(edit connection: listener.Connection, person: Person) {
-  session = sessions.sign_in(person)
+fn report_down(edit connection: listener.Connection, failure: error.Error) {
+  Log.line("the store failed: {failure}")
+  hang_up(edit connection, "BYE down\n")
+}
+
+// The client mustn't be kept waiting while its session is signed out.
+fn hang_up(edit connection: listener.Connection, goodbye: Str) {
+  connection.send(goodbye)
+  connection.flush()
+  Net.shutdown(connection.socket)
+}
+
+fn serve(edit connection: listener.Connection, session: Session) {
+  person = session.person
   connection.idle_timeout = forever  // People wait for each other. TCP keepalive drops a dead peer.
   connection.send("OK {person.name} {person.role.name}\n")
 
