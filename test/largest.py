@@ -1,45 +1,8 @@
 #!/usr/bin/env python3
 """Runs the largest invoice, and the most open jobs, through the built relay."""
-import os
-import queue
 import socket
-import subprocess
-import threading
-import time
 
-PORT = int(os.environ["PORT"])
-LONGEST_TEXT = "x" * 500
-
-
-class Client:
-    def __init__(self, name):
-        self.socket = socket.create_connection(("127.0.0.1", PORT))
-        self.replies, self.notices = queue.Queue(), queue.Queue()
-        threading.Thread(target=self.read, daemon=True).start()
-        self.run([f"HELLO secret-token-of-{name}"])
-
-    def read(self):
-        for line in self.socket.makefile():
-            words = line.split()
-            (self.replies if words[0] in ("OK", "ERR") else self.notices).put(words)
-
-    def send(self, commands):
-        self.socket.sendall("".join(f"{command}\n" for command in commands).encode())
-        return [self.replies.get(timeout=60) for _ in commands]
-
-    def run(self, commands):
-        started = time.monotonic()
-        for reply in self.send(commands):
-            assert reply[0] == "OK", reply
-        print(f"{len(commands)} x {commands[-1].split()[0]}: {time.monotonic() - started:.2f}s")
-
-    def take(self, kind, count):
-        found = []
-        while len(found) < count:
-            notice = self.notices.get(timeout=60)
-            if notice[0] == kind:
-                found.append(notice)
-        return found
+from relay import LONGEST_TEXT, serving
 
 
 def largest_invoice(cora, ana, ben):
@@ -72,18 +35,6 @@ def most_jobs(cora, ana, ben):
     assert ben.take("JOB", 1000) == jobs
 
 
-with open("staff.txt", "w") as staff:
-    for name, role in [("cora", 1), ("ana", 2), ("ben", 2)]:
-        print(name, role, f"secret-token-of-{name}", file=staff)
-
-options = ["--listen", f"127.0.0.1:{PORT}", "--staff", "staff.txt", "--data", "data"]
-relay = subprocess.Popen([os.environ["PROGRAM"], *options], stdout=subprocess.PIPE)
-try:
-    assert relay.stdout.readline().startswith(b"listening")
-    clients = [Client(name) for name in ("cora", "ana", "ben")]
+with serving({"cora": 1, "ana": 2, "ben": 2}) as clients:
     largest_invoice(*clients)
     most_jobs(*clients)
-    relay.terminate()
-    assert relay.wait(timeout=30) == 0
-finally:
-    relay.kill()

@@ -1,0 +1,60 @@
+"""What the scripts here share: the built relay, and a client for it."""
+import contextlib
+import os
+import queue
+import socket
+import subprocess
+import threading
+import time
+
+PORT = int(os.environ["PORT"])
+COMMAND = [os.environ["PROGRAM"], "--listen", f"127.0.0.1:{PORT}", "--data", "data"]
+LONGEST_TEXT = "x" * 500
+
+
+class Client:
+    def __init__(self, name):
+        self.socket = socket.create_connection(("127.0.0.1", PORT))
+        self.replies, self.notices = queue.Queue(), queue.Queue()
+        threading.Thread(target=self.read, daemon=True).start()
+        self.run([f"HELLO secret-token-of-{name}"])
+
+    def read(self):
+        for line in self.socket.makefile():
+            words = line.split()
+            (self.replies if words[0] in ("OK", "ERR") else self.notices).put(words)
+
+    def send(self, commands):
+        self.socket.sendall("".join(f"{command}\n" for command in commands).encode())
+        return [self.replies.get(timeout=60) for _ in commands]
+
+    def run(self, commands):
+        started = time.monotonic()
+        for reply in self.send(commands):
+            assert reply[0] == "OK", reply
+        print(f"{len(commands)} x {commands[-1].split()[0]}: {time.monotonic() - started:.2f}s")
+
+    def take(self, kind, count):
+        found = []
+        while len(found) < count:
+            notice = self.notices.get(timeout=60)
+            if notice[0] == kind:
+                found.append(notice)
+        return found
+
+
+@contextlib.contextmanager
+def serving(roles):
+    """Runs the relay, and gives a signed-in client for each name in `roles`."""
+    with open("staff.txt", "w") as staff:
+        for name, role in roles.items():
+            print(name, role, f"secret-token-of-{name}", file=staff)
+
+    relay = subprocess.Popen([*COMMAND, "--staff", "staff.txt"], stdout=subprocess.PIPE)
+    try:
+        assert relay.stdout.readline().startswith(b"listening")
+        yield [Client(name) for name in roles]
+        relay.terminate()
+        assert relay.wait(timeout=30) == 0
+    finally:
+        relay.kill()
