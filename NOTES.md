@@ -31,4 +31,4 @@
 - A split has at least two parts, and their descriptions can't contain `|`.
 - Signing in again closes that person's earlier connection, and takes over its claims and jobs.
 - A bad first line closes the connection. After sign-in, a bad line only gets `ERR`, and a connection may stay idle indefinitely.
-- The staff file is read at startup, and a name that has two roles, or any role but the three, stops the relay from starting.
+- The staff file is read at startup, and can't be a pipe. A name that has two roles, or any role but the three, stops the relay from starting.

@@ -26,6 +26,12 @@ pub fn Person.desk(self) -> Desk? {
 pub type Roster { tokens: config.Tokens, roles: Map<Text, Role> }
 
 pub fn read_roster(file: Path) -> Roster {
+  // It's read twice, and a pipe would be empty the second time.
+  stat = io.stat(file)
+  if stat is some(found) and found.kind is not :file {
+    fail config.exit_error(2, "the staff file has to be an ordinary file")
+  }
+
   tokens = config.tokens_from_file(file)
   var roles = Map<Text, Role>()
   for name in tokens.names() {
