@@ -44,13 +44,14 @@ class Client:
 
 
 @contextlib.contextmanager
-def serving(roles):
+def serving(roles, **environment):
     """Runs the relay, and gives a signed-in client for each name in `roles`."""
     with open("staff.txt", "w") as staff:
         for name, role in roles.items():
             print(name, role, f"secret-token-of-{name}", file=staff)
 
-    relay = subprocess.Popen([*COMMAND, "--staff", "staff.txt"], stdout=subprocess.PIPE)
+    command = [*COMMAND, "--staff", "staff.txt"]
+    relay = subprocess.Popen(command, stdout=subprocess.PIPE, env=os.environ | environment)
     try:
         assert relay.stdout.readline().startswith(b"listening")
         yield [Client(name) for name in roles]
