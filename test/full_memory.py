@@ -1,5 +1,5 @@
 #!/usr/bin/env python3
-"""The largest invoice can be collected and put away while the relay's memory is full."""
+"""What adds no data still works while the relay's memory is full, even on the largest invoice."""
 import itertools
 
 from relay import LONGEST_TEXT, Client, serving
@@ -24,15 +24,35 @@ def answer_lines(cora, ana, lines):
     ana.run([f"ANSWER {job[1]} {LONGEST_TEXT}" for job in ana.take("JOB", 20 * len(lines))])
 
 
-with serving({"cora": 1, "carl": 1, "ana": 2}, STET_MEMORY="100M") as (cora, carl, ana):
-    ana.run(["CLAIM 64"])
+def largest_invoice(cora, carl, ana):
     cora.run(["OPEN A"])
     for first in range(1, 1000, 9):
         answer_lines(cora, ana, range(first, first + 9))
 
-    cora.run(["FINISH A"])
-    assert len(cora.take("ANSWER", 19_980)) == 19_980
-
+    cora.run([f"ADD A 1000 64 1 1 {LONGEST_TEXT}", "FINISH A"])
+    job = ana.take("JOB", 1)[0][1]
+    ana.run([f"ASK {job} {LONGEST_TEXT}"] * 20)
+    cora.run([f"REPLY {job}.{question} {LONGEST_TEXT}" for question in range(1, 21)])
     fill_memory(carl)
+
+    too_many_parts = "|".join(["1 1 1 x"] * 2000)
+    assert ana.send([f"SPLIT {job} {too_many_parts}"]) == [["ERR", "over_quota"]]
+    ana.run([f"ANSWER {job} fine"])
+    expect_answers(cora)
+
     cora = Client("cora")
-    assert cora.take("END", 1) == [["END", "A"]]
+    cora.run(["STATUS A", "LIST", "DELETE A"])
+    expect_answers(cora)
+    assert cora.notices.get(timeout=60) == ["END", "A"]
+    expect_answers(cora)
+    assert cora.send(["STATUS A"]) == [["ERR", "missing"]]
+
+
+def expect_answers(clerk):
+    answers = [["ANSWER", "ana", LONGEST_TEXT]] * 19_980 + [["ANSWER", "ana", "fine"]]
+    assert clerk.take("ANSWER", len(answers)) == answers
+
+
+with serving({"cora": 1, "carl": 1, "ana": 2}, STET_MEMORY="100M") as (cora, carl, ana):
+    ana.run(["CLAIM 64"])
+    largest_invoice(cora, carl, ana)
