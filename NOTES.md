@@ -28,6 +28,7 @@
 - Releasing a prefix hands on only the jobs that none of that specialist's other claims match.
 - A job that has gone to the supervisors waits for one, even if none is connected. What a supervisor recodes or splits is routed as usual.
 - A question doesn't stop its job from being answered or passed on, and either withdraws it. Questions that have replies go on with the job, and count toward the next job's limit.
+- A `STATUS` of over 64 KiB is read as it's sent, so its later lines may show answers that came in meanwhile.
 - A split has at least two parts, and their descriptions can't contain `|`.
 - Signing in again closes that person's earlier connection, and takes over its claims and jobs.
 - A bad first line closes the connection. After sign-in, a bad line only gets `ERR`, and a connection may stay idle indefinitely.

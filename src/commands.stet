@@ -2,7 +2,7 @@
 import ./invariants
 import ./invoices
 import ./protocol { Command, Query }
-import ./reports
+import ./reports { Batch }
 import ./staff { Person }
 import ./state { State }
 import ./values { Goods, InvoiceKey, LineKey }
@@ -48,13 +48,11 @@ pub fn run(edit state: State, sender: Person, command: Command) -> Text {
   "OK\n"
 }
 
-pub fn look_up(state: State, sender: Person, query: Query) -> Text {
-  listing = match query {
+pub fn look_up(state: State, sender: Person, query: Query) -> Batch {
+  match query {
     :list => reports.list(state, sender.name)
     :status(invoice) => reports.status(state, (sender.name, invoice))
   }
-
-  listing + "OK\n"
 }
 
 // A clerk can only name a line of their own, and anyone else the line of a job that they hold.

@@ -3,7 +3,7 @@
 // catches up in the same way as an old one.
 import ./conversation { Progress }
 import ./jobs { Job }
-import ./reports
+import ./reports { Batch }
 import ./routing { Desk }
 import ./staff { Person }
 import ./state { State }
@@ -11,9 +11,6 @@ import ./values { InvoiceKey, JobNumber, QuestionId }
 
 // A person is shown this many jobs or questions at a time, and more as those end.
 const max_shown = 1_000
-
-// A batch of notices ends with the one that takes it past this size.
-const batch_size = 64 << 10
 
 pub type Feed {
   person: Person,
@@ -35,11 +32,11 @@ pub fn Feed.new(person: Person) -> Feed { Feed { person } }
 pub fn Feed.has_news(self, state: State) -> Bool { not @news(state).is_empty() }
 
 // Returns the next batch of notices, which then count as shown.
-pub fn Feed.next_batch(edit self, state: State) -> Text {
-  var batch = ""
+pub fn Feed.next_batch(edit self, state: State) -> Batch {
+  var batch = Batch {}
   for item in @news(state) {
-    batch.add(@show(state, item))
-    if batch.size > batch_size { break }
+    @show(edit batch, state, item)
+    if batch.is_full() { break }
   }
 
   batch
@@ -100,29 +97,28 @@ fn Feed.job_news(self, state: State, desk: Desk) -> List<News> {
   news
 }
 
-fn Feed.show(edit self, state: State, news: News) -> Text {
+fn Feed.show(edit self, edit batch: Batch, state: State, news: News) {
   match news {
-    :job(number) => @show_job(state, number)
+    :job(number) => batch.text.add(@show_job(state, number))
     :job_gone(number) => {
       @jobs.swap_remove(number)
-      "GONE {number}\n"
+      batch.text.add("GONE {number}\n")
     }
     :question(id) => {
       @questions.add(id)
-      question_notice(state, id)
+      batch.text.add(question_notice(state, id))
     }
     :question_gone(id) => {
       @questions.swap_remove(id)
-      "GONE {id.0}.{id.1}\n"
+      batch.text.add("GONE {id.0}.{id.1}\n")
     }
     :review(key) => {
       @reviews.add(key)
-      reports.review(state, key)
+      review = reports.review(state, key)
+      batch.text.add(review.text)
+      batch.rest = review.rest
     }
-    :review_gone(key) => {
-      @reviews.swap_remove(key)
-      ""
-    }
+    :review_gone(key) => @reviews.swap_remove(key)
   }
 }
 

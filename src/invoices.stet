@@ -110,19 +110,17 @@ fn remove_lines(edit state: State, invoice: InvoiceKey) {
     invoice_of(key) == invoice or state.lines.row(key) == before.lines.row(key)
   }
 
-  rows = state.lines.all().under(invoice).to_list()
-  prove every row in rows {
-    invoice_of(row.0) == invoice and before.lines.row(row.0) == row.1
+  keys = state.lines.all().under(invoice).keys()
+  prove every key in keys {
+    invoice_of(key) == invoice and before.lines.row(key) is not none
   }
 
   prove every key: LineKey {
-    if invoice_of(key) == invoice and state.lines.row(key) is not none {
-      any row in rows { row.0 == key }
-    }
+    if invoice_of(key) == invoice and state.lines.row(key) is not none { keys.has(key) }
   }
 
-  for done, (key, line) in rows {
-    invariant every i in 0..done { state.lines.row(rows[i].0) is none }
+  for done, key in keys {
+    invariant every i in 0..done { state.lines.row(keys[i]) is none }
     invariant every other: LineKey {
       state.lines.row(other) == before.lines.row(other)
         or (invoice_of(other) == invoice and state.lines.row(other) is none)
@@ -130,6 +128,7 @@ fn remove_lines(edit state: State, invoice: InvoiceKey) {
 
     invariant jobs_end_with_lines(before, state)
 
+    line = state.lines.get(key) else panic("each key is listed once")
     end_jobs(edit state.dispatch, line)
     state.lines.remove(key)
   }

@@ -3,6 +3,7 @@ import random
 import tasks
 import server/scenarios {
   checkpoint, close, kill, power_loss, send_sigterm, set_disk_fault, start, wait, write_bytes,
+  write_bytes_until,
 }
 import ./model { clerks, everyone, Event, Model }
 
@@ -41,6 +42,19 @@ fn exchange(connection: Str, text: Str) -> List<Text> {
 fn run(connection: Str, lines: [Str]) {
   for line in lines { expect send(connection, line)[0] == "OK" }
 }
+
+// Like `run`, but it doesn't wait for each reply before it sends the next command.
+fn run_at_once(connection: Str, lines: [Text]) {
+  reply = write_bytes_until(
+    connection,
+    lines.join("\n") + "\n",
+    30s,
+    so_far => count_oks(so_far) == lines.size,
+  )
+  expect count_oks(reply) == lines.size
+}
+
+fn count_oks(reply: scenarios.Reply) -> Int { reply.bytes().utf8_lossy().count("OK\n") }
 
 // Signs each person in, on a connection that has their name.
 fn sign_in(names: [Str]) {
@@ -266,6 +280,42 @@ test "a claim that races a second sign-in doesn't outlive both connections" {
     )
     wait(1s)
     expect send("ben", "CLAIM 64") == ["OK"]
+  })
+}
+
+// Cora has finished invoice A, whose review takes several batches, and hasn't read any of it.
+// Returns that review.
+fn start_long_review() -> List<Text> {
+  goods = "64 1 1.00 {"x".repeat(500)}"
+  var adds: List<Text> = ["OPEN A"], answers: List<Text> = ["CLAIM 64"]
+  var lines: List<Text> = ["REVIEW A"]
+  for number in 1..=300 {
+    adds.push("ADD A {number} {goods}")
+    answers.push("ANSWER {number} fine")
+    lines.append(["LINE {number} v1 {goods}", "PART {goods}", "ANSWER ana fine"])
+  }
+
+  sign_in(["cora", "ana"])
+  run_at_once("cora", adds + ["FINISH A"])
+  run_at_once("ana", answers)
+  lines + ["END A"]
+}
+
+test "nothing else is sent in the middle of a long review" {
+  with_server(() => {
+    whole = start_long_review()
+    expect send("cora", "DELETE A") == whole + ["OK"]
+  })
+}
+
+test "a review that's deleted from another connection as it's sent doesn't get its END" {
+  with_server(() => {
+    whole = start_long_review()
+    expect hello("laptop", "cora")[1..] == whole
+    run("laptop", ["DELETE A"])
+    lines = receive("cora")
+    expect not lines.has("END A")
+    expect lines == whole[..lines.size - 1] + ["BYE replaced"]
   })
 }
 

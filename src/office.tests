@@ -2,6 +2,7 @@
 import ./commands
 import ./feed { Feed }
 import ./protocol
+import ./reports { Batch }
 import ./staff { Person }
 import ./state { State }
 
@@ -37,9 +38,14 @@ pub fn Office.hang_up(edit self, name: Str) {
 
 fn respond(edit state: State, sender: Person, line: Str) -> Text {
   match protocol.parse(sender.role, line) {
-    :query(query) => commands.look_up(state, sender, query)
+    :query(query) => whole_text(state, commands.look_up(state, sender, query))
     :command(command) => commands.run(edit state, sender, command)
   }
+}
+
+fn whole_text(state: State, batch: Batch) -> Text {
+  rest = batch.rest else return batch.text
+  batch.text + whole_text(state, rest.next_batch(state))
 }
 
 // Returns where each unanswered part of Cora's invoice A is, as in "3 specialist ana".
@@ -52,7 +58,7 @@ pub fn Office.pending(edit self) -> List<Text> {
 pub fn Office.notices(edit self, name: Str) -> List<Text> {
   edit feed = @feeds.get_or_insert(name, Feed(person(name)))
   var text = ""
-  while feed.has_news(@state) { text.add(feed.next_batch(@state)) }
+  while feed.has_news(@state) { text.add(whole_text(@state, feed.next_batch(@state))) }
 
   text.lines().map(line => copy line)
 }

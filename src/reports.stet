@@ -1,35 +1,53 @@
-// What a clerk is shown of their invoices.
+// What a clerk is shown of their invoices. One can take 22 MB, so it's read a batch at a time.
 import ./lines { Part }
 import ./state { Stage, State }
-import ./values { InvoiceKey }
+import ./values { InvoiceKey, LineKey }
 
-pub fn list(state: State, clerk: Str) -> Text {
+const batch_size = 64 << 10
+
+// Text for a client. If it stops partway through an invoice, `rest` has to be sent next.
+pub data Batch { text: Text = "", rest: Rest? = none }
+
+pub fn Batch.is_full(self) -> Bool { @text.size > batch_size }
+
+// The lines of an invoice that come after `last_sent`, and the text that follows them.
+pub type Rest { invoice: InvoiceKey, last_sent: LineKey? = none, ending: Text }
+
+pub fn Rest.next_batch(self, state: State) -> Batch { read_lines("", state, self) }
+
+pub fn list(state: State, clerk: Str) -> Batch {
   var text = ""
   for row in state.invoices.all().under(clerk) { text.add(heading(row.key(), row.value())) }
 
-  text
+  Batch { text: text + "OK\n" }
 }
 
-pub fn status(state: State, key: InvoiceKey) -> Text {
-  var text = heading(key, state.stage(key))
-  add_lines(edit text, state, key)
-  text
+pub fn status(state: State, key: InvoiceKey) -> Batch {
+  read_lines(heading(key, state.stage(key)), state, Rest { invoice: key, ending: "OK\n" })
 }
 
-pub fn review(state: State, key: InvoiceKey) -> Text {
-  var text = "REVIEW {key.1}\n"
-  add_lines(edit text, state, key)
-  text + "END {key.1}\n"
+pub fn review(state: State, key: InvoiceKey) -> Batch {
+  read_lines("REVIEW {key.1}\n", state, Rest { invoice: key, ending: "END {key.1}\n" })
 }
 
 fn heading(key: InvoiceKey, stage: Stage) -> Text { "INVOICE {key.1} {stage.name}\n" }
 
-fn add_lines(edit text: Text, state: State, key: InvoiceKey) {
-  for row in state.lines.all().under(key) {
+fn read_lines(opening: Str, state: State, rest: Rest) -> Batch {
+  var batch = Batch { text: opening }
+  for row in state.lines.all().under(rest.invoice).after(rest.last_sent) {
     line = row.value()
-    text.add("LINE {row.key().2} v{line.version} {line.goods}\n")
-    for part in line.parts { text.add("PART {part.goods}\n{outcome(state, part)}\n") }
+    batch.text.add("LINE {row.key().2} v{line.version} {line.goods}\n")
+    for part in line.parts {
+      batch.text.add("PART {part.goods}\n{outcome(state, part)}\n")
+    }
+
+    if batch.is_full() {
+      return Batch { ..batch, rest: Rest { ..rest, last_sent: row.key() } }
+    }
   }
+
+  batch.text.add(rest.ending)
+  batch
 }
 
 fn outcome(state: State, part: Part) -> Text {

@@ -28,7 +28,7 @@ pub State is saved_state.Stored {
   // This runs after every change, and nothing is saved if a rule is broken.
   fn rules(before: State, after: State, edit tx: saved_state.Tx) {
     reviews_are_complete = after.invoices.all_changes(before.invoices, (key, _, stage) => {
-      stage != :reviewed or after.lines.all().under(key).values().all(line => line.is_answered())
+      stage != :reviewed or after.lines.all().under(key).all(row => row.value().is_answered())
     })
 
     tx.guard_rule("a review has an answer for every part", reviews_are_complete)

@@ -7,6 +7,7 @@ import ./commands
 import ./feed { Feed }
 import ./protocol
 import ./refusal { Refusal }
+import ./reports { Batch }
 import ./sessions { Replaced, Session }
 import ./staff { Person, Roster }
 import ./state { database }
@@ -67,7 +68,7 @@ fn serve(edit connection: listener.Connection, session: Session) {
   loop {
     if not session.is_current(database.state()) { fail Replaced {} }
     notices = feed.next_batch(database.state())
-    connection.send(notices)
+    send_all(edit connection, session, notices)
 
     news = database.watch(state => not session.is_current(state) or feed.has_news(state))
     connection.mark_idle()  // A shutdown doesn't wait for a connection that is between commands.
@@ -84,24 +85,37 @@ fn serve(edit connection: listener.Connection, session: Session) {
     line = input else continue
     reply = respond(session, line) catch e {
       match e {
-        Refusal(reason) => refusal_line(reason)
-        error.Error(failure) if failure.had_no_effect() => refusal_line(:try_later)
+        Refusal(reason) => Batch { text: refusal_line(reason) }
+        error.Error(failure) if failure.had_no_effect() => Batch { text: refusal_line(:try_later) }
         error.Error(failure) => fail failure
         Replaced(_) => fail Replaced {}
       }
     }
 
-    connection.send(reply)
+    send_all(edit connection, session, reply)
   }
 }
 
-fn respond(session: Session, line: [u8]) -> Text {
+fn send_all(edit connection: listener.Connection, session: Session, take first: Batch) {
+  var batch = first
+  loop {
+    connection.send(batch.text)
+    rest = batch.rest else return
+
+    // A later session may have changed the invoice, and a part of it mustn't pass for the whole.
+    state = database.state()
+    if not session.is_current(state) { fail Replaced {} }
+    batch = rest.next_batch(state)
+  }
+}
+
+fn respond(session: Session, line: [u8]) -> Batch {
   person = session.person
   match protocol.parse(person.role, line) {
     :query(query) => commands.look_up(database.state(), person, query)
     :command(command) => database.change(rules.no_caller(), (state, _) => {
       if not session.is_current(state) { fail Replaced {} }
-      commands.run(edit state, person, command)
+      Batch { text: commands.run(edit state, person, command) }
     })
   }
 }

@@ -59,6 +59,9 @@ pub fn pass_on(edit state: State, sender: Person, number: JobNumber, parts: [Goo
   }
 
   job = held_job(state, sender, number)
+
+  // A command has room for 2,000 parts, and each would get a copy of the trail and the replies.
+  if parts.size > lines.max_parts { fail Refusal.over_quota }
   replies = state.dispatch.conversation(number)?.without_open_questions()
   state.dispatch.end(number)
   shares = start_successors(edit state.dispatch, job, sender.name, parts, replies)
