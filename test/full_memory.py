@@ -1,6 +1,7 @@
 #!/usr/bin/env python3
 """What adds no data still works while the relay's memory is full, even on the largest invoice."""
 import itertools
+import socket
 
 from relay import LONGEST_TEXT, Client, serving
 
@@ -53,6 +54,22 @@ def expect_answers(clerk):
     assert clerk.take("ANSWER", len(answers)) == answers
 
 
+def largest_hang_up(cora, carl, ana, ben, sue):
+    ana.run(["CLAIM 6"])
+    cora.run(["OPEN A"] + [f"ADD A {line} 641 20 20 {LONGEST_TEXT}" for line in range(1, 1001)])
+    ben.run(["CLAIM 64"])
+    parts = "|".join([f"641 1 1 {LONGEST_TEXT}"] * 20)
+    ana.run([f"SPLIT {job[1]} {parts}" for job in ana.take("JOB", 1000)])
+    fill_memory(carl)
+
+    jobs = ben.take("JOB", 1000)
+    ben.socket.shutdown(socket.SHUT_RDWR)
+    assert sue.take("JOB", 1000) == jobs
+
+
 with serving({"cora": 1, "carl": 1, "ana": 2}, STET_MEMORY="100M") as (cora, carl, ana):
     ana.run(["CLAIM 64"])
     largest_invoice(cora, carl, ana)
+
+with serving({"cora": 1, "carl": 1, "ana": 2, "ben": 2, "sue": 3}, STET_MEMORY="100M") as clients:
+    largest_hang_up(*clients)

@@ -2,6 +2,7 @@
 import contextlib
 import os
 import queue
+import shutil
 import socket
 import subprocess
 import threading
@@ -45,7 +46,7 @@ class Client:
 
 @contextlib.contextmanager
 def serving(roles, **environment):
-    """Runs the relay, and gives a signed-in client for each name in `roles`."""
+    """Runs a new relay, and gives a signed-in client for each name in `roles`."""
     with open("staff.txt", "w") as staff:
         for name, role in roles.items():
             print(name, role, f"secret-token-of-{name}", file=staff)
@@ -57,5 +58,6 @@ def serving(roles, **environment):
         yield [Client(name) for name in roles]
         relay.terminate()
         assert relay.wait(timeout=30) == 0
+        shutil.rmtree("data")
     finally:
         relay.kill()
