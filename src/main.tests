@@ -209,6 +209,22 @@ test "a hang-up that sends a job to a supervisor outlasts a full disk" {
   })
 }
 
+test "a hang-up ends its claims at once, wherever its jobs go and whether or not they can yet" {
+  with_server(() => {
+    sign_in(["cora", "ana", "ben", "cy"])
+    run("ana", ["CLAIM 6"])
+    run("cora", ["OPEN A", "ADD A 1 6403 10 100 shoes"])
+    run("ben", ["CLAIM 64", "CLAIM 29", "CLAIM 84"])
+    _ = receive("ana")
+    run("ana", ["RECODE 1 {each("6403", "6402", "2905")}"])
+
+    set_disk_fault(each(:ok, :full), optional: true)
+    close("ben")
+    wait(1s)
+    expect send("cy", "CLAIM 84") == ["OK"]
+  })
+}
+
 // ## Races and faults
 
 // Ana has been sent job 1, which is the only line of an invoice that Cora has finished.

@@ -2,6 +2,7 @@
 """What adds no data still works while the relay's memory is full, even on the largest invoice."""
 import itertools
 import socket
+import time
 
 from relay import LONGEST_TEXT, Client, serving
 
@@ -9,12 +10,14 @@ filler_names = itertools.count()
 
 
 def fill_memory(clerk):
+    """Adds invoices of 500 lines, and returns the name of the last that was accepted in full."""
     replies = []
     while ["ERR", "try_later"] not in replies:
         assert all(reply == ["OK"] for reply in replies), replies
         name = next(filler_names)
         lines = [f"ADD {name} {line} 84 1 1 {LONGEST_TEXT}" for line in range(1, 501)]
         replies = clerk.send([f"OPEN {name}", *lines])
+    return name - 1
 
 
 def answer_lines(cora, ana, lines):
@@ -54,22 +57,37 @@ def expect_answers(clerk):
     assert clerk.take("ANSWER", len(answers)) == answers
 
 
-def largest_hang_up(cora, carl, ana, ben, sue):
-    ana.run(["CLAIM 6"])
+def largest_hang_ups(cora, carl, ana, ben, cy, sue):
+    """20,000 jobs go to the next best match and then the supervisors, and Carl's go to nobody."""
+    ana.run(["CLAIM 6", "CLAIM 84"])
     cora.run(["OPEN A"] + [f"ADD A {line} 641 20 20 {LONGEST_TEXT}" for line in range(1, 1001)])
-    ben.run(["CLAIM 64"])
+    ben.run(["CLAIM 641"])
+    cy.run(["CLAIM 64"])
     parts = "|".join([f"641 1 1 {LONGEST_TEXT}"] * 20)
     ana.run([f"SPLIT {job[1]} {parts}" for job in ana.take("JOB", 1000)])
-    fill_memory(carl)
+    filler = fill_memory(carl)
 
-    jobs = ben.take("JOB", 1000)
-    ben.socket.shutdown(socket.SHUT_RDWR)
-    assert sue.take("JOB", 1000) == jobs
+    hang_up(ben, cora, "A", [["specialist", "cy"]] * 20_000)
+    hang_up(cy, cora, "A", [["supervisor"]] * 20_000)
+    hang_up(ana, carl, filler, [["unclaimed"]] * 500)
+    assert sue.take("JOB", 1000) == ben.take("JOB", 1000)
+
+
+def hang_up(specialist, clerk, invoice, desks):
+    """Expects that the invoice's jobs soon come to be at those desks."""
+    specialist.socket.shutdown(socket.SHUT_RDWR)
+    for _ in range(60):
+        time.sleep(1)
+        clerk.run([f"STATUS {invoice}"])
+        if [pending[2:] for pending in clerk.take("PENDING", len(desks))] == desks:
+            return
+    raise AssertionError(f"the jobs didn't all become {desks[0]}")
 
 
 with serving({"cora": 1, "carl": 1, "ana": 2}, STET_MEMORY="100M") as (cora, carl, ana):
     ana.run(["CLAIM 64"])
     largest_invoice(cora, carl, ana)
 
-with serving({"cora": 1, "carl": 1, "ana": 2, "ben": 2, "sue": 3}, STET_MEMORY="100M") as clients:
-    largest_hang_up(*clients)
+staff = {"cora": 1, "carl": 1, "ana": 2, "ben": 2, "cy": 2, "sue": 3}
+with serving(staff, STET_MEMORY="100M") as clients:
+    largest_hang_ups(*clients)
