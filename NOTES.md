@@ -24,7 +24,7 @@
 - An amendment that changes nothing keeps the line's version and answers, so it's safe to send twice.
 - A line that's removed and added again is back at version 1, under a new job number.
 - An invoice that's finished with no lines gets an empty review.
-- When a specialist hangs up, their jobs are routed again, with their numbers and questions. Getting one back after reconnecting isn't a return.
+- When a specialist hangs up, their claims end at once, and their jobs are then routed again, oldest first, with their numbers and questions. That pauses if the disk has no room to send one to the supervisors. Getting one back after reconnecting isn't a return.
 - Releasing a prefix hands on only the jobs that none of that specialist's other claims match.
 - A job that has gone to the supervisors waits for one, even if none is connected. What a supervisor recodes or splits is routed as usual.
 - A question doesn't stop its job from being answered or passed on, and either withdraws it. Questions that have replies go on with the job, and count toward the next job's limit.

@@ -131,6 +131,12 @@ pub fn Dispatch.jobs_at(self, desk: Desk, limit: Size) -> List<JobNumber> {
   }
 }
 
+pub fn Dispatch.jobs_of(self, specialist: Str) -> List<JobNumber> {
+  claim every number: JobNumber { result.has(number) == (@holder(number) == specialist) }
+
+  @holders.all_with_key(it => it.specialist, specialist).keys()
+}
+
 fn Dispatch.route(edit self, number: JobNumber) {
   claim @has_same_jobs(old self) and @moves_only(old self, number)
   claim if not (old self).is_escalated(number) {
@@ -238,47 +244,42 @@ pub fn Dispatch.release(edit self, specialist: Str, prefix: Code) {
     @claims.row(other) == if succeeds and other == prefix { none } else { (old @claims).row(other) }
   }
 
+  claim if succeeds and (old self).is_routed() {
+    every number: JobNumber { @holder(number) != specialist or not @is_stranded(number) }
+  }
+
   if @claims.get(prefix) != specialist { fail Refusal.missing }
   @claims.remove(prefix)
-  numbers = @holders.all_with_key(it => it.specialist, specialist).keys()
-  spec unrouted = self
-  prove if (old self).is_routed() { @is_routed_but(numbers) }
-  for done, number in numbers {
-    invariant @has_same_jobs(old self)
-    invariant every i in done..numbers.size { @has_stayed(unrouted, numbers[i]) }
-    invariant if (old self).is_routed() { @only_reroutes(unrouted) }
-    invariant if (old self).is_routed() {
-      every i in 0..done { @is_in_place(numbers[i]) }
-    }
-
-    matches = @claims_on(@open_job(number).goods.code)
-    if not matches.any(each => each.specialist == specialist) { @route(number) }
-  }
+  @hand_on(@jobs_of(specialist))
 }
 
-pub fn Dispatch.release_all(edit self, specialist: Str) {
+// This leaves the specialist's jobs stranded, so the caller has to pass them to `hand_on`.
+pub fn Dispatch.end_claims(edit self, specialist: Str) {
   claim @has_same_jobs(old self)
   claim @keeps_routing(old self)
-
-  // Nothing is left with someone who has gone.
   claim every prefix: Code { @claims.row(prefix) != specialist }
-  claim if (old self).is_routed() {
-    every number: JobNumber { @holder(number) != specialist }
-  }
 
   remove_claims(edit @claims, specialist)
-  numbers = @holders.all_with_key(it => it.specialist, specialist).keys()
-  spec unrouted = self
-  prove if (old self).is_routed() { @is_routed_but(numbers) }
+}
+
+// Routes each of these jobs again, if it's stranded.
+pub fn Dispatch.hand_on(edit self, numbers: [JobNumber]) {
+  claim @has_same_jobs(old self)
+  claim if (old self).is_routed() { @only_reroutes(old self) }
+  claim if (old self).is_routed() {
+    every number in numbers { not @is_stranded(number) }
+  }
+
   for done, number in numbers {
     invariant @has_same_jobs(old self)
-    invariant every i in done..numbers.size { @has_stayed(unrouted, numbers[i]) }
-    invariant if (old self).is_routed() { @only_reroutes(unrouted) }
+    invariant if (old self).is_routed() { @only_reroutes(old self) }
     invariant if (old self).is_routed() {
-      every i in 0..done { @is_in_place(numbers[i]) }
+      every i in 0..done { not @is_stranded(numbers[i]) }
     }
 
-    @route(number)
+    holder = @holders.get(number) else continue
+    matches = @claims_on(@open_job(number).goods.code)
+    if not matches.any(each => each.specialist == holder) { @route(number) }
   }
 }
 
@@ -375,15 +376,19 @@ spec fn Dispatch.has_moved_rightly(self, before: Dispatch) -> Bool {
   every number: JobNumber { @has_stayed(before, number) or @is_freshly_routed(number) }
 }
 
-// **Returns.** A specialist only holds a job that one of their claims matches, and that they
-// haven't passed on under its code. A job only waits if no claim matches it.
+// **Returns.** A specialist never holds a job that they've passed on under its code. A job only
+// waits if no claim matches it.
 spec fn Dispatch.is_in_place(self, number: JobNumber) -> Bool {
   job = @subject(number) else return @holder(number) is none
   code = job.goods.code
   name = @holder(number) else return @is_escalated(number) or is_unclaimed(@claims, code)
-  not @is_escalated(number)
-    and has_match(@claims, name, code)
-    and not routing.has_seen(job.trail, name, code)
+  not @is_escalated(number) and not routing.has_seen(job.trail, name, code)
+}
+
+// Whether the job is with a specialist who no longer has a claim that matches it.
+spec fn Dispatch.is_stranded(self, number: JobNumber) -> Bool {
+  job = @subject(number) else return false
+  @holder(number) is some(name) and not has_match(@claims, name, job.goods.code)
 }
 
 // **Matching.** A job is with its most specific match, or with the supervisors because that person

@@ -18,7 +18,7 @@ data Options is cli.Cli {
   data: cli.File,       // the folder that holds the invoices
 }
 
-// One hang-up can send every open job to the supervisors, and that change mustn't be refused.
+// One CLAIM or RELEASE can send every open job to the supervisors, and mustn't be refused for it.
 const store_options: saved_state.Options = saved_state.Options { max_change_bytes: system.no_limit }
 
 fn serve(address: net.Address, roster: staff.Roster) {

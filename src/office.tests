@@ -32,7 +32,8 @@ pub fn Office.run(edit self, name: Str, lines: [Str]) {
 }
 
 pub fn Office.hang_up(edit self, name: Str) {
-  @state.dispatch.release_all(name)
+  @state.dispatch.end_claims(name)
+  @state.dispatch.hand_on(@state.dispatch.jobs_of(name))
   _ = @feeds.swap_remove(name)
 }
 

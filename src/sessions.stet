@@ -6,6 +6,9 @@ import server/rules
 import ./staff { Person }
 import ./state { database, SessionId, State }
 
+// Someone who hangs up may hold every open job, and a change has to fit when memory is short.
+const jobs_per_change = 100
+
 // However a connection ends, its Session is dropped. That waits until the store works.
 pub unique type Session { pub readonly person: Person, id: SessionId } cleanup sign_out(person, id)
 
@@ -48,6 +51,16 @@ fn end_session(person: Person, id: SessionId) {
     if state.sessions.get(person.name) != id { return }
     tx.allow_when_full()
     state.sessions.remove(person.name)
-    state.dispatch.release_all(person.name)
+    state.dispatch.end_claims(person.name)
   })
+
+  // This is done even if the session had ended, since an earlier try may have stopped partway.
+  numbers = database.state().dispatch.jobs_of(person.name)
+  for batch in numbers.chunks(jobs_per_change) {
+    if listener.is_stopping() { return }
+    database.change(rules.no_caller(), (state, tx) => {
+      tx.allow_when_full()
+      state.dispatch.hand_on(batch)
+    })
+  }
 }
