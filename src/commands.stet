@@ -5,7 +5,7 @@ import ./protocol { Command, Query }
 import ./reports { Batch }
 import ./staff { Person }
 import ./state { State }
-import ./values { Goods, InvoiceKey, LineKey }
+import ./values { Code, Goods, InvoiceKey, JobNumber, LineKey }
 import ./work
 
 // Returns the reply. If it fails, the caller has to discard `state`.
@@ -26,6 +26,38 @@ pub fn run(edit state: State, sender: Person, command: Command) -> Text {
       or (command is :answer(_, _)
         and (old state).invoices.row(key) == :finished
         and state.invoices.row(key) == :reviewed)
+  }
+
+  // **Stages.** No invoice is finished, reviewed or deleted unless its clerk has asked for that.
+  claim every key: InvoiceKey {
+    names_invoice(sender, command, key)
+      or state.invoices.row(key) == (old state).invoices.row(key)
+      or ((old state).invoices.row(key) == :finished and state.invoices.row(key) == :reviewed)
+  }
+
+  // **Prefixes.** Only a CLAIM or a RELEASE changes who has one, and never someone else's.
+  claim if succeeds {
+    every prefix: Code { is_fair_to_prefix(old state, state, sender, command, prefix) }
+  }
+
+  // **Desks.** Nobody loses a job that's still open, unless they release a prefix.
+  claim if succeeds and invariants.is_valid(old state) and (old state).dispatch.is_routed() {
+    every number: JobNumber {
+      state.dispatch.keeps_desk((old state).dispatch, number)
+        or (command is :release(_) and (old state).dispatch.holder(number) == sender.name)
+    }
+  }
+
+  // An answer from a job's holder is never refused.
+  claim if invariants.is_valid(old state) and command is :answer(job, _) {
+    succeeds == work.holds(old state, sender, job)
+  }
+
+  // Only its clerk changes what a line says.
+  claim if command is :answer(_, _) | :recode(_, _) | :split(_, _) {
+    every key: LineKey {
+      state.lines.row(key)?.goods == (old state).lines.row(key)?.goods
+    }
   }
 
   name = sender.name
@@ -64,6 +96,25 @@ spec fn names_line(state: State, sender: Person, command: Command, key: LineKey)
     :answer(job, _) | :recode(job, _) | :split(job, _) =>
       work.holds(state, sender, job) and state.dispatch.subject(job)?.line == key
     :open(_) | :reply(_, _) | :finish(_) | :add_claim(_) | :release(_) | :ask(_, _) => false
+  }
+}
+
+spec fn names_invoice(sender: Person, command: Command, key: InvoiceKey) -> Bool {
+  command is :open(invoice) | :finish(invoice) | :delete(invoice) and key == (sender.name, invoice)
+}
+
+spec fn is_fair_to_prefix(
+  before: State,
+  after: State,
+  sender: Person,
+  command: Command,
+  prefix: Code,
+) -> Bool {
+  (was, now) = (before.dispatch.owner(prefix), after.dispatch.owner(prefix))
+  match command {
+    :add_claim(named) if named == prefix => now == sender.name and (was is none or was == now)
+    :release(named) if named == prefix => was == sender.name and now is none
+    else => now == was
   }
 }
 

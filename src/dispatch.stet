@@ -248,6 +248,10 @@ pub fn Dispatch.release(edit self, specialist: Str, prefix: Code) {
     every number: JobNumber { @holder(number) != specialist or not @is_stranded(number) }
   }
 
+  claim every number: JobNumber {
+    (old self).holder(number) == specialist or @has_stayed(old self, number)
+  }
+
   if @claims.get(prefix) != specialist { fail Refusal.missing }
   @claims.remove(prefix)
   @hand_on(@jobs_of(specialist))
@@ -270,8 +274,11 @@ pub fn Dispatch.hand_on(edit self, numbers: [JobNumber]) {
     every number in numbers { not @is_stranded(number) }
   }
 
+  claim every number: JobNumber { numbers.has(number) or @has_stayed(old self, number) }
+
   for done, number in numbers {
     invariant @has_same_jobs(old self)
+    invariant every other: JobNumber { numbers.has(other) or @has_stayed(old self, other) }
     invariant if (old self).is_routed() { @only_reroutes(old self) }
     invariant if (old self).is_routed() {
       every i in 0..done { not @is_stranded(numbers[i]) }
@@ -325,6 +332,8 @@ fn Dispatch.claims_on(self, code: Code) -> List<Claim> {
 pub spec fn Dispatch.subject(self, number: JobNumber) -> Subject? {
   if @jobs.row(number) is some(job) { job.subject() } else { none }
 }
+
+pub spec fn Dispatch.owner(self, prefix: Code) -> Text? { @claims.row(prefix) }
 
 pub spec fn Dispatch.holder(self, number: JobNumber) -> Text? { @holders.row(number) }
 
@@ -403,6 +412,18 @@ spec fn Dispatch.is_freshly_routed(self, number: JobNumber) -> Bool {
     }
   } else {
     is_unclaimed(@claims, code)
+  }
+}
+
+// A job that had been sent, and is still open, is on the same desk.
+pub spec fn Dispatch.keeps_desk(self, before: Dispatch, number: JobNumber) -> Bool {
+  if before.is_sent(number) and @subject(number) is not none { @has_stayed(before, number) }
+}
+
+// Jobs may have started or ended, but none has moved.
+pub spec fn Dispatch.moves_no_job(self, before: Dispatch) -> Bool {
+  every number: JobNumber {
+    number > before.last_number() or @subject(number) is none or @has_stayed(before, number)
   }
 }
 

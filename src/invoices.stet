@@ -34,6 +34,7 @@ pub fn review_if_complete(edit state: State, key: InvoiceKey) {
 
 pub fn delete(edit state: State, key: InvoiceKey) {
   claim if succeeds { invariants.are_kept(old state, state) }
+  claim if succeeds { state.dispatch.moves_no_job((old state).dispatch) }
   claim every line: LineKey {
     if succeeds and invoice_of(line) == key {
       state.lines.row(line) is none
@@ -49,6 +50,7 @@ pub fn delete(edit state: State, key: InvoiceKey) {
 
 pub fn add_line(edit state: State, key: LineKey, goods: Goods) {
   claim if succeeds { invariants.are_kept(old state, state) }
+  claim if succeeds { state.dispatch.moves_no_job((old state).dispatch) }
   claim if succeeds {
     (old state).lines.row(key) is none and state.lines.row(key)?.goods == goods
   }
@@ -64,6 +66,7 @@ pub fn add_line(edit state: State, key: LineKey, goods: Goods) {
 
 pub fn amend_line(edit state: State, key: LineKey, goods: Goods) {
   claim if succeeds { invariants.are_kept(old state, state) }
+  claim if succeeds { state.dispatch.moves_no_job((old state).dispatch) }
   claim if succeeds { state.lines.row(key)?.goods == goods }
   claim if (old state).lines.row(key)?.goods == goods { identical(state, old state) }
   claim state.has_same_lines_but(old state, key)
@@ -83,6 +86,7 @@ pub fn amend_line(edit state: State, key: LineKey, goods: Goods) {
 
 pub fn remove_line(edit state: State, key: LineKey) {
   claim if succeeds { invariants.are_kept(old state, state) }
+  claim if succeeds { state.dispatch.moves_no_job((old state).dispatch) }
   claim if succeeds { state.lines.row(key) is none }
   claim state.has_same_lines_but(old state, key)
 
@@ -139,6 +143,7 @@ spec fn jobs_end_with_lines(before: State, after: State) -> Bool {
   (was, now) = (before.dispatch, after.dispatch)
   now.last_number() == was.last_number()
     and now.only_reroutes(was)
+    and now.moves_no_job(was)
     and (every number: JobNumber {
       now.subject(number) is none or now.subject(number) == was.subject(number)
     })
@@ -152,7 +157,7 @@ spec fn jobs_end_with_lines(before: State, after: State) -> Bool {
 }
 
 fn end_jobs(edit dispatch: Dispatch, line: Line) {
-  claim dispatch.only_reroutes(old dispatch)
+  claim dispatch.only_reroutes(old dispatch) and dispatch.moves_no_job(old dispatch)
   claim dispatch.last_number() == (old dispatch).last_number()
   claim every number: JobNumber {
     dispatch.subject(number)
@@ -160,7 +165,7 @@ fn end_jobs(edit dispatch: Dispatch, line: Line) {
   }
 
   for part in line.parts {
-    invariant dispatch.only_reroutes(old dispatch)
+    invariant dispatch.only_reroutes(old dispatch) and dispatch.moves_no_job(old dispatch)
 
     if part.answer is none { dispatch.end(part.job) }
   }

@@ -14,6 +14,7 @@ import ./values { Code, Goods, invoice_of, JobNumber, LineKey, Remark }
 
 pub fn answer(edit state: State, sender: Person, number: JobNumber, text: Remark) {
   claim if succeeds { invariants.are_kept(old state, state) }
+  claim if succeeds { state.dispatch.moves_no_job((old state).dispatch) }
   claim stays_within_job(old state, state, sender, number)
 
   // An answer is taken from whoever holds the job and nobody else, and is saved in their name.
@@ -30,6 +31,7 @@ pub fn answer(edit state: State, sender: Person, number: JobNumber, text: Remark
 
 pub fn ask(edit state: State, sender: Person, number: JobNumber, question: Remark) {
   claim if succeeds { invariants.are_kept(old state, state) }
+  claim if succeeds { state.dispatch.moves_no_job((old state).dispatch) }
 
   (clerk, _, _) = held_job(state, sender, number).line
   var conversation = state.dispatch.conversation(number) else Conversation(clerk)
@@ -39,6 +41,7 @@ pub fn ask(edit state: State, sender: Person, number: JobNumber, question: Remar
 
 pub fn recode(edit state: State, sender: Person, number: JobNumber, code: Code) {
   claim if succeeds { invariants.are_kept(old state, state) }
+  claim if succeeds { state.dispatch.moves_no_job((old state).dispatch) }
   claim stays_within_job(old state, state, sender, number)
   claim if succeeds {
     (old state).dispatch.subject(number) is some(was)
@@ -52,6 +55,7 @@ pub fn recode(edit state: State, sender: Person, number: JobNumber, code: Code) 
 // Ends a job, and starts one for each of `parts`.
 pub fn pass_on(edit state: State, sender: Person, number: JobNumber, parts: [Goods]) {
   claim if succeeds { invariants.are_kept(old state, state) }
+  claim if succeeds { state.dispatch.moves_no_job((old state).dispatch) }
   claim stays_within_job(old state, state, sender, number)
   claim if succeeds {
     (old state).dispatch.subject(number) is some(was)
@@ -80,7 +84,10 @@ fn start_successors(
 ) -> List<Share> {
   spec last = (old dispatch).last_number()
 
-  claim if succeeds { dispatch.only_reroutes(old dispatch) }
+  claim if succeeds {
+    dispatch.only_reroutes(old dispatch) and dispatch.moves_no_job(old dispatch)
+  }
+
   claim if succeeds {
     result.size == parts.size and dispatch.last_number() == last + parts.size
   }
