@@ -53,6 +53,12 @@ pub fn run(edit state: State, sender: Person, command: Command) -> Text {
     succeeds == work.holds(old state, sender, job)
   }
 
+  // An amendment is safe to send twice.
+  claim if command is :amend(invoice, line, goods)
+      and (old state).lines.row((sender.name, invoice, line))?.goods == goods {
+    identical(state, old state)
+  }
+
   // Only its clerk changes what a line says.
   claim if command is :answer(_, _) | :recode(_, _) | :split(_, _) {
     every key: LineKey {
@@ -118,7 +124,7 @@ spec fn is_fair_to_prefix(
   }
 }
 
-// What an accepted command has done to an invoice. The other commands don't change one.
+// What an accepted command has done to an invoice or a conversation.
 spec fn is_carried_out(before: State, after: State, sender: Person, command: Command) -> Bool {
   name = sender.name
   match command {
@@ -133,6 +139,8 @@ spec fn is_carried_out(before: State, after: State, sender: Person, command: Com
       and work.is_passed_on(before, after, was, sender, [Goods { ..was.goods, code }])
     :split(job, parts) => before.dispatch.subject(job) is some(was)
       and work.is_passed_on(before, after, was, sender, parts)
-    :reply(_, _) | :add_claim(_) | :release(_) | :ask(_, _) => true
+    :ask(job, question) => work.is_asked(before, after, sender, job, question)
+    :reply(id, text) => after.dispatch.is_replied(before.dispatch, name, id, text)
+    :add_claim(_) | :release(_) => true
   }
 }

@@ -23,11 +23,15 @@ pub fn Conversation.ask(edit self, asker: Str, question: Remark) {
 }
 
 pub fn Conversation.reply(edit self, number: Int, text: Remark) {
+  claim if succeeds { @is_replied(old self, number, text) }
+
   if not @open_questions().has(number) { fail Refusal.stale }
   @exchanges[number - 1].reply = text
 }
 
 pub fn Conversation.open_questions(self) -> List<Int> {
+  claim every number in result { @is_open(number) }
+
   var numbers = List<Int>()
   for index, exchange in @exchanges {
     if exchange.reply is none { numbers.push(index + 1) }
@@ -46,4 +50,17 @@ pub fn Conversation.without_open_questions(self) -> Conversation {
     clerk: @clerk,
     exchanges: @exchanges.filter(exchange => exchange.reply is not none),
   }
+}
+
+// ## Terms for claims
+
+spec fn Conversation.is_open(self, number: Int) -> Bool {
+  1 <= number <= @exchanges.size and @exchanges[number - 1].reply is none
+}
+
+// That question had no reply and now has this one, and nothing else has changed.
+pub spec fn Conversation.is_replied(self, was: Conversation, number: Int, text: Remark) -> Bool {
+  if not was.is_open(number) { return false }
+  replied = Exchange { ..was.exchanges[number - 1], reply: text }
+  @clerk == was.clerk and @exchanges == was.exchanges.with_item_at(number - 1, replied)
 }

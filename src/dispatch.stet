@@ -163,6 +163,8 @@ pub fn Dispatch.set_conversation(edit self, number: JobNumber, take conversation
 }
 
 pub fn Dispatch.reply(edit self, clerk: Str, id: QuestionId, text: Remark) {
+  claim if succeeds { @is_replied(old self, clerk, id, text) }
+
   (number, question) = id
   var conversation = @conversations.get(number) else fail Refusal.stale
   if conversation.clerk != clerk { fail Refusal.stale }
@@ -349,6 +351,18 @@ pub spec fn Dispatch.is_busy_with(self, invoice: InvoiceKey) -> Bool {
   any number: JobNumber {
     @subject(number) is some(job) and invoice_of(job.line) == invoice
   }
+}
+
+pub spec fn Dispatch.is_replied(
+  self,
+  before: Dispatch,
+  clerk: Str,
+  id: QuestionId,
+  text: Remark,
+) -> Bool {
+  was = before.conversations.row(id.0) else return false
+  now = @conversations.row(id.0) else return false
+  was.clerk == clerk and now.is_replied(was, id.1, text)
 }
 
 // The highest number that a job has ever had.

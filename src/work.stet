@@ -1,7 +1,7 @@
 // What a specialist or a supervisor does with a job.
 part proofs/work
 
-import ./conversation { Conversation }
+import ./conversation { Conversation, Exchange }
 import ./dispatch { Dispatch }
 import ./invariants
 import ./invoices
@@ -32,6 +32,7 @@ pub fn answer(edit state: State, sender: Person, number: JobNumber, text: Remark
 pub fn ask(edit state: State, sender: Person, number: JobNumber, question: Remark) {
   claim if succeeds { invariants.are_kept(old state, state) }
   claim if succeeds { state.dispatch.moves_no_job((old state).dispatch) }
+  claim if succeeds { is_asked(old state, state, sender, number, question) }
 
   (clerk, _, _) = held_job(state, sender, number).line
   var conversation = state.dispatch.conversation(number) else Conversation(clerk)
@@ -172,6 +173,23 @@ pub spec fn is_answered(
   any part in line.parts {
     part.job == number and part.answer?.author == sender.name and part.answer?.text == text
   }
+}
+
+// The job's holder has added a question. A conversation that begins with it is with the line's
+// clerk.
+pub spec fn is_asked(
+  before: State,
+  after: State,
+  sender: Person,
+  number: JobNumber,
+  question: Remark,
+) -> Bool {
+  job = before.dispatch.subject(number) else return false
+  was = before.dispatch.conversation(number) else Conversation(job.line.0)
+  now = after.dispatch.conversation(number) else return false
+  holds(before, sender, number)
+    and now.clerk == was.clerk
+    and now.exchanges == was.exchanges + [Exchange { asker: sender.name, question }]
 }
 
 // Each part has a new job, which remembers all who had it before, and the sender too.
