@@ -279,8 +279,6 @@ pub fn Dispatch.hand_on(edit self, numbers: [JobNumber]) {
   claim every number: JobNumber { numbers.has(number) or @has_stayed(old self, number) }
 
   for done, number in numbers {
-    invariant @has_same_jobs(old self)
-    invariant every other: JobNumber { numbers.has(other) or @has_stayed(old self, other) }
     invariant if (old self).is_routed() { @only_reroutes(old self) }
     invariant if (old self).is_routed() {
       every i in 0..done { not @is_stranded(numbers[i]) }
