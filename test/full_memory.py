@@ -1,23 +1,6 @@
 #!/usr/bin/env python3
 """What adds no data still works while the relay's memory is full, even on the largest invoice."""
-import itertools
-import socket
-import time
-
-from relay import LONGEST_TEXT, Client, serving
-
-filler_names = itertools.count()
-
-
-def fill_memory(clerk):
-    """Adds invoices of 500 lines, and returns the name of the last that was accepted in full."""
-    replies = []
-    while ["ERR", "try_later"] not in replies:
-        assert all(reply == ["OK"] for reply in replies), replies
-        name = next(filler_names)
-        lines = [f"ADD {name} {line} 84 1 1 {LONGEST_TEXT}" for line in range(1, 501)]
-        replies = clerk.send([f"OPEN {name}", *lines])
-    return name - 1
+from relay import LONGEST_TEXT, Client, fill_memory, hang_up, serving
 
 
 def answer_lines(cora, ana, lines):
@@ -71,17 +54,6 @@ def largest_hang_ups(cora, carl, ana, ben, cy, sue):
     hang_up(cy, cora, "A", [["supervisor"]] * 20_000)
     hang_up(ana, carl, filler, [["unclaimed"]] * 500)
     assert sue.take("JOB", 1000) == ben.take("JOB", 1000)
-
-
-def hang_up(specialist, clerk, invoice, desks):
-    """Expects that the invoice's jobs soon come to be at those desks."""
-    specialist.socket.shutdown(socket.SHUT_RDWR)
-    for _ in range(60):
-        time.sleep(1)
-        clerk.run([f"STATUS {invoice}"])
-        if [pending[2:] for pending in clerk.take("PENDING", len(desks))] == desks:
-            return
-    raise AssertionError(f"the jobs didn't all become {desks[0]}")
 
 
 with serving({"cora": 1, "carl": 1, "ana": 2}, STET_MEMORY="100M") as (cora, carl, ana):

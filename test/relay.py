@@ -1,5 +1,6 @@
 """What the scripts here share: the built relay, and a client for it."""
 import contextlib
+import itertools
 import os
 import queue
 import shutil
@@ -11,6 +12,8 @@ import time
 PORT = int(os.environ["PORT"])
 COMMAND = [os.environ["PROGRAM"], "--listen", f"127.0.0.1:{PORT}", "--data", "data"]
 LONGEST_TEXT = "x" * 500
+
+filler_names = itertools.count()
 
 
 class Client:
@@ -42,6 +45,28 @@ class Client:
             if notice[0] == kind:
                 found.append(notice)
         return found
+
+
+def fill_memory(clerk):
+    """Adds invoices of 500 lines, and returns the name of the last that was accepted in full."""
+    replies = []
+    while ["ERR", "try_later"] not in replies:
+        assert all(reply == ["OK"] for reply in replies), replies
+        name = next(filler_names)
+        lines = [f"ADD {name} {line} 84 1 1 {LONGEST_TEXT}" for line in range(1, 501)]
+        replies = clerk.send([f"OPEN {name}", *lines])
+    return name - 1
+
+
+def hang_up(specialist, clerk, invoice, desks):
+    """Expects that the invoice's jobs soon come to be at those desks."""
+    specialist.socket.shutdown(socket.SHUT_RDWR)
+    for _ in range(60):
+        time.sleep(1)
+        clerk.run([f"STATUS {invoice}"])
+        if [pending[2:] for pending in clerk.take("PENDING", len(desks))] == desks:
+            return
+    raise AssertionError(f"the jobs didn't all become {desks[0]}")
 
 
 @contextlib.contextmanager
