@@ -70,8 +70,11 @@ def hang_up(specialist, clerk, invoice, desks):
 
 
 @contextlib.contextmanager
-def serving(roles, **environment):
-    """Runs a new relay, and gives a signed-in client for each name in `roles`."""
+def serving(roles, keeps_data=False, **environment):
+    """Runs a relay, and gives a signed-in client for each name in `roles`.
+
+    With `keeps_data`, the next relay starts from what this one saved.
+    """
     with open("staff.txt", "w") as staff:
         for name, role in roles.items():
             print(name, role, f"secret-token-of-{name}", file=staff)
@@ -83,6 +86,7 @@ def serving(roles, **environment):
         yield [Client(name) for name in roles]
         relay.terminate()
         assert relay.wait(timeout=30) == 0
-        shutil.rmtree("data")
+        if not keeps_data:
+            shutil.rmtree("data")
     finally:
         relay.kill()
