@@ -35,5 +35,5 @@
 - A split has at least two parts, and their descriptions can't contain `|`.
 - Signing in again closes that person's earlier connection, and takes over its claims and jobs.
 - A bad first line closes the connection. After sign-in, a bad line only gets `ERR`, and a connection may stay idle indefinitely, though it's closed after 60 s of silence in the middle of a line.
-- While memory is full, a command that adds data gets `ERR try_later`, and that includes `CLAIM`. Clerks can still collect and delete their reviews, and a hang-up still hands its jobs on.
+- While memory is full, a command that adds to an invoice or its questions can get `ERR try_later`. Specialists can still sign in, claim, release and answer, clerks can collect and delete their reviews, and a hang-up still hands its jobs on.
 - The staff file is read at startup, and can't be a pipe. A name that has two roles, or any role but the three, stops the relay from starting.

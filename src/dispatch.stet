@@ -2,6 +2,7 @@
 // starts, when its holder lets go of it, and when a claim matches it while it waits.
 import server/store
 import ./conversation { Conversation, Progress }
+import ./holders { Holders }
 import ./jobs { Job, Subject }
 import ./refusal { Refusal }
 import ./routing { Claim, Desk }
@@ -16,7 +17,7 @@ pub type Dispatch {
   conversations: store.Table<JobNumber, Conversation, store.InMemory, QuestionIndexes> =
     store.Table(),
   claims: store.Table<Text, Text, store.Unsaved, ClaimIndexes> = store.Table(),
-  holders: store.Table<JobNumber, Text, store.Unsaved, HolderIndexes> = store.Table(),
+  holders: Holders = Holders(),
 
   // This has one row. A change to a plain field would wake every connection's watch.
   counters: store.Table<Text, Int> = store.Table(),
@@ -32,7 +33,6 @@ data JobIndexes {
 
 data QuestionIndexes { open: store.Index<(Text, JobNumber, Int)> }
 data ClaimIndexes { specialist: store.Index<Text> }
-data HolderIndexes { specialist: store.Index<Text> }
 
 JobIndexes is store.Indexes<JobNumber, Job> {
   fn add_keys(edit self, number: JobNumber, job: Job) {
@@ -52,10 +52,6 @@ QuestionIndexes is store.Indexes<JobNumber, Conversation> {
 
 ClaimIndexes is store.Indexes<Text, Text> {
   fn add_keys(edit self, _prefix: Text, specialist: Text) { @specialist.add(specialist) }
-}
-
-HolderIndexes is store.Indexes<JobNumber, Text> {
-  fn add_keys(edit self, _number: JobNumber, specialist: Text) { @specialist.add(specialist) }
 }
 
 pub fn Dispatch.new() -> Dispatch { Dispatch {} }
@@ -126,7 +122,7 @@ pub fn Dispatch.desk_of(self, number: JobNumber) -> Desk? {
 // Returns the oldest jobs first.
 pub fn Dispatch.jobs_at(self, desk: Desk, limit: Size) -> List<JobNumber> {
   match desk {
-    :specialist(name) => @holders.all_with_key(it => it.specialist, name).limit(limit).keys()
+    :specialist(name) => @holders.first_jobs_of(name, limit)
     :supervisor => @jobs.all_by(it => it.escalated).limit(limit).keys()
   }
 }
@@ -134,7 +130,7 @@ pub fn Dispatch.jobs_at(self, desk: Desk, limit: Size) -> List<JobNumber> {
 pub fn Dispatch.jobs_of(self, specialist: Str) -> List<JobNumber> {
   claim every number: JobNumber { result.has(number) == (@holder(number) == specialist) }
 
-  @holders.all_with_key(it => it.specialist, specialist).keys()
+  @holders.jobs_of(specialist)
 }
 
 fn Dispatch.route(edit self, number: JobNumber) {
@@ -144,11 +140,27 @@ fn Dispatch.route(edit self, number: JobNumber) {
   }
 
   job = @open_job(number)
-  @holders.remove(number)
   match routing.route(@claims_on(job.goods.code), job.goods.code, job.trail) {
     some(:specialist(name)) => @holders.put(number, name)
-    some(:supervisor) => @jobs.put(number, Job { ..job, is_escalated: true })
-    none => {}
+    some(:supervisor) => {
+      @holders.remove(number)
+      @jobs.put(number, Job { ..job, is_escalated: true })
+    }
+    none => @holders.vacate(number)
+  }
+}
+
+pub fn Dispatch.jobs_after(self, last: JobNumber?, limit: Size) -> List<JobNumber> {
+  @jobs.all().after(last).limit(limit).keys()
+}
+
+// Gives each of these jobs that's waiting room for a holder, which it loses in a restart.
+pub fn Dispatch.reserve_room(edit self, numbers: [JobNumber]) {
+  claim @has_same_jobs(old self) and identical(@claims, old @claims)
+  claim every number: JobNumber { @has_stayed(old self, number) }
+
+  for number in numbers {
+    if @desk_of(number) is none { @holders.vacate(number) }
   }
 }
 
@@ -187,6 +199,9 @@ pub fn Dispatch.progress(self, number: JobNumber) -> Progress {
 }
 
 // ## Claims
+
+// This is done ahead of a first claim, which with a long name would add too much if memory is full.
+pub fn Dispatch.enroll(edit self, specialist: Str) { _ = @holders.enroll(specialist) }
 
 pub fn Dispatch.add_claim(edit self, specialist: Str, prefix: Code) {
   claim @has_same_jobs(old self)

@@ -80,9 +80,11 @@ fn Feed.question_news(self, state: State) -> List<News> {
 }
 
 fn Feed.job_news(self, state: State, desk: Desk) -> List<News> {
+  oldest = Set.of(state.dispatch.jobs_at(desk, max_shown))
   var news = List<News>(), room = max_shown
   for number, shown in @jobs {
-    if state.dispatch.desk_of(number) != desk {
+    // Nearly all are among the oldest, which is quicker to test.
+    if not oldest.has(number) and state.dispatch.desk_of(number) != desk {
       news.push(:job_gone(number))
       continue
     }
@@ -91,7 +93,7 @@ fn Feed.job_news(self, state: State, desk: Desk) -> List<News> {
     if state.dispatch.progress(number) != shown { news.push(:job(number)) }
   }
 
-  unshown = state.dispatch.jobs_at(desk, max_shown).filter(number => not @jobs.has(number))
+  unshown = oldest.keys().filter(number => not @jobs.has(number))
   for number in unshown.first_items(room) { news.push(:job(number)) }
 
   news

@@ -7,10 +7,12 @@ import net
 import system
 import tasks
 import server/listener
+import server/rules
 import server/saved_state
 import ./staff
-import ./state { database }
+import ./state { database, jobs_per_change }
 import ./talk
+import ./values { JobNumber }
 
 data Options is cli.Cli {
   listen: net.Address,  // where the staff connect
@@ -21,7 +23,23 @@ data Options is cli.Cli {
 // One CLAIM or RELEASE can send every open job to the supervisors, and mustn't be refused for it.
 const store_options: saved_state.Options = saved_state.Options { max_change_bytes: system.no_limit }
 
+// Holders aren't saved, so the room for them has to be taken again before new lines can use it.
+fn reserve_room_for_holders() {
+  var last: JobNumber? = none
+  loop {
+    // A list of all the jobs would itself take some of that room.
+    batch = database.state().dispatch.jobs_after(last, jobs_per_change)
+    last = batch.last() else return
+    database.change(rules.no_caller(), (state, _) => state.dispatch.reserve_room(batch))
+  }
+}
+
 fn serve(address: net.Address, roster: staff.Roster) {
+  // The relay has to start even so, or nobody could delete an invoice.
+  reserve_room_for_holders() catch failure {
+    Log.line("couldn't keep room for every job's holder: {failure}")
+  }
+
   has_listened = listener.serve(
     address.host,
     address.port,

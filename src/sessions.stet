@@ -4,10 +4,7 @@ import tasks
 import server/listener
 import server/rules
 import ./staff { Person }
-import ./state { database, SessionId, State }
-
-// Someone who hangs up may hold every open job, and a change has to fit when memory is short.
-const jobs_per_change = 100
+import ./state { database, jobs_per_change, SessionId, State }
 
 // However a connection ends, its Session is dropped. That waits until the store works.
 pub unique type Session { pub readonly person: Person, id: SessionId } cleanup sign_out(person, id)
@@ -22,6 +19,7 @@ pub fn Session.sign_in(self) {
   database.change(rules.no_caller(), (state, tx) => {
     tx.allow_when_full()
     state.sessions.put(@person.name, @id)
+    if @person.role is :specialist { state.dispatch.enroll(@person.name) }
   })
 }
 

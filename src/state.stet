@@ -24,6 +24,9 @@ pub State is store.Tables
 
 pub const database = saved_state.Database<State>.new()
 
+// Work on every open job is done in batches, since a change has to fit when memory is short.
+pub const jobs_per_change = 100
+
 pub State is saved_state.Stored {
   // This runs after every change, and nothing is saved if a rule is broken.
   fn rules(before: State, after: State, edit tx: saved_state.Tx) {

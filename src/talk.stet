@@ -113,8 +113,11 @@ fn respond(session: Session, line: [u8]) -> Batch {
   person = session.person
   match protocol.parse(person.role, line) {
     :query(query) => commands.look_up(database.state(), person, query)
-    :command(command) => database.change(rules.no_caller(), (state, _) => {
+    :command(command) => database.change(rules.no_caller(), (state, tx) => {
       if not session.is_current(state) { fail Replaced {} }
+
+      // Without a claim nobody can answer, and it's finished invoices that free memory.
+      if command is :add_claim(_) { tx.allow_when_full() }
       Batch { text: commands.run(edit state, person, command) }
     })
   }
