@@ -1,29 +1,33 @@
 # Notes
 
 ## Open questions about the spec
-- **After a restart, should a job wait for the specialist who had it?** Taken as no, since claims end with a connection. So whoever claims a broad prefix first gets all the jobs under it, even those that a closer match was working on. The alternative is a grace period, or saved claims.
-- **Should each clerk have a share of the 50,000 open jobs?** Taken as no, since they're colleagues. So one clerk can use them all, and everyone's `ADD` and `SPLIT` is then refused. A share would have to allow the 20,000 that one invoice can need.
-- **Should each holder of a job get 20 questions of their own?** Taken as no, to limit a job's size. So after 20 replies, whoever gets the job next can't ask anything, even a supervisor.
-- **Does an amended line "return" to its specialist?** Taken as no. An amendment makes a new version with no history, or every corrected quantity would go to a supervisor.
-- **Does a part of a split "return" if it keeps the line's code?** Taken as yes, since a split is "for others to handle". If it would go back to the specialist who split it, it goes to a supervisor.
-- **Does one part of a split "return" to someone who passed on a different part under that code?** Taken as no, since they haven't seen those goods. Each part has its own history from the split on. With one history for the whole line, more would go to a supervisor.
-- **What if no connected specialist matches a line?** It waits for one. It doesn't go to a supervisor.
-- **Does a more specific claim take work that's already been sent?** Taken as no, since its holder may be halfway through. The holder can hand it over by recoding it to the same code.
-- **Can two specialists claim the same prefix?** Taken as no, so that there's always one most specific match.
+None.
 
 ## Rules that must always hold
 1. However my line is split, its parts' quantities and values add up to exactly what I entered.
 2. An answer to an outdated version of my line is never used.
 3. The lines that I don't touch keep their answers.
 4. A line is sent to the connected specialist whose prefix matches most of its code.
-5. Until it's amended, a line or a part that I passed on never comes back to me under the code that I had it under. It goes to a supervisor.
+5. Until it's amended, a line or a part that I passed on never comes back to me under the code that I had it under. Where it would be routed to me, it goes to a supervisor.
 6. I get one review, only when every part of every line is answered, and it never changes afterward.
 7. Nothing that the relay has confirmed about an invoice is lost when someone hangs up or the relay restarts.
 8. Each unanswered part has exactly one open job, which shows its line, version and goods. No job's number is used twice.
 9. Another clerk can't see or change my invoices, and nobody can use another role's commands.
+10. Another specialist takes a job off my desk only by claiming a closer prefix, and never one that I've asked about.
+11. I hold only jobs that one of my claims matches, apart from those still being handed on after I hung up.
 
 ## Other rules that a user would notice
-- All clerks share one run of job numbers and one limit on open jobs, so a clerk can tell how busy the others are.
+- A `CLAIM` of a new prefix takes each job that another specialist holds, if that very prefix is now the longest that matches its code. Claiming a prefix that you already have changes nothing.
+- Such a claim leaves a job where it is if its holder asked one of the questions shown with it, with or without a reply, or if the claimant has passed it on under its present code. It never takes one from the supervisors. It does send them a job that nobody holds, if the claimant has passed that on under its code.
+- A job that's taken keeps its number, history, questions and replies, and its clerk gets no notice. Losing it isn't passing it on, so it gains no `VIA`, and getting it back isn't a return.
+- A prefix has one owner, so there's always one most specific match.
+- A line that nobody matches waits for a claim. It doesn't go to a supervisor.
+- Claims aren't saved, and there's no grace period after a restart.
+- An amended line isn't a return, since its new version has no history.
+- A part of a split that keeps the line's code can be a return. If it would go back to the specialist who split it, it goes to a supervisor.
+- Each part has its own history from the split on, so it doesn't return to someone who passed on a different part.
+- A job has 20 questions in all, whoever asked them. After 20 replies, its next holder can't ask any, even a supervisor.
+- All clerks share one run of job numbers and the 50,000 open jobs. So a clerk can tell how busy the others are, and one can use them all.
 - An amendment that changes nothing keeps the line's version and answers, so it's safe to send twice.
 - A line that's removed and added again is back at version 1, under a new job number.
 - An invoice that's finished with no lines gets an empty review.
