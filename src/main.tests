@@ -196,8 +196,9 @@ test "a hang-up that sends a job to a supervisor outlasts a full disk" {
     sign_in(["cora", "ana", "ben", "sue"])
     run("ana", ["CLAIM 64"])
     run("cora", ["OPEN A", "ADD A 1 6403 10 100 shoes"])
-    run("ben", ["CLAIM 6403"])
     _ = receive("ana")
+    run("ana", ["ASK 1 Leather?"])
+    run("ben", ["CLAIM 6403"])
     run("ana", ["RECODE 1 6403"])
 
     set_disk_fault(:full)
@@ -214,8 +215,9 @@ test "a hang-up ends its claims at once, wherever its jobs go and whether or not
     sign_in(["cora", "ana", "ben", "cy"])
     run("ana", ["CLAIM 6"])
     run("cora", ["OPEN A", "ADD A 1 6403 10 100 shoes"])
-    run("ben", ["CLAIM 64", "CLAIM 29", "CLAIM 84"])
     _ = receive("ana")
+    run("ana", ["ASK 1 Leather?"])
+    run("ben", ["CLAIM 64", "CLAIM 29", "CLAIM 84"])
     run("ana", ["RECODE 1 {each("6403", "6402", "2905")}"])
 
     set_disk_fault(each(:ok, :full), optional: true)

@@ -158,6 +158,7 @@ test "a return is noticed even if the specialist was away when it came" {
 
 test "recoding to the same code hands a job to a more specific newcomer" {
   var office = shoes_and_glycol()
+  office.run("ana", ["ASK 1 Leather?"])
   office.run("cy", ["CLAIM 6403"])
   office.run("ana", ["RECODE 1 6403"])
   expect office.pending()[0] == "3 specialist cy"

@@ -44,6 +44,7 @@ def largest_hang_ups(cora, carl, ana, ben, cy, sue):
     """20,000 jobs go to the next best match and then the supervisors, and Carl's go to nobody."""
     ana.run(["CLAIM 6", "CLAIM 84"])
     cora.run(["OPEN A"] + [f"ADD A {line} 641 20 20 {LONGEST_TEXT}" for line in range(1, 1001)])
+    ana.run([f"ASK {job} Leather?" for job in range(1, 1001)])  # so that they stay hers to split
     ben.run(["CLAIM 641"])
     cy.run(["CLAIM 64"])
     parts = "|".join([f"641 1 1 {LONGEST_TEXT}"] * 20)
