@@ -40,11 +40,14 @@ pub fn run(edit state: State, sender: Person, command: Command) -> Text {
     every prefix: Code { is_fair_to_prefix(old state, state, sender, command, prefix) }
   }
 
-  // **Desks.** Nobody loses a job that's still open, unless they release a prefix.
+  // **Desks.** Nobody loses a job that's still open, unless they release a prefix or someone else
+  // claims a closer one.
   claim if succeeds and invariants.is_valid(old state) and (old state).dispatch.is_routed() {
     every number: JobNumber {
       state.dispatch.keeps_desk((old state).dispatch, number)
         or (command is :release(_) and (old state).dispatch.holder(number) == sender.name)
+        or (command is :add_claim(prefix)
+          and (old state).dispatch.yields_to(number, sender.name, prefix))
     }
   }
 
@@ -124,7 +127,7 @@ spec fn is_fair_to_prefix(
   }
 }
 
-// What an accepted command has done to an invoice or a conversation.
+// What an accepted command has done to an invoice, a conversation or the sender's desk.
 spec fn is_carried_out(before: State, after: State, sender: Person, command: Command) -> Bool {
   name = sender.name
   match command {
@@ -141,6 +144,7 @@ spec fn is_carried_out(before: State, after: State, sender: Person, command: Com
       and work.is_passed_on(before, after, was, sender, parts)
     :ask(job, question) => work.is_asked(before, after, sender, job, question)
     :reply(id, text) => after.dispatch.is_replied(before.dispatch, name, id, text)
-    :add_claim(_) | :release(_) => true
+    :add_claim(prefix) => after.dispatch.has_taken_over(before.dispatch, name, prefix)
+    :release(_) => true
   }
 }

@@ -24,8 +24,12 @@ test "the model's days have each command accepted and refused, and each kind of 
     var rng = random.new(u64(seed)), model = Model(), office = Office()
     for _ in 0..250 {
       match model.next_event(edit rng) {
-        :send(step) =>
-          counts.increment("{step.command.cut(' ').0} {office.send(step.sender, step.command)}")
+        :send(step) => {
+          verb = step.command.cut(' ').0
+          counts.increment("{verb} {office.send(step.sender, step.command)}")
+          has_lost_job = office.notices("ben").any(notice => notice.starts_with("GONE "))
+          if has_lost_job { counts.increment("{verb} GONE") }
+        }
         :hang_up(name) => office.hang_up(name)
       }
 
@@ -40,7 +44,7 @@ test "the model's days have each command accepted and refused, and each kind of 
     ADD OK, ADD ERR exists, ADD ERR missing, ADD ERR reviewed,
     AMEND OK, AMEND ERR missing, AMEND ERR reviewed,
     REMOVE OK, REMOVE ERR missing, REMOVE ERR reviewed, REPLY OK, REPLY ERR stale,
-    CLAIM OK, CLAIM ERR taken, RELEASE OK, RELEASE ERR missing,
+    CLAIM OK, CLAIM ERR taken, CLAIM GONE, RELEASE OK, RELEASE ERR missing,
     ANSWER OK, ANSWER ERR stale, ASK OK, ASK ERR stale, RECODE OK, RECODE ERR stale,
     SPLIT OK, SPLIT ERR stale, SPLIT ERR unbalanced,
     carl QUESTION, carl GONE, carl REVIEW, carl ANSWER,

@@ -40,6 +40,10 @@ pub fn Conversation.open_questions(self) -> List<Int> {
   numbers
 }
 
+pub fn Conversation.has_question_from(self, name: Str) -> Bool {
+  @exchanges.any(exchange => exchange.asker == name)
+}
+
 pub fn Conversation.progress(self) -> Progress {
   @exchanges.map(exchange => exchange.reply is not none)
 }

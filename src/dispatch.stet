@@ -1,5 +1,6 @@
 // The jobs that are open, the specialists' claims, and who holds which job. A job is routed when it
-// starts, when its holder lets go of it, and when a claim matches it while it waits.
+// starts, when its holder lets go of it, when a claim matches it while it waits, and when a closer
+// claim takes it over.
 import server/store
 import ./conversation { Conversation, Progress }
 import ./holders { Holders }
@@ -207,16 +208,22 @@ pub fn Dispatch.add_claim(edit self, specialist: Str, prefix: Code) {
   claim @has_same_jobs(old self)
   claim @keeps_routing(old self)
 
-  // A claim takes neither a prefix nor a job from anyone.
+  // A claim takes no prefix from anyone.
   claim if succeeds { @claims.row(prefix) == specialist }
   claim every other: Code {
     @claims.row(other) == (old @claims).row(other)
       or (other == prefix and (old @claims).row(other) is none)
   }
 
+  // Of the jobs that have been sent, it takes just those that yield to it, with their questions.
+  claim identical(@conversations, old @conversations)
   claim every number: JobNumber {
-    if (old self).is_sent(number) { @has_stayed(old self, number) }
+    if (old self).is_sent(number) {
+      @has_stayed(old self, number) or (old self).yields_to(number, specialist, prefix)
+    }
   }
+
+  claim if succeeds { @has_taken_over(old self, specialist, prefix) }
 
   if @claims.get(prefix) is some(owner) {
     if owner != specialist { fail Refusal.taken }
@@ -237,6 +244,10 @@ pub fn Dispatch.add_claim(edit self, specialist: Str, prefix: Code) {
   }
 
   prove if (old self).is_routed() { @is_routed_but(numbers) }
+  prove every number: JobNumber {
+    if (old self).yields_to(number, specialist, prefix) { numbers.has(number) }
+  }
+
   for done, number in numbers {
     invariant @has_same_jobs(old self)
     invariant if (old self).is_routed() { @only_reroutes(unrouted) }
@@ -245,11 +256,33 @@ pub fn Dispatch.add_claim(edit self, specialist: Str, prefix: Code) {
     }
 
     invariant every other: JobNumber {
-      if (old self).is_sent(other) { @has_stayed(old self, other) }
+      if (old self).is_sent(other) {
+        @has_stayed(old self, other)
+          or ((old self).yields_to(other, specialist, prefix) and @holder(other) == specialist)
+      }
     }
 
-    if @desk_of(number) is none { @route(number) }
+    invariant every i in 0..done {
+      if (old self).yields_to(numbers[i], specialist, prefix) { @holder(numbers[i]) == specialist }
+    }
+
+    if @desk_of(number) is none {
+      @route(number)
+    } else if @can_take_over(number, specialist, prefix) {
+      @holders.put(number, specialist)
+    }
   }
+}
+
+fn Dispatch.can_take_over(self, number: JobNumber, claimant: Str, prefix: Code) -> Bool {
+  claim if @claims.row(prefix) is not none { result == @is_open_to(number, claimant, prefix) }
+
+  holder = @holders.get(number) else return false
+  if holder == claimant { return false }
+  job = @open_job(number)
+  is_longest = @claims_on(job.goods.code).max_by(each => each.prefix.size)?.prefix == prefix
+  has_asked = @conversation(number)?.has_question_from(holder) else false
+  is_longest and not has_asked and not routing.is_return(job.trail, claimant, job.goods.code)
 }
 
 // The specialist keeps any job that another of their claims matches.
@@ -442,6 +475,31 @@ spec fn Dispatch.is_freshly_routed(self, number: JobNumber) -> Bool {
   }
 }
 
+// **Closer claims.** Whether the job is to leave its holder if `claimant` now claims that prefix.
+pub spec fn Dispatch.yields_to(self, number: JobNumber, claimant: Str, prefix: Code) -> Bool {
+  @claims.row(prefix) is none and @is_open_to(number, claimant, prefix)
+}
+
+spec fn Dispatch.is_open_to(self, number: JobNumber, claimant: Str, prefix: Code) -> Bool {
+  job = @subject(number) else return false
+  holder = @holder(number) else return false
+  holder != claimant
+    and is_longest_match(@claims, prefix, job.goods.code)
+    and not @has_asked(holder, number)
+    and not routing.has_seen(job.trail, claimant, job.goods.code)
+}
+
+pub spec fn Dispatch.has_taken_over(self, before: Dispatch, claimant: Str, prefix: Code) -> Bool {
+  every number: JobNumber {
+    if before.yields_to(number, claimant, prefix) { @holder(number) == claimant }
+  }
+}
+
+spec fn Dispatch.has_asked(self, name: Text, number: JobNumber) -> Bool {
+  conversation = @conversations.row(number) else return false
+  any exchange in conversation.exchanges { exchange.asker == name }
+}
+
 // A job that had been sent, and is still open, is on the same desk.
 pub spec fn Dispatch.keeps_desk(self, before: Dispatch, number: JobNumber) -> Bool {
   if before.is_sent(number) and @subject(number) is not none { @has_stayed(before, number) }
@@ -485,6 +543,12 @@ spec fn is_unclaimed(claims: Claims, code: Code) -> Bool {
 
 spec fn has_match(claims: Claims, name: Text, code: Code) -> Bool {
   any prefix: Code { code.starts_with(prefix) and claims.row(prefix) == name }
+}
+
+spec fn is_longest_match(claims: Claims, prefix: Code, code: Code) -> Bool {
+  code.starts_with(prefix) and every other: Code {
+    if code.starts_with(other) and other.size > prefix.size { claims.row(other) is none }
+  }
 }
 
 spec fn has_best_match(claims: Claims, name: Text, code: Code) -> Bool {

@@ -283,6 +283,29 @@ test "when an amendment races a split, only the new version is left to answer" {
   })
 }
 
+test "when a closer claim races the holder's command, exactly one of them gets the job" {
+  (command, outcome) = each(
+    ("ASK 1 Leather?", "PENDING 1 specialist ana"),
+    ("ANSWER 1 fine", "ANSWER ana fine"),
+    ("RECODE 1 2905", "PENDING 2 unclaimed"),
+  )
+  with_one_job(() => {
+    sign_in(["ben"])
+    (claimed, sent) = simulate(
+      only: [],
+      () => tasks.all(() => send("ben", "CLAIM 6403"), () => send("ana", command)),
+    )
+    status = send("cora", "STATUS A")
+    if sent.has("OK") {
+      expect claimed == ["OK"] and status.has(outcome)
+    } else {
+      expect claimed == ["OK", "JOB 1 cora A 1 v1 6403 10 100.00 shoes"]
+      expect sent.sorted() == ["ERR stale", "GONE 1"]
+      expect status.has("PENDING 1 specialist ben")
+    }
+  })
+}
+
 test "a claim that races a second sign-in doesn't outlive both connections" {
   with_server(() => {
     sign_in(["ana", "ben"])
@@ -521,6 +544,35 @@ test "a job's number isn't used again after a restart, even if no job was left" 
     run("cora", ["OPEN A", "ADD A 1 6403 10 100 shoes"])
     expect send("ana", "CLAIM 64") == ["OK", "JOB 2 cora A 1 v1 6403 10 100.00 shoes"]
     expect send("ana", "ANSWER 1 fine") == ["ERR stale"]
+  })
+}
+
+test "a specialist gets their jobs back from a broader claim, after a hang-up or a restart" {
+  outage = each(Outage.all)
+  numbers = List.filled_by(30, index => index + 1)
+  jobs = numbers.map(number => "JOB {number} cora A {number} v1 640399 10 100.00 shoes")
+  with_server(() => {
+    sign_in(["cora", "ana", "ben"])
+    run("ana", ["CLAIM 6403"])
+    run("ben", ["CLAIM 6"])
+    run("cora", ["OPEN A"])
+    run_at_once("cora", numbers.map(number => "ADD A {number} 640399 10 100 shoes"))
+    close("ana")
+    expect receive("ben") == jobs
+
+    sign_in(["ana"])
+    reply = send("ana", "CLAIM 6403")
+    expect reply[0] == "OK" and reply[1..] == jobs
+    expect receive("ben").sorted() == numbers.map(number => "GONE {number}").sorted()
+    expect send("ben", "ANSWER 1 fine") == ["ERR stale"]
+    expect receive("cora") == []
+
+    restart(outage, ["cora", "ana", "ben"])
+    sign_in(["cora", "ana", "ben"])
+    run("ben", ["CLAIM 6"])
+    run("ana", ["CLAIM 6403"])
+    expect send("cora", "STATUS A").filter(line => line.starts_with("PENDING "))
+      == numbers.map(number => "PENDING {number} specialist ana")
   })
 }
 

@@ -86,6 +86,20 @@ fn Model.route(edit self) {
   }
 }
 
+// A new prefix takes the pieces that other specialists hold, where it's now the longest match.
+fn Model.add_claim(edit self, claimant: Text, prefix: Text) {
+  @claims[prefix] = claimant
+  for edit entry in @entries {
+    for edit piece in entry.pieces {
+      code = copy piece.item.code
+      matches = @claims.keys().filter(each => code.starts_with(each))
+      if not specialists.has(piece.desk) or matches.sorted().last() != prefix { continue }
+      if piece.questions.any(question => question.asker == piece.desk) { continue }
+      if not piece.history.has((claimant, code)) { piece.desk = claimant }
+    }
+  }
+}
+
 fn desk_of(name: Str) -> Text {
   if name is "sue" | "sam" { "supervisor" } else { name }
 }
@@ -128,7 +142,8 @@ fn Model.claim_step(edit self, edit rng: Rng) -> Step {
   prefix = pick(edit rng, prefixes)
   anyone = pick(edit rng, specialists)
   if rng.below(4) > 0 {
-    reply = if @claims.get_or_insert(prefix, anyone) == anyone { "OK" } else { "ERR taken" }
+    if not @claims.has(prefix) { @add_claim(anyone, prefix) }
+    reply = if @claims[prefix] == anyone { "OK" } else { "ERR taken" }
     return Step { sender: anyone, command: "CLAIM {prefix}", reply }
   }
 

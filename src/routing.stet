@@ -31,9 +31,11 @@ pub fn route(claims: [Claim], code: Code, trail: [Visit]) -> Desk? {
 
   matches = claims.filter(each => code.starts_with(each.prefix))
   longest = matches.max_by(each => each.prefix.size) else return none
-  is_return = trail.has(Visit { name: longest.specialist, code })
-  if is_return { :supervisor } else { :specialist(longest.specialist) }
+  if is_return(trail, longest.specialist, code) { return :supervisor }
+  :specialist(longest.specialist)
 }
+
+pub fn is_return(trail: [Visit], name: Str, code: Code) -> Bool { trail.has(Visit { name, code }) }
 
 spec fn is_best_match(best: Claim, claims: [Claim], code: Code) -> Bool {
   code.starts_with(best.prefix) and every other in claims {

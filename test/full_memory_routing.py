@@ -50,6 +50,8 @@ def every_kind_of_move(cora, carl, ana, ben, cy):
     move(ana, "CLAIM 64", cora, carl, everything_at("specialist", "ana"))
     move(Client(LONGEST_NAME), "CLAIM 6", cora, carl, everything_at("specialist", "ana"))
     hang_up(ana, cora, "A", everything_at("specialist", LONGEST_NAME))
+    move(Client("ana"), "CLAIM 64", cora, carl, everything_at("specialist", "ana"))
+    move(Client(LONGEST_NAME), "CLAIM 640", cora, carl, everything_at("specialist", LONGEST_NAME))
 
 
 def moves_after_restart(cora, carl, ana, ben, cy):

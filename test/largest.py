@@ -2,7 +2,7 @@
 """Runs the largest invoice, and the most open jobs, through the built relay."""
 import socket
 
-from relay import LONGEST_TEXT, serving
+from relay import LONGEST_TEXT, Client, serving
 
 
 def largest_invoice(cora, ana, ben):
@@ -33,6 +33,12 @@ def most_jobs(cora, ana, ben):
     jobs = ana.take("JOB", 1000)
     ana.socket.shutdown(socket.SHUT_RDWR)
     assert ben.take("JOB", 1000) == jobs
+
+    # Ana's claim may come during the hand-on, and Ben's then takes all 50,000 at once.
+    for specialist, name, prefix in [(Client("ana"), "ana", "84"), (ben, "ben", "848")]:
+        specialist.run([f"CLAIM {prefix}"])
+        cora.run([f"STATUS {invoice}" for invoice in range(50)])
+        assert all(pending[2:] == ["specialist", name] for pending in cora.take("PENDING", 50_000))
 
 
 with serving({"cora": 1, "ana": 2, "ben": 2}) as clients:
