@@ -191,22 +191,58 @@ test "a job is pushed to its specialist, and to the next best if that one hangs 
   })
 }
 
-test "a hang-up that sends a job to a supervisor outlasts a full disk" {
+// Ben has hung up with job 2, which a full disk is keeping from the supervisors.
+fn with_stalled_hand_on(scenario: fn()) {
   with_server(() => {
-    sign_in(["cora", "ana", "ben", "sue"])
-    run("ana", ["CLAIM 64"])
-    run("cora", ["OPEN A", "ADD A 1 6403 10 100 shoes"])
+    sign_in(["cora", "ana", "ben", "cy", "sue"])
+    run("ana", ["CLAIM 6"])
+    run("cora", ["OPEN A", "ADD A 1 640399 10 100 shoes"])
     _ = receive("ana")
     run("ana", ["ASK 1 Leather?"])
-    run("ben", ["CLAIM 6403"])
-    run("ana", ["RECODE 1 6403"])
+    run("ben", ["CLAIM 64"])
+    run("ana", ["RECODE 1 640399"])
 
     set_disk_fault(:full)
     close("ben")
     wait(1m)
-    set_disk_fault(:ok)
-    wait(1m)
-    expect receive("sue") == ["JOB 2 cora A 1 v1 6403 10 100.00 shoes", "VIA 2 ana 6403"]
+    scenario()
+  })
+}
+
+fn free_the_disk() {
+  set_disk_fault(:ok)
+  wait(1m)
+}
+
+const stalled_job: List<Text> = ["JOB 2 cora A 1 v1 640399 10 100.00 shoes", "VIA 2 ana 640399"]
+
+test "a hang-up that sends a job to a supervisor outlasts a full disk" {
+  with_stalled_hand_on(() => {
+    free_the_disk()
+    expect receive("sue") == stalled_job
+  })
+}
+
+test "signing in again doesn't stop a hang-up's jobs from being handed on" {
+  has_other_claim = each(false, true)
+  with_stalled_hand_on(() => {
+    expect hello("ben", "ben")[1..] == stalled_job
+    if has_other_claim { run("ben", ["CLAIM 29"]) }
+    free_the_disk()
+    expect receive("sue") == stalled_job
+    expect receive("ben") == ["GONE 2"]
+    expect send("ben", "ANSWER 2 fine") == ["ERR stale"]
+  })
+}
+
+test "a job that's claimed before it has been handed on stays with its claimant" {
+  claimant = each("ben", "cy")
+  with_stalled_hand_on(() => {
+    sign_in(["ben"])
+    run(claimant, ["CLAIM 64"])
+    free_the_disk()
+    expect receive("sue") == []
+    run(claimant, ["ANSWER 2 fine"])
   })
 }
 
