@@ -207,6 +207,7 @@ pub fn Dispatch.enroll(edit self, specialist: Str) { _ = @holders.enroll(special
 pub fn Dispatch.add_claim(edit self, specialist: Str, prefix: Code) {
   claim @has_same_jobs(old self)
   claim @keeps_routing(old self)
+  claim if (old self).is_routed() { @is_fair_to_holders(old self) }
 
   // A claim takes no prefix from anyone.
   claim if succeeds { @claims.row(prefix) == specialist }
@@ -289,6 +290,7 @@ fn Dispatch.can_take_over(self, number: JobNumber, claimant: Str, prefix: Code) 
 pub fn Dispatch.release(edit self, specialist: Str, prefix: Code) {
   claim @has_same_jobs(old self)
   claim @keeps_routing(old self)
+  claim if (old self).is_routed() { @is_fair_to_holders(old self) }
   claim succeeds == ((old @claims).row(prefix) == specialist)
   claim every other: Code {
     @claims.row(other) == if succeeds and other == prefix { none } else { (old @claims).row(other) }
@@ -325,6 +327,9 @@ pub fn Dispatch.hand_on(edit self, numbers: [JobNumber]) {
   }
 
   claim every number: JobNumber { numbers.has(number) or @has_stayed(old self, number) }
+  claim every number: JobNumber {
+    (old self).is_stranded(number) or @has_stayed(old self, number)
+  }
 
   for done, number in numbers {
     invariant if (old self).is_routed() { @only_reroutes(old self) }
@@ -454,8 +459,9 @@ spec fn Dispatch.is_in_place(self, number: JobNumber) -> Bool {
   not @is_escalated(number) and not routing.has_seen(job.trail, name, code)
 }
 
-// Whether the job is with a specialist who no longer has a claim that matches it.
-spec fn Dispatch.is_stranded(self, number: JobNumber) -> Bool {
+// Whether the job is with a specialist who no longer has a claim that matches it. Only their own
+// hang-up may cause that (`invariants.stays_claimed`).
+pub spec fn Dispatch.is_stranded(self, number: JobNumber) -> Bool {
   job = @subject(number) else return false
   @holder(number) is some(name) and not has_match(@claims, name, job.goods.code)
 }
@@ -492,6 +498,28 @@ spec fn Dispatch.is_open_to(self, number: JobNumber, claimant: Str, prefix: Code
 pub spec fn Dispatch.has_taken_over(self, before: Dispatch, claimant: Str, prefix: Code) -> Bool {
   every number: JobNumber {
     if before.yields_to(number, claimant, prefix) { @holder(number) == claimant }
+  }
+}
+
+// **Desks.** While one of my claims matches my open job, I only lose it to someone who has just
+// claimed a longer prefix of its code than any of mine, and never once I've asked about it.
+pub spec fn Dispatch.is_lost_fairly(self, before: Dispatch, number: JobNumber) -> Bool {
+  job = @subject(number) else return true
+  code = job.goods.code
+  name = before.holder(number) else return true
+  if @holder(number) == name or not has_match(@claims, name, code) { return true }
+  taker = @holder(number) else return false
+  not before.has_asked(name, number) and any prefix: Code {
+    before.claims.row(prefix) is none
+      and @claims.row(prefix) == taker
+      and is_longest_match(@claims, prefix, code)
+  }
+}
+
+// Nobody has lost a job unfairly, and no job is newly stranded.
+spec fn Dispatch.is_fair_to_holders(self, before: Dispatch) -> Bool {
+  (every number: JobNumber { @is_lost_fairly(before, number) }) and every number: JobNumber {
+    if @is_stranded(number) { before.is_stranded(number) and @has_stayed(before, number) }
   }
 }
 

@@ -9,6 +9,7 @@ pub spec fn are_kept(before: State, after: State) -> Bool {
   keeps_numbers(before, after)
     and after.dispatch.keeps_routing(before.dispatch)
     and if is_valid(before) { is_valid(after) and is_fair_change(before, after) }
+    and if is_valid(before) and before.dispatch.is_routed() { keeps_desks(before, after) }
 }
 
 // ## What's true of every state
@@ -17,7 +18,10 @@ pub spec fn is_valid(state: State) -> Bool {
   jobs_match_parts(state) and reviews_are_complete(state) and reviews_are_prompt(state)
 }
 
-pub proof fn new_state_is_valid() { claim is_valid(State {}) and State {}.dispatch.is_routed() }
+pub proof fn new_state_is_valid() {
+  claim is_valid(State {}) and State {}.dispatch.is_routed()
+  claim every number: JobNumber { not State {}.dispatch.is_stranded(number) }
+}
 
 pub proof fn restarted_state_is_valid(state: State) {
   require is_valid(state)
@@ -26,6 +30,7 @@ pub proof fn restarted_state_is_valid(state: State) {
 
   claim is_valid(State { invoices: state.invoices, lines: state.lines, dispatch })
   claim dispatch.is_routed()
+  claim every number: JobNumber { not dispatch.is_stranded(number) }
 }
 
 // **Jobs and parts.** The open jobs and the unanswered parts match, one for one.
@@ -79,6 +84,22 @@ pub spec fn is_fair_change(before: State, after: State) -> Bool {
   (every key: LineKey { uses_current_answers(before, after, key) })
     and (every key: LineKey { keeps_answers(before, after, key) })
     and keeps_reviews(before, after)
+}
+
+spec fn keeps_desks(before: State, after: State) -> Bool {
+  (every number: JobNumber { stays_claimed(before, after, number) })
+    and every number: JobNumber { after.dispatch.is_lost_fairly(before.dispatch, number) }
+}
+
+// **Claimed jobs.** A specialist holds only jobs that one of their claims matches, apart from those
+// that their own hang-up left with them. No job is stranded at startup, so one that is has been
+// stranded with the same person ever since their session ended.
+spec fn stays_claimed(before: State, after: State, number: JobNumber) -> Bool {
+  name = after.dispatch.holder(number) else return true
+  hangs_up = before.sessions.row(name) is not none and after.sessions.row(name) is none
+  if after.dispatch.is_stranded(number) {
+    before.dispatch.holder(number) == name and (hangs_up or before.dispatch.is_stranded(number))
+  }
 }
 
 // **Job numbers.** A number means one thing forever. Each open job either asks about what it did

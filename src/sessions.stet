@@ -3,8 +3,10 @@
 import tasks
 import server/listener
 import server/rules
+import ./dispatch { Dispatch }
 import ./staff { Person }
 import ./state { database, jobs_per_change, SessionId, State }
+import ./values { JobNumber }
 
 // However a connection ends, its Session is dropped. That waits until the store works.
 pub unique type Session { pub readonly person: Person, id: SessionId } cleanup sign_out(person, id)
@@ -45,6 +47,15 @@ fn sign_out(person: Person, id: SessionId) {
 }
 
 fn end_session(person: Person, id: SessionId) {
+  // Nothing but a failure or a shutdown stops it before it has been through all the person's jobs.
+  claim if succeeds and not listener.is_stopping returned true {
+    any Dispatch.jobs_of(_, name) returned held {
+      name == person.name and every number in held {
+        any hand_on(handed) returned _ { handed.has(number) }
+      }
+    }
+  }
+
   database.change(rules.no_caller(), (state, tx) => {
     if state.sessions.get(person.name) != id { return }
     tx.allow_when_full()
@@ -55,10 +66,19 @@ fn end_session(person: Person, id: SessionId) {
   // This is done even if the session had ended, since an earlier try may have stopped partway.
   numbers = database.state().dispatch.jobs_of(person.name)
   for batch in numbers.chunks(jobs_per_change) {
+    invariant every number in numbers {
+      (any rest in _rest.remaining() { rest.has(number) })
+        or any hand_on(handed) returned _ { handed.has(number) }
+    }
+
     if listener.is_stopping() { return }
-    database.change(rules.no_caller(), (state, tx) => {
-      tx.allow_when_full()
-      state.dispatch.hand_on(batch)
-    })
+    hand_on(batch)
   }
+}
+
+fn hand_on(batch: [JobNumber]) {
+  database.change(rules.no_caller(), (state, tx) => {
+    tx.allow_when_full()
+    state.dispatch.hand_on(batch)
+  })
 }
