@@ -50,6 +50,7 @@ def largest_hang_ups(cora, carl, ana, ben, cy, sue):
     parts = "|".join([f"641 1 1 {LONGEST_TEXT}"] * 20)
     ana.run([f"SPLIT {job[1]} {parts}" for job in ana.take("JOB", 1000)])
     filler = fill_memory(carl)
+    ben.run(["CLAIM 8"])  # This matches all of Carl's jobs, and moves none.
 
     hang_up(ben, cora, "A", [["specialist", "cy"]] * 20_000)
     hang_up(cy, cora, "A", [["supervisor"]] * 20_000)
