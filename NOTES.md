@@ -1,7 +1,7 @@
 # Notes
 
 ## Open questions about the spec
-None.
+- **Should a `CLAIM` still send the supervisors a job that nobody holds, if its claimant has passed it on under that code?** Taken as yes. "The claim doesn't send it to the supervisors either" is read as being about jobs that another specialist holds. Otherwise it would wait although a claim matches it.
 
 ## Rules that must always hold
 1. However my line is split, its parts' quantities and values add up to exactly what I entered.
@@ -18,7 +18,7 @@ None.
 
 ## Other rules that a user would notice
 - A `CLAIM` of a new prefix takes each job that another specialist holds, if that very prefix is now the longest that matches its code. Claiming a prefix that you already have changes nothing.
-- Such a claim leaves a job where it is if its holder asked one of the questions shown with it, with or without a reply, or if the claimant has passed it on under its present code. It never takes one from the supervisors. It does send them a job that nobody holds, if the claimant has passed that on under its code.
+- Such a claim leaves a job where it is if its holder asked one of the questions shown with it, with or without a reply, or if the claimant has passed it on under its present code. It never takes one from the supervisors.
 - A job that's taken keeps its number, history, questions and replies, and its clerk gets no notice. Losing it isn't passing it on, so it gains no `VIA`, and getting it back isn't a return.
 - A prefix has one owner, so there's always one most specific match.
 - A line that nobody matches waits for a claim. It doesn't go to a supervisor.
@@ -31,7 +31,7 @@ None.
 - An amendment that changes nothing keeps the line's version and answers, so it's safe to send twice.
 - A line that's removed and added again is back at version 1, under a new job number.
 - An invoice that's finished with no lines gets an empty review.
-- When a specialist hangs up, their claims end at once, and their jobs are then routed again, oldest first, with their numbers and questions. That pauses if the disk has no room to send one to the supervisors. Getting one back after reconnecting isn't a return.
+- When a specialist hangs up, their claims end at once, and their jobs are then routed again, oldest first, with their numbers and questions. That pauses if the disk has no room to send one to the supervisors. Signing in again doesn't stop it, but they keep any job that they claim again before its turn. Getting one back after reconnecting isn't a return.
 - Releasing a prefix hands on only the jobs that none of that specialist's other claims match.
 - A job that has gone to the supervisors waits for one, even if none is connected. What a supervisor recodes or splits is routed as usual.
 - A question doesn't stop its job from being answered or passed on, and either withdraws it. Questions that have replies go on with the job, and count toward the next job's limit.
