@@ -1,6 +1,6 @@
 #!/usr/bin/env python3
 """Jobs still reach the right desk while the relay's memory is full."""
-from relay import Client, fill_memory, hang_up, serving
+from relay import LONGEST_TEXT, Client, fill_memory, hang_up, serving
 
 LONGEST_NAME = "b" * 255
 LINES = range(1, 1001)
@@ -35,7 +35,7 @@ def move(specialist, command, cora, carl, desks):
 
 def every_kind_of_move(cora, carl, ana, ben, cy):
     """An invoice's jobs, which Cy has passed on, move between a short name and the longest."""
-    cora.run(["OPEN A"] + [f"ADD A {line} 6403 10 100 shoes" for line in LINES])
+    cora.run(["OPEN A"] + [f"ADD A {line} 6403 10 100 {LONGEST_TEXT}" for line in LINES])
     cy.run(["CLAIM 6", "CLAIM 6403"])
     ana.run(["CLAIM 64"])
     cy.run(["RELEASE 6403"] + [f"RECODE {job} 6403" for job in LINES] + ["RELEASE 6"])
