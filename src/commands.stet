@@ -93,6 +93,7 @@ pub fn look_up(state: State, sender: Person, query: Query) -> Batch {
   match query {
     :list => reports.list(state, sender.name)
     :status(invoice) => reports.status(state, (sender.name, invoice))
+    :show(invoice, number) => reports.show(state, (sender.name, invoice), number)
   }
 }
 

@@ -2,12 +2,12 @@
 import ./refusal { Refusal }
 import ./staff { Role }
 import ./values {
-  Code, Goods, InvoiceName, JobNumber, LineNumber, Money, Quantity, QuestionId, Remark, Thousandths,
-  Value,
+  Code, Goods, InvoiceName, JobNumber, LineNumber, Money, Quantity, QuestionId, Remark,
+  ReviewNumber, Thousandths, Value,
 }
 
 pub type Request = query(Query) | command(Command)
-pub type Query = list | status(InvoiceName)
+pub type Query = list | status(InvoiceName) | show(InvoiceName, ReviewNumber)
 
 pub type Command =
   | open(InvoiceName)
@@ -38,6 +38,7 @@ pub fn parse(role: Role, line: [u8]) -> Request {
   request: Request = match (role, words.next()) {
     (:clerk, "LIST") => :query(:list)
     (:clerk, "STATUS") => :query(:status(words.invoice()))
+    (:clerk, "SHOW") => :query(:show(words.invoice(), words.number()))
     (:clerk, "OPEN") => :command(:open(words.invoice()))
     (:clerk, "ADD") => :command(:add(words.invoice(), words.number(), words.goods()))
     (:clerk, "AMEND") => :command(:amend(words.invoice(), words.number(), words.goods()))

@@ -15,6 +15,7 @@ test "each role can send its own commands, and no others" {
   for (line, roles) in [
     ("LIST", clerks),
     ("STATUS A", clerks),
+    ("SHOW A 1", clerks),
     ("OPEN A", clerks),
     ("ADD A 1 64 1 1 x", clerks),
     ("AMEND A 1 64 1 1 x", clerks),
@@ -42,6 +43,8 @@ test "a clerk is told what's wrong with a command" {
     ("OPEN", "bad_arguments"),
     ("OPEN A B", "bad_arguments"),
     ("OPEN é", "bad_name"),
+    ("SHOW A", "bad_arguments"),
+    ("SHOW A 0", "bad_number"),
     ("REMOVE A 0", "bad_number"),
     ("REMOVE A 99999999999999999999", "bad_number"),
     ("REPLY 1 Yes", "bad_number"),

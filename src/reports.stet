@@ -1,7 +1,8 @@
 // What a clerk is shown of their invoices. One can take 22 MB, so it's read a batch at a time.
 import ./lines { Part }
+import ./refusal { Refusal }
 import ./state { Stage, State }
-import ./values { InvoiceKey, LineKey }
+import ./values { InvoiceKey, LineKey, ReviewNumber }
 
 const batch_size = 64 << 10
 
@@ -26,8 +27,13 @@ pub fn status(state: State, key: InvoiceKey) -> Batch {
   read_lines(heading(key, state.stage(key)), state, Rest { invoice: key, ending: "OK\n" })
 }
 
-pub fn review(state: State, key: InvoiceKey) -> Batch {
-  read_lines("REVIEW {key.1}\n", state, Rest { invoice: key, ending: "END {key.1}\n" })
+pub fn show(state: State, key: InvoiceKey, number: ReviewNumber) -> Batch {
+  if number > state.review_count(key) { fail Refusal.missing }
+  review(state, key, reply: "OK\n")
+}
+
+pub fn review(state: State, key: InvoiceKey, reply: Str = "") -> Batch {
+  read_lines("REVIEW {key.1}\n", state, Rest { invoice: key, ending: "END {key.1}\n{reply}" })
 }
 
 fn heading(key: InvoiceKey, stage: Stage) -> Text { "INVOICE {key.1} {stage.name}\n" }

@@ -55,6 +55,11 @@ pub State is saved_state.Stored {
 
 pub fn State.stage(self, key: InvoiceKey) -> Stage { @invoices.get(key) else fail Refusal.missing }
 
+// How many reviews the invoice has had.
+pub fn State.review_count(self, key: InvoiceKey) -> Int {
+  if @invoices.get(key) == :reviewed { 1 } else { 0 }
+}
+
 pub spec fn State.has_same_lines_but(self, before: State, changed: LineKey?) -> Bool {
   every key: LineKey { changed == key or @lines.row(key) == before.lines.row(key) }
 }

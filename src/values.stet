@@ -32,6 +32,9 @@ pub type LineKey = (Text, InvoiceName, LineNumber)
 
 pub fn invoice_of(line: LineKey) -> InvoiceKey { (line.0, line.1) }
 
+// Each invoice's reviews are numbered in the order that they were issued.
+pub type ReviewNumber = Int where 1 <= it
+
 // A job is one part of one version of a line, under one code. No number is ever used twice.
 pub type JobNumber = Int where 1 <= it
 
