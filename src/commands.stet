@@ -28,7 +28,7 @@ pub fn run(edit state: State, sender: Person, command: Command) -> Text {
         and state.invoices.row(key) == :reviewed)
   }
 
-  // **Stages.** No invoice is finished, reviewed or deleted unless its clerk has asked for that.
+  // **Stages.** No invoice is finished, reviewed, reopened or deleted unless its clerk asked.
   claim every key: InvoiceKey {
     names_invoice(sender, command, key)
       or state.invoices.row(key) == (old state).invoices.row(key)
@@ -77,6 +77,7 @@ pub fn run(edit state: State, sender: Person, command: Command) -> Text {
     :remove(invoice, line) => invoices.remove_line(edit state, (name, invoice, line))
     :reply(question, text) => state.dispatch.reply(name, question, text)
     :finish(invoice) => invoices.finish(edit state, (name, invoice))
+    :reopen(invoice) => invoices.reopen(edit state, (name, invoice))
     :delete(invoice) => invoices.delete(edit state, (name, invoice))
     :add_claim(prefix) => state.dispatch.add_claim(name, prefix)
     :release(prefix) => state.dispatch.release(name, prefix)
@@ -105,12 +106,14 @@ spec fn names_line(state: State, sender: Person, command: Command, key: LineKey)
     :delete(invoice) => key.0 == sender.name and key.1 == invoice
     :answer(job, _) | :recode(job, _) | :split(job, _) =>
       work.holds(state, sender, job) and state.dispatch.subject(job)?.line == key
-    :open(_) | :reply(_, _) | :finish(_) | :add_claim(_) | :release(_) | :ask(_, _) => false
+    :open(_) | :finish(_) | :reopen(_) => false
+    :reply(_, _) | :add_claim(_) | :release(_) | :ask(_, _) => false
   }
 }
 
 spec fn names_invoice(sender: Person, command: Command, key: InvoiceKey) -> Bool {
-  command is :open(invoice) | :finish(invoice) | :delete(invoice) and key == (sender.name, invoice)
+  command is :open(invoice) | :finish(invoice) | :reopen(invoice) | :delete(invoice)
+    and key == (sender.name, invoice)
 }
 
 spec fn is_fair_to_prefix(
@@ -132,7 +135,7 @@ spec fn is_fair_to_prefix(
 spec fn is_carried_out(before: State, after: State, sender: Person, command: Command) -> Bool {
   name = sender.name
   match command {
-    :open(invoice) => after.invoices.row((name, invoice)) == :open
+    :open(invoice) | :reopen(invoice) => after.invoices.row((name, invoice)) == :open
     :add(invoice, line, goods) | :amend(invoice, line, goods) =>
       after.lines.row((name, invoice, line))?.goods == goods
     :remove(invoice, line) => after.lines.row((name, invoice, line)) is none

@@ -7,7 +7,7 @@ import ./reports { Batch }
 import ./routing { Desk }
 import ./staff { Person }
 import ./state { State }
-import ./values { InvoiceKey, JobNumber, QuestionId }
+import ./values { InvoiceKey, JobNumber, QuestionId, ReviewNumber }
 
 // A person is shown this many jobs or questions at a time, and more as those end.
 const max_shown = 1_000
@@ -16,7 +16,7 @@ pub type Feed {
   person: Person,
   jobs: Map<JobNumber, Progress> = Map(),
   questions: Set<QuestionId> = Set(),
-  reviews: Set<InvoiceKey> = Set(),
+  reviews: Map<InvoiceKey, Int>,  // how many have been sent or skipped
 }
 
 type News =
@@ -24,10 +24,13 @@ type News =
   | job_gone(JobNumber)
   | question(QuestionId)
   | question_gone(QuestionId)
-  | review(InvoiceKey)
+  | review(InvoiceKey, ReviewNumber)
   | review_gone(InvoiceKey)
 
-pub fn Feed.new(person: Person) -> Feed { Feed { person } }
+// A new connection skips the reviews that their clerk has reopened.
+pub fn Feed.new(person: Person, state: State) -> Feed {
+  Feed { person, reviews: state.archive.reopenings_by(person.name) }
+}
 
 pub fn Feed.has_news(self, state: State) -> Bool { not @news(state).is_empty() }
 
@@ -50,13 +53,15 @@ fn Feed.news(self, state: State) -> List<News> {
 // A deleted invoice is forgotten first, so that a full batch can't put that off until its name has
 // been used again.
 fn Feed.review_news(self, state: State) -> List<News> {
+  counts = state.review_counts(@person.name)
   var news = List<News>()
-  for key in @reviews {
-    if not state.invoices.has(key) { news.push(:review_gone(key)) }
+  for key, _ in @reviews {
+    if not counts.has(key) { news.push(:review_gone(key)) }
   }
 
-  for row in state.invoices.all().under(@person.name) {
-    if row.value() is :reviewed and not @reviews.has(row.key()) { news.push(:review(row.key())) }
+  for key, count in counts {
+    sent = @reviews.get(key) else 0
+    for number in sent + 1..=count { news.push(:review(key, number)) }
   }
 
   news
@@ -114,9 +119,9 @@ fn Feed.show(edit self, edit batch: Batch, state: State, news: News) {
       @questions.swap_remove(id)
       batch.text.add("GONE {id.0}.{id.1}\n")
     }
-    :review(key) => {
-      @reviews.add(key)
-      review = reports.review(state, key)
+    :review(key, number) => {
+      @reviews[key] = number
+      review = reports.review(state, key, number)
       batch.text.add(review.text)
       batch.rest = review.rest
     }

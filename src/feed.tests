@@ -40,3 +40,16 @@ test "a clerk is shown 1,000 questions at a time" {
   office.run("cora", ["REPLY 1.1 Because"])
   expect office.notices("cora") == ["GONE 1.1", "QUESTION 51.1 A 51 64 ana Why?"]
 }
+
+test "a connected clerk is sent every review in order, and a new connection only a current one" {
+  var office = Office()
+  office.run("cora", ["OPEN A", "FINISH A", "REOPEN A", "FINISH A", "REOPEN A"])
+  expect office.notices("cora") == ["REVIEW A", "END A", "REVIEW A 2", "END A"]
+  office.hang_up("cora")
+  expect office.notices("cora") == []
+
+  office.run("cora", ["FINISH A"])
+  expect office.notices("cora") == ["REVIEW A 3", "END A"]
+  office.hang_up("cora")
+  expect office.notices("cora") == ["REVIEW A 3", "END A"]
+}

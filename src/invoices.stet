@@ -9,6 +9,7 @@ import ./values { Goods, invoice_of, InvoiceKey, JobNumber, LineKey }
 
 const max_invoices_per_clerk = 1_000
 const max_lines_per_invoice = 1_000
+const max_reviews_per_invoice = 10
 
 pub fn open(edit state: State, key: InvoiceKey) {
   claim if succeeds { invariants.are_kept(old state, state) }
@@ -32,6 +33,15 @@ pub fn review_if_complete(edit state: State, key: InvoiceKey) {
   }
 }
 
+pub fn reopen(edit state: State, key: InvoiceKey) {
+  claim if succeeds { invariants.are_kept(old state, state) }
+
+  if state.stage(key) is not :reviewed { fail Refusal.not_reviewed }
+  if state.review_count(key) >= max_reviews_per_invoice { fail Refusal.over_quota }
+  state.archive.reopen(key)
+  state.invoices.put(key, :open)
+}
+
 pub fn delete(edit state: State, key: InvoiceKey) {
   claim if succeeds { invariants.are_kept(old state, state) }
   claim if succeeds { state.dispatch.moves_no_job((old state).dispatch) }
@@ -45,6 +55,7 @@ pub fn delete(edit state: State, key: InvoiceKey) {
 
   if not state.invoices.has(key) { fail Refusal.missing }
   remove_lines(edit state, key)
+  state.archive.delete(key)
   state.invoices.remove(key)
 }
 
@@ -61,7 +72,7 @@ pub fn add_line(edit state: State, key: LineKey, goods: Goods) {
   if state.lines.has(key) { fail Refusal.exists }
   if state.lines.count_under(invoice_of(key)) >= max_lines_per_invoice { fail Refusal.over_quota }
   job = state.dispatch.start(Job { line: key, version: 1, goods })
-  state.lines.insert(key, Line(goods, job))
+  state.set_line(key, Line(goods, job))
 }
 
 pub fn amend_line(edit state: State, key: LineKey, goods: Goods) {
@@ -78,7 +89,7 @@ pub fn amend_line(edit state: State, key: LineKey, goods: Goods) {
   end_jobs(edit state.dispatch, line)
   job = state.dispatch.start(Job { line: key, version: line.version + 1, goods })
   line.amend(goods, job)
-  state.lines.put(key, line)
+  state.set_line(key, line)
 
   // The proof is quicker and steadier in two halves.
   prove if invariants.is_valid(old state) { invariants.is_valid(state) }
@@ -93,7 +104,7 @@ pub fn remove_line(edit state: State, key: LineKey) {
   check_amendable(state, key)
   line = state.lines.get(key) else fail Refusal.missing
   end_jobs(edit state.dispatch, line)
-  state.lines.remove(key)
+  state.set_line(key, none)
   review_if_complete(edit state, invoice_of(key))
 }
 

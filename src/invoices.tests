@@ -35,17 +35,18 @@ test "a clerk can't see or change another's invoice" {
   expect office.send("carl", "LIST") == "OK"
 }
 
-// Cora has invoice A, with a question about job 1, and B, which is reviewed.
+// Cora has invoice A, with a question about job 1, and B, which has had two reviews.
 fn with_secrets() -> Office {
   var office = Office()
   office.run("cora", ["OPEN A", "ADD A 1 64 1 1 x", "OPEN B", "ADD B 1 64 1 1 x", "FINISH B"])
   office.run("ana", ["CLAIM 64", "ASK 1 Leather?", "ANSWER 2 fine"])
+  office.run("cora", ["REOPEN B", "FINISH B"])
   office
 }
 
 const probes: List<Text> = [
   "LIST", "STATUS #", "OPEN #", "ADD # 1 64 1 1 x", "AMEND # 1 64 2 2 x", "REMOVE # 1", "FINISH #",
-  "DELETE #", "REPLY 1.1 Yes", "REPLY 2.1 Yes", "SHOW # 1",
+  "DELETE #", "REPLY 1.1 Yes", "REPLY 2.1 Yes", "SHOW # 1", "REOPEN #",
 ]
 
 // Expects that no sequence of that many probes lets Carl tell the two offices apart.

@@ -18,8 +18,13 @@ pub fn person(name: Str) -> Person {
   }
 }
 
+fn Office.sign_in(edit self, name: Str) {
+  if not @feeds.has(name) { @feeds[name] = Feed(person(name), @state) }
+}
+
 // Returns the reply, without its last line break.
 pub fn Office.send(edit self, name: Str, line: Str) -> Text {
+  @sign_in(name)
   var draft = copy @state
   reply = respond(edit draft, person(name), line) catch e { return "ERR {e.name}" }
   @state = draft
@@ -57,7 +62,8 @@ pub fn Office.pending(edit self) -> List<Text> {
 
 // Returns the notices that this person hasn't seen yet.
 pub fn Office.notices(edit self, name: Str) -> List<Text> {
-  edit feed = @feeds.get_or_insert(name, Feed(person(name)))
+  @sign_in(name)
+  edit feed = @feeds[name]
   var text = ""
   while feed.has_news(@state) { text.add(whole_text(@state, feed.next_batch(@state))) }
 

@@ -16,6 +16,7 @@ pub type Command =
   | remove(InvoiceName, LineNumber)
   | reply(QuestionId, Remark)
   | finish(InvoiceName)
+  | reopen(InvoiceName)
   | delete(InvoiceName)
   | add_claim(Code)
   | release(Code)
@@ -45,6 +46,7 @@ pub fn parse(role: Role, line: [u8]) -> Request {
     (:clerk, "REMOVE") => :command(:remove(words.invoice(), words.number()))
     (:clerk, "REPLY") => :command(:reply(words.question(), words.remark()))
     (:clerk, "FINISH") => :command(:finish(words.invoice()))
+    (:clerk, "REOPEN") => :command(:reopen(words.invoice()))
     (:clerk, "DELETE") => :command(:delete(words.invoice()))
     (:specialist, "CLAIM") => :command(:add_claim(words.code()))
     (:specialist, "RELEASE") => :command(:release(words.code()))
@@ -62,7 +64,7 @@ pub fn parse(role: Role, line: [u8]) -> Request {
 spec fn may_send(role: Role, request: Request) -> Bool {
   :command(command) = request else return role is :clerk
   match command {
-    :open(_) | :finish(_) | :delete(_) | :reply(_, _) => role is :clerk
+    :open(_) | :finish(_) | :reopen(_) | :delete(_) | :reply(_, _) => role is :clerk
     :add(_, _, _) | :amend(_, _, _) | :remove(_, _) => role is :clerk
     :add_claim(_) | :release(_) => role is :specialist
     :answer(_, _) | :ask(_, _) | :recode(_, _) | :split(_, _) => role is not :clerk

@@ -22,6 +22,7 @@ test "each role can send its own commands, and no others" {
     ("REMOVE A 1", clerks),
     ("REPLY 1.1 x", clerks),
     ("FINISH A", clerks),
+    ("REOPEN A", clerks),
     ("DELETE A", clerks),
     ("CLAIM 64", specialists),
     ("RELEASE 64", specialists),

@@ -13,7 +13,8 @@ pub type Refusal =
   | taken            // Another specialist has claimed that prefix.
   | exists           // There's already such an invoice or line.
   | over_quota       // It would go over one of the limits in README.md.
-  | reviewed         // The invoice has had its review, so it can't be amended.
+  | reviewed         // The invoice is reviewed, so it has to be reopened before it's changed.
+  | not_reviewed     // The invoice is open or finished, so it can't be reopened.
   | stale            // The job or the question has ended, or someone else has it.
   | unbalanced       // The parts of a split don't add up to what was split.
   | try_later        // It couldn't be saved, and had no effect.

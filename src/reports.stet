@@ -1,5 +1,5 @@
 // What a clerk is shown of their invoices. One can take 22 MB, so it's read a batch at a time.
-import ./lines { Part }
+import ./lines { Line, Part }
 import ./refusal { Refusal }
 import ./state { Stage, State }
 import ./values { InvoiceKey, LineKey, ReviewNumber }
@@ -12,9 +12,17 @@ pub data Batch { text: Text = "", rest: Rest? = none }
 pub fn Batch.is_full(self) -> Bool { @text.size > batch_size }
 
 // The lines of an invoice that come after `last_sent`, and the text that follows them.
-pub type Rest { invoice: InvoiceKey, last_sent: LineKey? = none, ending: Text }
+pub type Rest {
+  invoice: InvoiceKey,
+  review: ReviewNumber? = none,  // none for the invoice as it stands
+  last_sent: LineKey? = none,
+  ending: Text,
+}
 
-pub fn Rest.next_batch(self, state: State) -> Batch { read_lines("", state, self) }
+pub fn Rest.next_batch(self, state: State) -> Batch {
+  number = @review else return read_status("", state, self)
+  read_review("", state, number, self)
+}
 
 pub fn list(state: State, clerk: Str) -> Batch {
   var text = ""
@@ -24,29 +32,26 @@ pub fn list(state: State, clerk: Str) -> Batch {
 }
 
 pub fn status(state: State, key: InvoiceKey) -> Batch {
-  read_lines(heading(key, state.stage(key)), state, Rest { invoice: key, ending: "OK\n" })
+  read_status(heading(key, state.stage(key)), state, Rest { invoice: key, ending: "OK\n" })
 }
 
 pub fn show(state: State, key: InvoiceKey, number: ReviewNumber) -> Batch {
   if number > state.review_count(key) { fail Refusal.missing }
-  review(state, key, reply: "OK\n")
+  review(state, key, number, reply: "OK\n")
 }
 
-pub fn review(state: State, key: InvoiceKey, reply: Str = "") -> Batch {
-  read_lines("REVIEW {key.1}\n", state, Rest { invoice: key, ending: "END {key.1}\n{reply}" })
+pub fn review(state: State, key: InvoiceKey, number: ReviewNumber, reply: Str = "") -> Batch {
+  opening = if number == 1 { "REVIEW {key.1}\n" } else { "REVIEW {key.1} {number}\n" }
+  rest = Rest { invoice: key, review: number, ending: "END {key.1}\n{reply}" }
+  read_review(opening, state, number, rest)
 }
 
 fn heading(key: InvoiceKey, stage: Stage) -> Text { "INVOICE {key.1} {stage.name}\n" }
 
-fn read_lines(opening: Str, state: State, rest: Rest) -> Batch {
+fn read_status(opening: Str, state: State, rest: Rest) -> Batch {
   var batch = Batch { text: opening }
   for row in state.lines.all().under(rest.invoice).after(rest.last_sent) {
-    line = row.value()
-    batch.text.add("LINE {row.key().2} v{line.version} {line.goods}\n")
-    for part in line.parts {
-      batch.text.add("PART {part.goods}\n{outcome(state, part)}\n")
-    }
-
+    batch.text.add(line_text(state, row.key(), row.value()))
     if batch.is_full() {
       return Batch { ..batch, rest: Rest { ..rest, last_sent: row.key() } }
     }
@@ -54,6 +59,25 @@ fn read_lines(opening: Str, state: State, rest: Rest) -> Batch {
 
   batch.text.add(rest.ending)
   batch
+}
+
+fn read_review(opening: Str, state: State, number: ReviewNumber, take rest: Rest) -> Batch {
+  var batch = Batch { text: opening }
+  while state.line_after(rest.invoice, rest.last_sent) is some(key) {
+    if state.line_in(number, key) is some(line) { batch.text.add(line_text(state, key, line)) }
+    rest.last_sent = key
+    if batch.is_full() { return Batch { ..batch, rest } }
+  }
+
+  batch.text.add(rest.ending)
+  batch
+}
+
+fn line_text(state: State, key: LineKey, line: Line) -> Text {
+  var text = "LINE {key.2} v{line.version} {line.goods}\n"
+  for part in line.parts { text.add("PART {part.goods}\n{outcome(state, part)}\n") }
+
+  text
 }
 
 fn outcome(state: State, part: Part) -> Text {

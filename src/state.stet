@@ -1,14 +1,15 @@
 // The relay's data. A change runs on a draft, so one that's refused partway leaves no trace.
 import server/saved_state
 import server/store
+import ./archive { Archive }
 import ./dispatch { Dispatch }
 import ./invariants
 import ./lines { Line }
 import ./refusal { Refusal }
-import ./values { invoice_of, InvoiceKey, LineKey }
+import ./values { invoice_of, InvoiceKey, LineKey, ReviewNumber }
 
 // An invoice is finished once its clerk has asked for the review, and can still be amended until
-// it's reviewed.
+// it's reviewed. Reopening it makes it open again.
 pub type Stage = open | finished | reviewed
 
 pub type SessionId = List<u8>
@@ -16,6 +17,7 @@ pub type SessionId = List<u8>
 pub type State {
   pub invoices: store.Table<InvoiceKey, Stage> = store.Table(),
   pub lines: store.Table<LineKey, Line> = store.Table(),
+  pub archive: Archive = Archive(),
   pub dispatch: Dispatch = Dispatch(),  // This has a job for each unanswered part of a line.
   pub sessions: store.Table<Text, SessionId, store.Unsaved> = store.Table(),  // by person
 }
@@ -36,15 +38,7 @@ pub State is saved_state.Stored {
 
     tx.guard_rule("a review has an answer for every part", reviews_are_complete)
 
-    reviews_stay = after.invoices.all_changes(before.invoices, (_, old_stage, stage) => {
-      old_stage != :reviewed or stage is none
-    })
-
-    lines_stay = after.lines.all_changes(before.lines, (key, _, _) => {
-      before.invoices.get(invoice_of(key)) != :reviewed or not after.invoices.has(invoice_of(key))
-    })
-
-    tx.guard_rule("a review stays as it is until it's deleted", reviews_stay and lines_stay)
+    tx.guard_rule("a review stays as it is until it's deleted", reviews_stay(before, after))
 
     // Only a test may skip this, to break a rule on purpose.
     if not tx.skips_proof {
@@ -53,11 +47,67 @@ pub State is saved_state.Stored {
   }
 }
 
+// A review is read from the invoices, the lines and the archive, so this looks at what each has had
+// changed.
+fn reviews_stay(before: State, after: State) -> Bool {
+  after.invoices.all_changes(before.invoices, (key, _, _) => loses_no_review(before, after, key))
+    and after.lines.all_changes(before.lines, (key, _, _) => reads_the_same(before, after, key))
+    and after.archive.all_changes(
+      before.archive,
+      key => loses_no_review(before, after, key),
+      key => reads_the_same(before, after, key),
+    )
+}
+
+fn loses_no_review(before: State, after: State, key: InvoiceKey) -> Bool {
+  not after.invoices.has(key) or after.review_count(key) >= before.review_count(key)
+}
+
+fn reads_the_same(before: State, after: State, key: LineKey) -> Bool {
+  if not after.invoices.has(invoice_of(key)) { return true }
+  for review in 1..=before.review_count(invoice_of(key)) {
+    if after.line_in(review, key) != before.line_in(review, key) { return false }
+  }
+
+  true
+}
+
 pub fn State.stage(self, key: InvoiceKey) -> Stage { @invoices.get(key) else fail Refusal.missing }
 
 // How many reviews the invoice has had.
 pub fn State.review_count(self, key: InvoiceKey) -> Int {
-  if @invoices.get(key) == :reviewed { 1 } else { 0 }
+  @archive.times_reopened(key) + if @invoices.get(key) == :reviewed { 1 } else { 0 }
+}
+
+// The same for each of a clerk's invoices that has had one, without a lookup for each.
+pub fn State.review_counts(self, clerk: Str) -> Map<InvoiceKey, Int> {
+  var counts = @archive.reopenings_by(clerk)
+  for row in @invoices.all().under(clerk) {
+    if row.value() is :reviewed { counts.increment(row.key()) }
+  }
+
+  counts
+}
+
+// Returns the line as that review has it.
+pub fn State.line_in(self, review: ReviewNumber, key: LineKey) -> Line? {
+  @archive.line_in(review, key, @lines.get(key))
+}
+
+// Returns the next line that the invoice has, or that any of its reviews had.
+pub fn State.line_after(self, invoice: InvoiceKey, last: LineKey?) -> LineKey? {
+  archived = @archive.line_after(invoice, last)
+  [current] = @lines.all().under(invoice).after(last).limit(1).keys() else return archived
+  if archived is some(key) and key < current { key } else { current }
+}
+
+// A clerk's changes to a line go through here, so that they don't reach an earlier review.
+pub fn State.set_line(edit self, key: LineKey, take line: Line?) {
+  @archive.record_change(key, @lines.get(key), is_removed: line is none)
+  match take line {
+    some(new_line) => @lines.put(key, new_line)
+    none => @lines.remove(key)
+  }
 }
 
 pub spec fn State.has_same_lines_but(self, before: State, changed: LineKey?) -> Bool {

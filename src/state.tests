@@ -23,3 +23,18 @@ test "a review can't be changed or taken back" {
   expect not is_allowed(state => state.lines.remove(("cora", "A", 1)))
   expect not is_allowed(state => state.invoices.put(("cora", "A"), :open))
 }
+
+// The same, in a change that first reopens invoice A.
+fn is_allowed_once_reopened(make_edit: fn(edit State)) -> Bool {
+  is_allowed(state => {
+    state.archive.reopen(("cora", "A"))
+    state.invoices.put(("cora", "A"), :open)
+    make_edit(edit state)
+  })
+}
+
+test "a reopened invoice's line can only change if its review keeps the old one" {
+  expect is_allowed_once_reopened(state => state.set_line(("cora", "A", 1), none))
+  expect not is_allowed_once_reopened(state => state.lines.remove(("cora", "A", 1)))
+  expect not is_allowed_once_reopened(state => state.archive.delete(("cora", "A")))
+}

@@ -64,7 +64,7 @@ fn serve(edit connection: listener.Connection, session: Session) {
   connection.idle_timeout = forever  // People wait for each other. TCP keepalive drops a dead peer.
   connection.send("OK {person.name} {person.role.name}\n")
 
-  var feed = Feed(person)
+  var feed = Feed(person, database.state())
   loop {
     if not session.is_current(database.state()) { fail Replaced {} }
     notices = feed.next_batch(database.state())
