@@ -612,6 +612,108 @@ test "a specialist gets their jobs back from a broader claim, after a hang-up or
   })
 }
 
+// ## Corrections
+
+fn shoe_line(number: Int) -> Text { "ADD A {number} 640399 10 100 shoes" }
+
+// A line of a review, which Ana has answered whole.
+fn answered(line: Str, answer: Str, goods: Str = "640399 10 100.00 shoes") -> List<Text> {
+  ["LINE {line} {goods}", "PART {goods}", "ANSWER ana {answer}"]
+}
+
+fn review_of(heading: Str, lines: [List<Text>], differences: [Text]) -> List<Text> {
+  opening: List<Text> = [heading]
+  opening + lines.flat_map(line => copy line) + differences + ["END A"]
+}
+
+test "a corrected invoice gets a second review, and both are kept until it's deleted" {
+  outage = each(Outage.all)
+  first = review_of("REVIEW A", ["1 v1", "2 v1", "3 v1"].map(line => answered(line, "fine")), [])
+  second = review_of(
+    "REVIEW A 2",
+    [
+      answered("1 v2", "good", "640399 12 120.00 shoes"),
+      answered("3 v1", "fine"),
+      answered("4 v1", "good"),
+    ],
+    ["CHANGED 1", "REMOVED 2", "ADDED 4"],
+  )
+  with_server(() => {
+    sign_in(["cora", "ana"])
+    run("ana", ["CLAIM 64"])
+    run("cora", ["OPEN A", shoe_line(1), shoe_line(2), shoe_line(3), "FINISH A"])
+    expect send("cora", "REOPEN A") == ["ERR not_reviewed"]
+    _ = receive("ana")
+    run("ana", ["ANSWER 1 fine", "ANSWER 2 fine", "ANSWER 3 fine"])
+    expect receive("cora") == first
+    expect send("cora", "AMEND A 1 640399 12 120 shoes") == ["ERR reviewed"]
+    run("cora", ["REOPEN A"])
+    expect send("cora", "LIST") == ["INVOICE A open", "OK"]
+    run("cora", ["AMEND A 1 640399 12 120 shoes", "REMOVE A 2", shoe_line(4), "FINISH A"])
+    expect receive("ana")
+      == ["JOB 4 cora A 1 v2 640399 12 120.00 shoes", "JOB 5 cora A 4 v1 640399 10 100.00 shoes"]
+    expect send("ana", "ANSWER 1 late") == ["ERR stale"]
+    run("ana", ["ANSWER 4 good", "ANSWER 5 good"])
+    expect receive("cora") == second
+
+    restart(outage, ["cora", "ana"])
+    expect hello("cora", "cora")[1..] == second
+    expect send("cora", "SHOW A 1") == first + ["OK"]
+    expect send("cora", "SHOW A 3") == ["ERR missing"]
+    expect send("cora", "SHOW A 0") == ["ERR bad_number"]
+    sign_in(["carl"])
+    for line in ["SHOW A 1", "REOPEN A"] { expect send("carl", line) == ["ERR missing"] }
+
+    run("cora", ["REOPEN A", "REMOVE A 3"])
+    expect hello("laptop", "cora") == ["OK cora clerk"]
+    expect send("laptop", "SHOW A 2") == second + ["OK"]
+    run("laptop", ["DELETE A", "OPEN A"])
+    expect send("laptop", "FINISH A") == ["OK", "REVIEW A", "END A"]
+    expect send("laptop", "SHOW A 2") == ["ERR missing"]
+  })
+}
+
+test "an invoice can have 10 reviews, which list only the lines that read differently" {
+  lines = [answered("1 v1", "fine"), answered("2 v1", "fine", "640399 10 100.00 boots")]
+  second = review_of("REVIEW A 2", lines, ["CHANGED 2"])
+  with_server(() => {
+    sign_in(["cora", "ana"])
+    run("ana", ["CLAIM 64"])
+    run("cora", ["OPEN A", shoe_line(1), shoe_line(2)])
+    _ = receive("ana")
+    run("ana", ["ANSWER 1 fine", "ANSWER 2 fine"])
+    run("cora", ["FINISH A", "REOPEN A", "REMOVE A 1", "REMOVE A 2", shoe_line(1)])
+    run("cora", ["ADD A 2 640399 10 100 boots", shoe_line(3), "REMOVE A 3", "FINISH A"])
+    _ = receive("ana")
+    run("ana", ["ANSWER 3 fine", "ANSWER 4 fine"])
+    expect receive("cora") == second
+
+    var expected = List<Text>()
+    for number in 3..=10 {
+      expected.append(["OK", "OK"])
+      expected.append(review_of("REVIEW A {number}", lines, []))
+    }
+
+    expect exchange("cora", "REOPEN A\nFINISH A\n".repeat(8)) == expected
+    expect receive("ana") == []
+    expect send("cora", "REOPEN A") == ["ERR over_quota"]
+    expect send("cora", "SHOW A 2") == second + ["OK"]
+  })
+}
+
+test "when a reopening races the last answer, the review is sent once" {
+  with_one_job(() => {
+    (lines, _) = simulate(
+      only: [],
+      () => tasks.all(() => send("cora", "REOPEN A"), () => send("ana", "ANSWER 1 fine")),
+    )
+    reply = if send("cora", "LIST")[0] == "INVOICE A open" { "OK" } else { "ERR not_reviewed" }
+    expect lines.size == review.size + 1 and lines.filter(line => line != reply) == review
+  })
+}
+
+// ## The model
+
 // Has the relay go through an event that the model has been through.
 fn play(edit model: Model, event: Event) {
   match event {

@@ -16,6 +16,7 @@ pub type Rest {
   invoice: InvoiceKey,
   review: ReviewNumber? = none,  // none for the invoice as it stands
   last_sent: LineKey? = none,
+  differences: Text = "",  // those that the lines sent so far have from the review before
   ending: Text,
 }
 
@@ -64,13 +65,28 @@ fn read_status(opening: Str, state: State, rest: Rest) -> Batch {
 fn read_review(opening: Str, state: State, number: ReviewNumber, take rest: Rest) -> Batch {
   var batch = Batch { text: opening }
   while state.line_after(rest.invoice, rest.last_sent) is some(key) {
-    if state.line_in(number, key) is some(line) { batch.text.add(line_text(state, key, line)) }
+    now = text_in_review(state, number, key)
+    if now is some(text) { batch.text.add(text) }
+    if number > 1 and difference(text_in_review(state, number - 1, key), now) is some(word) {
+      rest.differences.add("{word} {key.2}\n")
+    }
+
     rest.last_sent = key
     if batch.is_full() { return Batch { ..batch, rest } }
   }
 
-  batch.text.add(rest.ending)
+  batch.text.add(rest.differences + rest.ending)
   batch
+}
+
+// This compares texts, since a line that's been answered again under a new job may read the same.
+fn difference(earlier: Text?, later: Text?) -> Text? {
+  if earlier == later { return none }
+  if earlier is none { "ADDED" } else if later is none { "REMOVED" } else { "CHANGED" }
+}
+
+fn text_in_review(state: State, number: ReviewNumber, key: LineKey) -> Text? {
+  line_text(state, key, try state.line_in(number, key))
 }
 
 fn line_text(state: State, key: LineKey, line: Line) -> Text {
