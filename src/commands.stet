@@ -1,4 +1,5 @@
 // Carries out a request. Nothing here waits.
+import ./disputes
 import ./invariants
 import ./invoices
 import ./protocol { Command, Query }
@@ -75,6 +76,8 @@ pub fn run(edit state: State, sender: Person, command: Command) -> Text {
     :add(invoice, line, goods) => invoices.add_line(edit state, (name, invoice, line), goods)
     :amend(invoice, line, goods) => invoices.amend_line(edit state, (name, invoice, line), goods)
     :remove(invoice, line) => invoices.remove_line(edit state, (name, invoice, line))
+    :dispute(invoice, line, code, reason) =>
+      disputes.dispute(edit state, (name, invoice, line), code, reason)
     :reply(question, text) => state.dispatch.reply(name, question, text)
     :finish(invoice) => invoices.finish(edit state, (name, invoice))
     :reopen(invoice) => invoices.reopen(edit state, (name, invoice))
@@ -103,6 +106,7 @@ spec fn names_line(state: State, sender: Person, command: Command, key: LineKey)
   match command {
     :add(invoice, line, _) | :amend(invoice, line, _) | :remove(invoice, line) =>
       key == (sender.name, invoice, line)
+    :dispute(invoice, line, _, _) => key == (sender.name, invoice, line)
     :delete(invoice) => key.0 == sender.name and key.1 == invoice
     :answer(job, _) | :recode(job, _) | :split(job, _) =>
       work.holds(state, sender, job) and state.dispatch.subject(job)?.line == key
@@ -149,6 +153,6 @@ spec fn is_carried_out(before: State, after: State, sender: Person, command: Com
     :ask(job, question) => work.is_asked(before, after, sender, job, question)
     :reply(id, text) => after.dispatch.is_replied(before.dispatch, name, id, text)
     :add_claim(prefix) => after.dispatch.has_taken_over(before.dispatch, name, prefix)
-    :release(_) => true
+    :release(_) | :dispute(_, _, _, _) => true
   }
 }

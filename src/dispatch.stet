@@ -6,7 +6,7 @@ import ./conversation { Conversation, Progress }
 import ./holders { Holders }
 import ./jobs { Job, Subject }
 import ./refusal { Refusal }
-import ./routing { Claim, Desk }
+import ./routing { Claim, Desk, Visit }
 import ./values { Code, invoice_of, InvoiceKey, JobNumber, QuestionId, Remark }
 
 const max_open_jobs = 50_000
@@ -17,6 +17,7 @@ pub type Dispatch {
   jobs: store.Table<JobNumber, Job, store.InMemory, JobIndexes> = store.Table(),
   conversations: store.Table<JobNumber, Conversation, store.InMemory, QuestionIndexes> =
     store.Table(),
+  histories: store.Table<JobNumber, History> = store.Table(),
   claims: store.Table<Text, Text, store.Unsaved, ClaimIndexes> = store.Table(),
   holders: Holders = Holders(),
 
@@ -25,6 +26,10 @@ pub type Dispatch {
 }
 
 pub Dispatch is store.Tables
+
+// What a dispute needs of an answered job. It's kept apart from the line, which is saved whole
+// whenever one of its parts changes.
+pub data History { trail: List<Visit> = [], replies: Conversation? = none }
 
 data JobIndexes {
   code: store.Index<Text>,
@@ -92,6 +97,20 @@ pub fn Dispatch.end(edit self, number: JobNumber) {
   @conversations.remove(number)
   @holders.remove(number)
 }
+
+// Ends a job that has been answered, and keeps its history until `forget`.
+pub fn Dispatch.settle(edit self, number: JobNumber) {
+  replies = @conversation(number)?.without_open_questions()
+  history = History { trail: @open_job(number).trail, replies }
+  if history != History {} { @histories.put(number, history) }
+  @end(number)
+}
+
+pub fn Dispatch.history(self, answered: JobNumber) -> History {
+  @histories.get(answered) else History {}
+}
+
+pub fn Dispatch.forget(edit self, answered: JobNumber) { @histories.remove(answered) }
 
 pub fn Dispatch.open_job(self, number: JobNumber) -> Job {
   @jobs.get(number) else panic("the job is open")

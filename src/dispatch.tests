@@ -48,6 +48,16 @@ test "a specialist has room for 1,000 claims" {
   dispatch.add_claim("ben", "1000")
 }
 
+test "an answered job's history is kept only as long as its answer" {
+  var office = mixed_invoice()
+  office.run("ben", ["ANSWER 1 fine"])
+  office.run("ana", ["RECODE 2 6401", "ANSWER 4 fine"])
+  expect office.state.dispatch.histories.all().keys() == [4]
+  line = each("AMEND A 2 64 1 1 x", "REMOVE A 2", "DISPUTE A 2 6401 Why?", "DELETE A")
+  office.run("cora", [line])
+  expect office.state.dispatch.histories.size() == 0
+}
+
 // ## Closer claims
 
 // The specialist has claimed the prefix, and has been shown job 1.

@@ -158,6 +158,10 @@ fn job_notice(number: JobNumber, job: Job) -> Text {
   (clerk, invoice, line) = job.line
   var text = "JOB {number} {clerk} {invoice} {line} v{job.version} {job.goods}\n"
   for visit in job.trail { text.add("VIA {number} {visit.name} {visit.code}\n") }
+  if job.dispute is some(dispute) {
+    text.add("DISPUTED {number} {dispute.author} {dispute.answer}\n")
+    text.add("REASON {number} {dispute.reason}\n")
+  }
 
   text
 }

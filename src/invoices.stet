@@ -108,7 +108,7 @@ pub fn remove_line(edit state: State, key: LineKey) {
   review_if_complete(edit state, invoice_of(key))
 }
 
-fn check_amendable(state: State, key: LineKey) {
+pub fn check_amendable(state: State, key: LineKey) {
   if state.stage(invoice_of(key)) is :reviewed { fail Refusal.reviewed }
 }
 
@@ -178,6 +178,6 @@ fn end_jobs(edit dispatch: Dispatch, line: Line) {
   for part in line.parts {
     invariant dispatch.only_reroutes(old dispatch) and dispatch.moves_no_job(old dispatch)
 
-    if part.answer is none { dispatch.end(part.job) }
+    if part.answer is none { dispatch.end(part.job) } else { dispatch.forget(part.job) }
   }
 }

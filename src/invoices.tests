@@ -45,8 +45,19 @@ fn with_secrets() -> Office {
 }
 
 const probes: List<Text> = [
-  "LIST", "STATUS #", "OPEN #", "ADD # 1 64 1 1 x", "AMEND # 1 64 2 2 x", "REMOVE # 1", "FINISH #",
-  "DELETE #", "REPLY 1.1 Yes", "REPLY 2.1 Yes", "SHOW # 1", "REOPEN #",
+  "LIST",
+  "STATUS #",
+  "OPEN #",
+  "ADD # 1 64 1 1 x",
+  "AMEND # 1 64 2 2 x",
+  "REMOVE # 1",
+  "FINISH #",
+  "DELETE #",
+  "REPLY 1.1 Yes",
+  "REPLY 2.1 Yes",
+  "SHOW # 1",
+  "REOPEN #",
+  "DISPUTE # 1 64 Why?",
 ]
 
 // Expects that no sequence of that many probes lets Carl tell the two offices apart.

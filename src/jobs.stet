@@ -2,9 +2,12 @@
 // amended or removed.
 import ./refusal { Refusal }
 import ./routing { Visit }
-import ./values { Goods, LineKey }
+import ./values { Goods, LineKey, Remark }
 
 const max_visits = 50
+
+// An answer that the clerk has withdrawn, and why.
+pub data Dispute { author: Text, answer: Remark, reason: Remark }
 
 pub data Job {
   line: LineKey,
@@ -12,6 +15,7 @@ pub data Job {
   goods: Goods,
   trail: List<Visit> = [],     // who has passed these goods on since the clerk last amended them
   is_escalated: Bool = false,  // whether it has gone to the supervisors
+  dispute: Dispute? = none,    // the latest about these goods
 }
 
 // Returns the job that follows this one when `name` recodes it, or splits `goods` from it.
@@ -26,14 +30,20 @@ pub fn Job.successor(self, name: Str, goods: Goods) -> Job {
 
   if @trail.size >= max_visits { fail Refusal.over_quota }
   trail = @trail + [Visit { name, code: @goods.code }]
-  Job { line: @line, version: @version, goods, trail }
+  Job { line: @line, version: @version, goods, trail, dispute: @dispute }
 }
 
 // All that a job's holder is shown of it. This stays the same wherever the job is routed.
-pub spec data Subject { line: LineKey, version: Int, goods: Goods, trail: List<Visit> }
+pub spec data Subject {
+  line: LineKey,
+  version: Int,
+  goods: Goods,
+  trail: List<Visit>,
+  dispute: Dispute?,
+}
 
 pub spec fn Job.subject(self) -> Subject {
-  Subject { line: @line, version: @version, goods: @goods, trail: @trail }
+  Subject { line: @line, version: @version, goods: @goods, trail: @trail, dispute: @dispute }
 }
 
 pub spec fn Subject.passed_on(self, name: Str, goods: Goods) -> Subject {

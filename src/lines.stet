@@ -2,7 +2,7 @@
 // can't write a Line's fields, so the claims here hold for every line in the relay.
 import server/store
 import ./refusal { Refusal }
-import ./values { Goods, JobNumber, Remark }
+import ./values { Code, Goods, JobNumber, Remark }
 
 pub const max_parts = 20
 
@@ -10,6 +10,10 @@ pub const max_parts = 20
 pub data Answer { version: Int, author: Text, text: Remark }
 
 pub data Part { job: JobNumber, goods: Goods, answer: Answer? = none }
+
+pub fn Part.is_answered_under(self, code: Code) -> Bool {
+  @answer is not none and @goods.code == code
+}
 
 // A share of a part, along with the job that's to ask about it.
 pub data Share { job: JobNumber, goods: Goods }
@@ -68,6 +72,11 @@ pub fn Line.answer(edit self, job: JobNumber, answer: Answer) {
   if answer.version != @version { fail Refusal.stale }
   index = @find_unanswered(job)
   @parts[index].answer = answer
+}
+
+// Has the part at `index` wait for a new job's answer.
+pub fn Line.withdraw_answer(edit self, index: Int, job: JobNumber) {
+  @parts[index] = Part { job, goods: @parts[index].goods }
 }
 
 // Puts shares in place of an unanswered part. A recode is a division into one share.

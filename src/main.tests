@@ -662,7 +662,9 @@ test "a corrected invoice gets a second review, and both are kept until it's del
     expect send("cora", "SHOW A 3") == ["ERR missing"]
     expect send("cora", "SHOW A 0") == ["ERR bad_number"]
     sign_in(["carl"])
-    for line in ["SHOW A 1", "REOPEN A"] { expect send("carl", line) == ["ERR missing"] }
+    for line in ["SHOW A 1", "REOPEN A", "DISPUTE A 1 640399 Why?"] {
+      expect send("carl", line) == ["ERR missing"]
+    }
 
     run("cora", ["REOPEN A", "REMOVE A 3"])
     expect hello("laptop", "cora") == ["OK cora clerk"]
@@ -709,6 +711,78 @@ test "when a reopening races the last answer, the review is sent once" {
     )
     reply = if send("cora", "LIST")[0] == "INVOICE A open" { "OK" } else { "ERR not_reviewed" }
     expect lines.size == review.size + 1 and lines.filter(line => line != reply) == review
+  })
+}
+
+test "a dispute finds an answer's history after a restart, and lasts until the next correction" {
+  outage = each(Outage.all)
+  with_server(() => {
+    sign_in(["cora", "ana", "ben"])
+    run("cora", ["OPEN A", shoe_line(1)])
+    run("ana", ["CLAIM 6", "ASK 1 Leather?"])
+    run("ben", ["CLAIM 64"])
+    run("ana", ["RECODE 1 640399"])
+    _ = receive("ben")
+    run("ben", ["ANSWER 2 fine"])
+    restart(outage, ["cora", "ana", "ben"])
+
+    sign_in(["cora", "ana", "ben", "cy", "sue"])
+    run("cora", ["DISPUTE A 1 640399 Which rate?"])
+    expect send("cora", "STATUS A").has("PENDING 3 unclaimed")
+    expect send("ana", "CLAIM 6") == ["OK"]
+    expect receive("sue") == [
+      "JOB 3 cora A 1 v1 640399 10 100.00 shoes",
+      "VIA 3 ana 640399",
+      "VIA 3 ben 640399",
+      "DISPUTED 3 ben fine",
+      "REASON 3 Which rate?",
+    ]
+
+    run("sue", ["ANSWER 3 10%"])
+    run("cy", ["CLAIM 6403"])
+    run("cora", ["DISPUTE A 1 640399 Too high"])
+    expect receive("cy") == [
+      "JOB 4 cora A 1 v1 640399 10 100.00 shoes",
+      "VIA 4 ana 640399",
+      "VIA 4 ben 640399",
+      "VIA 4 sue 640399",
+      "DISPUTED 4 sue 10%",
+      "REASON 4 Too high",
+    ]
+
+    run("cora", ["AMEND A 1 640399 10 90 shoes"])
+    expect receive("cy") == ["GONE 4", "JOB 5 cora A 1 v2 640399 10 90.00 shoes"]
+  })
+}
+
+test "when a dispute races the last answer, the disputed answer is in no review that follows it" {
+  with_one_job(() => {
+    run("ana", ["SPLIT 1 6402 8 90 sandals | 6406 2 10 laces", "ANSWER 2 fine"])
+    (lines, _) = simulate(
+      only: [],
+      () => tasks.all(
+        () => send("cora", "DISPUTE A 1 6402 Why?"),
+        () => send("ana", "ANSWER 3 cotton"),
+      ),
+    )
+    if lines.has("OK") {
+      expect lines == ["OK"] and send("cora", "SHOW A 1") == ["ERR missing"]
+    } else {
+      expect lines.has("ERR reviewed") and lines.has("ANSWER ana fine") and lines.has("END A")
+    }
+  })
+}
+
+test "whatever fails, a dispute is kept if confirmed, and the review before it reads the same" {
+  with_one_job(() => {
+    run("ana", ["ANSWER 1 fine"])
+    expect send("cora", "REOPEN A") == review + ["OK"]
+    reply = simulate(() => send("cora", "DISPUTE A 1 6403 Why?"))
+    wait(1m)
+    expect hello("cora-2", "cora") == ["OK cora clerk"]
+    expect send("cora-2", "SHOW A 1") == review + ["OK"]
+    outcome = send("cora-2", "STATUS A")[3]
+    expect outcome.starts_with("PENDING 2 ") or (outcome == review[3] and not reply.has("OK"))
   })
 }
 

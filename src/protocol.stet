@@ -14,6 +14,7 @@ pub type Command =
   | add(InvoiceName, LineNumber, Goods)
   | amend(InvoiceName, LineNumber, Goods)
   | remove(InvoiceName, LineNumber)
+  | dispute(InvoiceName, LineNumber, Code, Remark)
   | reply(QuestionId, Remark)
   | finish(InvoiceName)
   | reopen(InvoiceName)
@@ -44,6 +45,8 @@ pub fn parse(role: Role, line: [u8]) -> Request {
     (:clerk, "ADD") => :command(:add(words.invoice(), words.number(), words.goods()))
     (:clerk, "AMEND") => :command(:amend(words.invoice(), words.number(), words.goods()))
     (:clerk, "REMOVE") => :command(:remove(words.invoice(), words.number()))
+    (:clerk, "DISPUTE") =>
+      :command(:dispute(words.invoice(), words.number(), words.code(), words.remark()))
     (:clerk, "REPLY") => :command(:reply(words.question(), words.remark()))
     (:clerk, "FINISH") => :command(:finish(words.invoice()))
     (:clerk, "REOPEN") => :command(:reopen(words.invoice()))
@@ -65,7 +68,7 @@ spec fn may_send(role: Role, request: Request) -> Bool {
   :command(command) = request else return role is :clerk
   match command {
     :open(_) | :finish(_) | :reopen(_) | :delete(_) | :reply(_, _) => role is :clerk
-    :add(_, _, _) | :amend(_, _, _) | :remove(_, _) => role is :clerk
+    :add(_, _, _) | :amend(_, _, _) | :remove(_, _) | :dispute(_, _, _, _) => role is :clerk
     :add_claim(_) | :release(_) => role is :specialist
     :answer(_, _) | :ask(_, _) | :recode(_, _) | :split(_, _) => role is not :clerk
   }

@@ -20,6 +20,7 @@ test "each role can send its own commands, and no others" {
     ("ADD A 1 64 1 1 x", clerks),
     ("AMEND A 1 64 1 1 x", clerks),
     ("REMOVE A 1", clerks),
+    ("DISPUTE A 1 64 x", clerks),
     ("REPLY 1.1 x", clerks),
     ("FINISH A", clerks),
     ("REOPEN A", clerks),
@@ -48,6 +49,8 @@ test "a clerk is told what's wrong with a command" {
     ("SHOW A 0", "bad_number"),
     ("REMOVE A 0", "bad_number"),
     ("REMOVE A 99999999999999999999", "bad_number"),
+    ("DISPUTE A 1 64", "bad_text"),
+    ("DISPUTE A 1 Why?", "bad_code"),
     ("REPLY 1 Yes", "bad_number"),
     ("ADD A 1 64.03 1 1 x", "bad_code"),
     ("ADD A 1 64 0 1 x", "bad_quantity"),
@@ -109,6 +112,7 @@ test "a name, a code and a text can be as long as README.md says, and no longer"
   (start, end, limit, reason) = each(
     ("OPEN ", "", 64, "bad_name"),
     ("ADD A 1 ", " 1 1 x", 16, "bad_code"),
+    ("DISPUTE A 1 64 ", "", 500, "bad_text"),
     ("REPLY 1.1 ", "", 500, "bad_text"),
   )
   expect refusal_of(:clerk, "{start}{"7".repeat(limit)}{end}") is none

@@ -9,7 +9,7 @@ pub type Refusal =
   | bad_value        // A value is malformed or out of range.
   | bad_text         // A text is empty, too long or unprintable.
   | too_long         // The whole command is too long.
-  | missing          // The sender has no such invoice, line, review or claim.
+  | missing          // The sender has no such invoice, line, answer, review or claim.
   | taken            // Another specialist has claimed that prefix.
   | exists           // There's already such an invoice or line.
   | over_quota       // It would go over one of the limits in README.md.

@@ -25,7 +25,7 @@ pub fn answer(edit state: State, sender: Person, number: JobNumber, text: Remark
   var line = line_of(state, job)
   line.answer(number, Answer { version: job.version, author: sender.name, text })
   state.lines.put(job.line, line)
-  state.dispatch.end(number)
+  state.dispatch.settle(number)
   invoices.review_if_complete(edit state, invoice_of(job.line))
 }
 
