@@ -22,6 +22,7 @@ data Piece {
   questions: List<Question> = [],
   desk: Text = "unclaimed",
   answer: Text? = none,
+  dispute: (Text, Text)? = none,  // the withdrawn answer, and the reason
 }
 
 data Entry {
@@ -33,9 +34,14 @@ data Entry {
   pieces: List<Piece>,
 }
 
+// A whole copy of a review as it was issued, and of what it says about each line.
+data Review { text: List<Text>, lines: Map<Int, List<Text>> }
+
 pub type Model {
   is_finished: Map<(Text, Text), Bool> = Map(),  // for each clerk and invoice
   entries: List<Entry> = [],
+  reviews: Map<(Text, Text), List<Review>> = Map(),
+  reviewed: Set<(Text, Text)> = Set(),
   claims: Map<Text, Text> = Map(),
   last_job: Int = 0,
   screens: Map<Text, Screen> = Map(),  // what each person's connection has been shown
@@ -113,7 +119,7 @@ pub type Event = send(Step) | hang_up(Text)
 
 // Makes up an event, and applies it to the model.
 pub fn Model.next_event(edit self, edit rng: Rng) -> Event {
-  event: Event = match rng.below(30) {
+  event: Event = match rng.below(33) {
     0 => {
       name = pick(edit rng, everyone)
       @claims.retain((_, owner) => owner != name)
@@ -122,11 +128,38 @@ pub fn Model.next_event(edit self, edit rng: Rng) -> Event {
     }
     1..=5 => :send(@claim_step(edit rng))
     6..=13 => :send(@clerk_step(edit rng))
+    14 => :send(@reopen_step(edit rng))
+    15 | 16 => :send(@dispute_step(edit rng))
     else => :send(@job_step(edit rng))
   }
 
   @route()
+  for key in @is_finished.keys() {
+    if @stage(key.0, key.1) == "reviewed" and @reviewed.add(key) { @issue_review(key.0, key.1) }
+  }
+
   event
+}
+
+fn Model.issue_review(edit self, clerk: Str, invoice: Str) {
+  earlier = copy @reviews.get((clerk, invoice)) else []
+  lines = Map.of(@entries_of(clerk, invoice), entry => (entry.number, entry.report()))
+  var text: List<Text> = ["REVIEW {invoice}"]
+  text.append(@report(clerk, invoice))
+  if earlier.last() is some(last) {
+    text[0].add(" {earlier.size + 1}")
+    for number in 1..=3 {
+      match (last.lines.get(number), lines.get(number)) {
+        (none, some(_)) => text.push("ADDED {number}")
+        (some(_), none) => text.push("REMOVED {number}")
+        (some(was), some(now)) if was != now => text.push("CHANGED {number}")
+        else => {}
+      }
+    }
+  }
+
+  text.push("END {invoice}")
+  @reviews[(clerk, invoice)] = earlier + [Review { text, lines }]
 }
 
 // Only claims and connections end with the relay's process.
@@ -174,6 +207,8 @@ fn Model.clerk_step(edit self, edit rng: Rng) -> Step {
 
   if reply == "OK" and verb == "DELETE" {
     _ = @is_finished.swap_remove((clerk, invoice))
+    _ = @reviews.swap_remove((clerk, invoice))
+    @reviewed.swap_remove((clerk, invoice))
     @entries.retain(entry => entry.clerk != clerk or entry.invoice != invoice)
   } else if reply == "OK" {
     @is_finished[(clerk, invoice)] = verb == "FINISH"
@@ -182,14 +217,82 @@ fn Model.clerk_step(edit self, edit rng: Rng) -> Step {
   Step { sender: clerk, command: "{verb} {invoice}", reply }
 }
 
-fn Model.line_step(edit self, edit rng: Rng, clerk: Str, invoice: Str) -> Step {
-  number = rng.below(3) + 1
-  found = @entries.find_where(entry => {
+fn Model.reopen_step(edit self, edit rng: Rng) -> Step {
+  any_invoice = (pick(edit rng, clerks), pick(edit rng, invoice_names))
+  choices = @reviewed.keys() + @reviewed.keys() + [any_invoice]
+  (clerk, invoice) = choices[rng.below(choices.size)]
+  reply = match @stage(clerk, invoice) {
+    "missing" => "ERR missing"
+    "reviewed" => if @reviews[(clerk, invoice)].size < 10 { "OK" } else { "ERR over_quota" }
+    else => "ERR not_reviewed"
+  }
+
+  if reply == "OK" {
+    @is_finished[(clerk, invoice)] = false
+    @reviewed.swap_remove((clerk, invoice))
+  }
+
+  Step { sender: clerk, command: "REOPEN {invoice}", reply }
+}
+
+// This usually names a piece that has an answer.
+fn Model.dispute_step(edit self, edit rng: Rng) -> Step {
+  var choices: List<(Text, Text, Int, Text)> = [
+    (
+      pick(edit rng, clerks),
+      pick(edit rng, invoice_names),
+      rng.below(3) + 1,
+      pick(edit rng, codes),
+    ),
+  ]
+  for entry in @entries {
+    for piece in entry.pieces.filter(each => each.answer is not none) {
+      choices.push((entry.clerk, entry.invoice, entry.number, piece.item.code))
+    }
+  }
+
+  (clerk, invoice, number, code) = choices[rng.below(choices.size)]
+  reason = "doubt {rng.below(100)}"
+  reply = @dispute(clerk, invoice, number, code, reason)
+  Step { sender: clerk, command: "DISPUTE {invoice} {number} {code} {reason}", reply }
+}
+
+// Returns the reply.
+fn Model.dispute(edit self, clerk: Str, invoice: Str, number: Int, code: Str, reason: Str) -> Text {
+  if @stage(clerk, invoice) == "reviewed" { return "ERR reviewed" }
+  index = @find_entry(clerk, invoice, number) else return "ERR missing"
+  pieces = copy @entries[index].pieces
+  named = pieces.filter(piece => piece.answer is not none and piece.item.code == code)
+  if named.is_empty() { return "ERR missing" }
+  if named.any(piece => piece.history.size == 50) { return "ERR over_quota" }
+  for at, piece in pieces {
+    if named.has(piece) and piece.answer is some(answer) {
+      job = @new_job()
+      @entries[index].pieces[at] = Piece {
+        job,
+        item: piece.item,
+        history: piece.history + [(copy answer.cut(' ').0, copy code)],
+        questions: piece.questions.filter(question => question.reply is not none),
+        dispute: (answer, reason),
+      }
+    }
+  }
+
+  "OK"
+}
+
+fn Model.find_entry(self, clerk: Str, invoice: Str, number: Int) -> Int? {
+  @entries.find_where(entry => {
     entry.clerk == clerk and entry.invoice == invoice and entry.number == number
   })
+}
 
+fn Model.line_step(edit self, edit rng: Rng, clerk: Str, invoice: Str) -> Step {
+  number = rng.below(3) + 1
+  found = @find_entry(clerk, invoice, number)
   usual_verb = if found is none { "ADD" } else { "AMEND" }
-  verb = pick(edit rng, [usual_verb, usual_verb, usual_verb, "ADD", "AMEND", "REMOVE"])
+  extra_verb = if @reviews.has((clerk, invoice)) { "REMOVE" } else { usual_verb }
+  verb = pick(edit rng, [usual_verb, extra_verb, extra_verb, "ADD", "AMEND", "REMOVE"])
   item = next_item(edit rng, found.map(index => copy @entries[index].item))
   reply = match (@stage(clerk, invoice), verb, found) {
     ("missing", _, _) => "ERR missing"
@@ -278,7 +381,10 @@ fn Model.holder_step(edit self, edit rng: Rng, sender: Str, job: Int) -> Step {
   (index, at) = @find_job(job) else panic("the job is open")
   whole = copy @entries[index].pieces[at].item
   text = "remark {rng.below(100)}"
-  match rng.below(7) {
+
+  // A finished invoice's jobs are mostly answered, or few would get as far as a second review.
+  is_urgent = @is_finished[(@entries[index].clerk, @entries[index].invoice)] and rng.below(4) > 0
+  match if is_urgent { 0 } else { rng.below(7) } {
     0 | 1 => {
       @entries[index].pieces[at].answer = "{sender} {text}"
       Step { sender, command: "ANSWER {job} {text}", reply: "OK" }
@@ -338,7 +444,7 @@ fn Model.pass_on(edit self, sender: Str, job: Int, items: [Item]) -> Text {
   history = whole.history + [(copy sender, copy whole.item.code)]
   questions = whole.questions.filter(question => question.reply is not none)
   for offset, item in items {
-    piece = Piece { job: @new_job(), item, history, questions }
+    piece = Piece { job: @new_job(), item, history, questions, dispute: whole.dispute }
     @entries[index].pieces.insert(at + offset, piece)
   }
 
@@ -360,23 +466,29 @@ pub fn Model.queries(self, clerk: Str) -> List<Step> {
     }
 
     steps.push(Step { sender: clerk, command: "STATUS {invoice}", reply })
+    reviews = @reviews.get((clerk, invoice)) else []
+    replies = reviews.map(review => (review.text + ["OK"]).join("\n")) + ["ERR missing"]
+    for index, shown in replies {
+      steps.push(Step { sender: clerk, command: "SHOW {invoice} {index + 1}", reply: shown })
+    }
   }
 
   steps + [Step { sender: clerk, command: "LIST", reply: "{list}OK" }]
 }
 
 fn Model.report(self, clerk: Str, invoice: Str) -> List<Text> {
-  var lines = List<Text>()
-  for entry in @entries_of(clerk, invoice) {
-    lines.push("LINE {entry.number} v{entry.version} {entry.item.words()}")
-    for piece in entry.pieces {
-      lines.push("PART {piece.item.words()}")
-      lines.push(match (piece.answer, piece.desk) {
-        (some(answer), _) => "ANSWER {answer}"
-        (_, "unclaimed" | "supervisor") => "PENDING {piece.job} {piece.desk}"
-        (_, name) => "PENDING {piece.job} specialist {name}"
-      })
-    }
+  @entries_of(clerk, invoice).flat_map(entry => entry.report())
+}
+
+fn Entry.report(self) -> List<Text> {
+  var lines: List<Text> = ["LINE {@number} v{@version} {@item.words()}"]
+  for piece in @pieces {
+    lines.push("PART {piece.item.words()}")
+    lines.push(match (piece.answer, piece.desk) {
+      (some(answer), _) => "ANSWER {answer}"
+      (_, "unclaimed" | "supervisor") => "PENDING {piece.job} {piece.desk}"
+      (_, name) => "PENDING {piece.job} specialist {name}"
+    })
   }
 
   lines
@@ -386,8 +498,8 @@ fn Model.screen(self, name: Str) -> Screen {
   var screen = Screen()
   for invoice in invoice_names {
     if @stage(name, invoice) != "reviewed" { continue }
-    heading: List<Text> = ["REVIEW {invoice}"]
-    screen[invoice] = heading + @report(name, invoice) + ["END {invoice}"]
+    reviews = @reviews[(name, invoice)]
+    screen[invoice] = reviews[reviews.size - 1].text
   }
 
   for entry in @entries {
@@ -410,6 +522,10 @@ fn job_notices(entry: Entry, piece: Piece) -> List<Text> {
   line = "{entry.clerk} {entry.invoice} {entry.number} v{entry.version}"
   var notices: List<Text> = ["JOB {piece.job} {line} {piece.item.words()}"]
   for (name, code) in piece.history { notices.push("VIA {piece.job} {name} {code}") }
+  if piece.dispute is some((answer, reason)) {
+    notices.append(["DISPUTED {piece.job} {answer}", "REASON {piece.job} {reason}"])
+  }
+
   for index, question in piece.questions {
     id = "{piece.job}.{index + 1}"
     notices.push("ASKED {id} {question.asker} {question.text}")
