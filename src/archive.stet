@@ -4,11 +4,12 @@
 // A review shares its invoice's lines, and a line is only copied here when it's about to change.
 import server/store
 import ./lines { Line }
+import ./packed { Packed }
 import ./values { invoice_of, InvoiceKey, LineKey, ReviewNumber }
 
 // A line as it was in each review that came after its previous edition, up to `last_review`. It's
 // none if those reviews didn't have it.
-data Edition { last_review: ReviewNumber, line: Line? }
+data Edition { last_review: ReviewNumber, line: Packed? }
 
 pub type Archive {
   reopenings: store.Table<InvoiceKey, Int> = store.Table(),
@@ -34,7 +35,7 @@ pub fn Archive.record_change(edit self, key: LineKey, was: Line?, is_removed: Bo
   last_review = ReviewNumber.of(@times_reopened(invoice_of(key))) else return
   var editions = @editions.get(key) else []
   if not editions.any(edition => edition.last_review >= last_review) {
-    editions.push(Edition { last_review, line: was })
+    editions.push(Edition { last_review, line: was.map(line => packed.pack(line)) })
     @editions.put(key, editions)
   } else if is_removed and editions.all(edition => edition.line is none) {
     @editions.remove(key)  // Lines that come and go between reviews mustn't pile up.
@@ -45,7 +46,7 @@ pub fn Archive.record_change(edit self, key: LineKey, was: Line?, is_removed: Bo
 pub fn Archive.line_in(self, review: ReviewNumber, key: LineKey, take current: Line?) -> Line? {
   editions = @editions.get(key) else []
   edition = editions.first_where(each => each.last_review >= review) else return current
-  edition.line
+  packed.unpack<Line>(try edition.line)
 }
 
 pub fn Archive.line_after(self, invoice: InvoiceKey, last: LineKey?) -> LineKey? {

@@ -5,6 +5,7 @@ import server/store
 import ./conversation { Conversation, Progress }
 import ./holders { Holders }
 import ./jobs { Job, Subject }
+import ./packed { Packed }
 import ./refusal { Refusal }
 import ./routing { Claim, Desk, Visit }
 import ./values { Code, invoice_of, InvoiceKey, JobNumber, QuestionId, Remark }
@@ -17,7 +18,7 @@ pub type Dispatch {
   jobs: store.Table<JobNumber, Job, store.InMemory, JobIndexes> = store.Table(),
   conversations: store.Table<JobNumber, Conversation, store.InMemory, QuestionIndexes> =
     store.Table(),
-  histories: store.Table<JobNumber, History> = store.Table(),
+  trails: store.Table<JobNumber, Packed> = store.Table(),  // of answered jobs
   claims: store.Table<Text, Text, store.Unsaved, ClaimIndexes> = store.Table(),
   holders: Holders = Holders(),
 
@@ -26,10 +27,6 @@ pub type Dispatch {
 }
 
 pub Dispatch is store.Tables
-
-// What a dispute needs of an answered job. It's kept apart from the line, which is saved whole
-// whenever one of its parts changes.
-pub data History { trail: List<Visit> = [], replies: Conversation? = none }
 
 data JobIndexes {
   code: store.Index<Text>,
@@ -98,19 +95,24 @@ pub fn Dispatch.end(edit self, number: JobNumber) {
   @holders.remove(number)
 }
 
-// Ends a job that has been answered, and keeps its history until `forget`.
+// Ends a job that has been answered. Its trail and its replies stay until `forget`, for a dispute.
 pub fn Dispatch.settle(edit self, number: JobNumber) {
+  trail = @open_job(number).trail
   replies = @conversation(number)?.without_open_questions()
-  history = History { trail: @open_job(number).trail, replies }
-  if history != History {} { @histories.put(number, history) }
   @end(number)
+  if not trail.is_empty() { @trails.put(number, packed.pack(trail)) }
+  if replies is some(conversation) { @conversations.put(number, conversation) }
 }
 
-pub fn Dispatch.history(self, answered: JobNumber) -> History {
-  @histories.get(answered) else History {}
+pub fn Dispatch.trail_of(self, answered: JobNumber) -> List<Visit> {
+  trail = @trails.get(answered) else return []
+  packed.unpack<List<Visit>>(trail)
 }
 
-pub fn Dispatch.forget(edit self, answered: JobNumber) { @histories.remove(answered) }
+pub fn Dispatch.forget(edit self, answered: JobNumber) {
+  @trails.remove(answered)
+  @conversations.remove(answered)
+}
 
 pub fn Dispatch.open_job(self, number: JobNumber) -> Job {
   @jobs.get(number) else panic("the job is open")

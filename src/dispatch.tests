@@ -51,11 +51,11 @@ test "a specialist has room for 1,000 claims" {
 test "an answered job's history is kept only as long as its answer" {
   var office = mixed_invoice()
   office.run("ben", ["ANSWER 1 fine"])
-  office.run("ana", ["RECODE 2 6401", "ANSWER 4 fine"])
-  expect office.state.dispatch.histories.all().keys() == [4]
+  office.run("ana", ["RECODE 2 6401", "ASK 4 Rubber?", "ANSWER 4 fine"])
+  expect office.state.dispatch.trails.all().keys() == [4]
   line = each("AMEND A 2 64 1 1 x", "REMOVE A 2", "DISPUTE A 2 6401 Why?", "DELETE A")
   office.run("cora", [line])
-  expect office.state.dispatch.histories.size() == 0
+  expect office.state.dispatch.trails.size() == 0 and office.state.dispatch.conversation(4) is none
 }
 
 // ## Closer claims

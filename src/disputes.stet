@@ -18,17 +18,19 @@ fn dispute_part(edit state: State, key: LineKey, index: Int, reason: Remark) {
   var line = state.lines.get(key) else panic("the line was just found")
   part = line.parts[index]
   answer = part.answer else panic("the part is answered")
-  history = state.dispatch.history(part.job)
   answered = Job {
     line: key,
     version: line.version,
     goods: part.goods,
-    trail: history.trail,
+    trail: state.dispatch.trail_of(part.job),
     dispute: Dispute { author: answer.author, answer: answer.text, reason },
   }
 
   number = state.dispatch.start(answered.successor(answer.author, part.goods))
-  if history.replies is some(replies) { state.dispatch.set_conversation(number, replies) }
+  if state.dispatch.conversation(part.job) is some(replies) {
+    state.dispatch.set_conversation(number, replies)
+  }
+
   state.dispatch.forget(part.job)
   line.withdraw_answer(index, number)
   state.set_line(key, line)

@@ -1,6 +1,6 @@
 // One line of an invoice, with the parts that it's been split into and their answers. Other modules
 // can't write a Line's fields, so the claims here hold for every line in the relay.
-import server/store
+import bytes { Bytes }
 import ./refusal { Refusal }
 import ./values { Code, Goods, JobNumber, Remark }
 
@@ -22,6 +22,7 @@ pub type Line {
   pub readonly version: Int,
   pub readonly goods: Goods,  // as the clerk entered them
   pub readonly parts: List<Part>,
+  padding: Text = "",
 }
   // **Splits.** The parts always add up to what the clerk entered.
   claim @parts.sum(part => part.goods.quantity.units) == @goods.quantity.units
@@ -32,7 +33,7 @@ pub type Line {
     if part.answer is some(answer) { answer.version == @version }
   }
 
-pub Line is store.Row
+pub Line is Bytes
 
 pub fn Line.new(goods: Goods, job: JobNumber) -> Line {
   claim result.version == 1 and result.goods == goods and result.parts == [Part { job, goods }]
@@ -48,6 +49,7 @@ pub fn Line.amend(edit self, goods: Goods, job: JobNumber) {
   @version += 1
   @goods = goods
   @parts = [Part { job, goods }]
+  @padding = ""
 }
 
 pub fn Line.answer(edit self, job: JobNumber, answer: Answer) {
@@ -72,11 +74,13 @@ pub fn Line.answer(edit self, job: JobNumber, answer: Answer) {
   if answer.version != @version { fail Refusal.stale }
   index = @find_unanswered(job)
   @parts[index].answer = answer
+  if @is_answered() { @padding = "" }
 }
 
 // Has the part at `index` wait for a new job's answer.
 pub fn Line.withdraw_answer(edit self, index: Int, job: JobNumber) {
   @parts[index] = Part { job, goods: @parts[index].goods }
+  @padding = padding_for(@parts)
 }
 
 // Puts shares in place of an unanswered part. A recode is a division into one share.
@@ -105,6 +109,14 @@ pub fn Line.divide(edit self, job: JobNumber, shares: [Share]) {
   }
 
   @parts = @parts[..index] + new_parts + @parts[index + 1..]
+  @padding = padding_for(@parts)
+}
+
+// The store only packs a row of up to 1 KB. An answer that took a line of several parts past that
+// would multiply the memory that it takes, and be refused when that's full. So while such a line
+// waits for answers, it's kept too large to pack.
+fn padding_for(parts: [Part]) -> Text {
+  if parts.size > 1 { " ".repeat(1_024) } else { "" }
 }
 
 pub fn Line.is_answered(self) -> Bool { @parts.all(part => part.answer is not none) }

@@ -1,10 +1,13 @@
 // Decides where a job goes.
+import bytes { Bytes }
 import ./values { Code }
 
 pub data Claim { specialist: Text, prefix: Code }
 
 // Someone had a job under this code, and passed it on by a recode or a split.
 pub data Visit { name: Text, code: Code }
+
+pub Visit is Bytes
 
 // Each specialist has a desk, and the supervisors share one.
 pub type Desk = specialist(Text) | supervisor

@@ -1,6 +1,6 @@
 // The values that commands carry. Each one's range is part of its type, so it's checked once, where
 // it's read.
-import server/store
+import bytes { Bytes }
 
 pub type InvoiceName = Text where is_invoice_name(it)
 pub type LineNumber = Int where 1 <= it
@@ -18,7 +18,7 @@ pub type Remark = Text where is_remark(it)
 
 pub data Goods { code: Code, quantity: Quantity, value: Value, description: Remark }
 
-pub Goods is store.Row
+pub Goods is Bytes
 
 pub Goods is Shown {
   fn text(self) -> Text {

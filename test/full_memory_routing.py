@@ -1,8 +1,7 @@
 #!/usr/bin/env python3
 """Jobs still reach the right desk while the relay's memory is full."""
-from relay import LONGEST_TEXT, Client, fill_memory, hang_up, serving
+from relay import LONGEST_NAME, LONGEST_TEXT, Client, fill_memory, hang_up, serving
 
-LONGEST_NAME = "b" * 255
 LINES = range(1, 1001)
 
 

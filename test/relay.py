@@ -11,6 +11,7 @@ import time
 
 PORT = int(os.environ["PORT"])
 COMMAND = [os.environ["PROGRAM"], "--listen", f"127.0.0.1:{PORT}", "--data", "data"]
+LONGEST_NAME = "b" * 255
 LONGEST_TEXT = "x" * 500
 
 filler_names = itertools.count()
@@ -45,6 +46,12 @@ class Client:
             if notice[0] == kind:
                 found.append(notice)
         return found
+
+    def take_review(self):
+        lines = self.take("REVIEW", 1)
+        while lines[-1][0] != "END":
+            lines.append(self.notices.get(timeout=60))
+        return lines
 
 
 def fill_memory(clerk):
