@@ -18,7 +18,8 @@ pub type Dispatch {
   jobs: store.Table<JobNumber, Job, store.InMemory, JobIndexes> = store.Table(),
   conversations: store.Table<JobNumber, Conversation, store.InMemory, QuestionIndexes> =
     store.Table(),
-  trails: store.Table<JobNumber, Packed> = store.Table(),  // of answered jobs
+  trails: store.Table<JobNumber, Packed> = store.Table(),              // of answered jobs
+  discarded: store.Table<JobNumber, List<JobNumber>> = store.Table(),  // keyed by each list's first
   claims: store.Table<Text, Text, store.Unsaved, ClaimIndexes> = store.Table(),
   holders: Holders = Holders(),
 
@@ -109,9 +110,27 @@ pub fn Dispatch.trail_of(self, answered: JobNumber) -> List<Visit> {
   packed.unpack<List<Visit>>(trail)
 }
 
-pub fn Dispatch.forget(edit self, answered: JobNumber) {
-  @trails.remove(answered)
-  @conversations.remove(answered)
+pub fn Dispatch.forget(edit self, answered: [JobNumber]) {
+  for number in answered {
+    @trails.remove(number)
+    @conversations.remove(number)
+  }
+}
+
+// Leaves these answered jobs for `forget_discarded`. A whole invoice's are too many to forget in
+// one change when memory is short.
+pub fn Dispatch.discard(edit self, answered: [JobNumber]) {
+  numbers = answered.filter(number => @trails.has(number) or @conversations.has(number))
+  if numbers.first() is some(first) { @discarded.put(first, numbers) }
+}
+
+pub fn Dispatch.has_discarded(self) -> Bool { @discarded.size() > 0 }
+
+pub fn Dispatch.forget_discarded(edit self, max_lists: Size) {
+  for (first, numbers) in @discarded.all().limit(max_lists).to_list() {
+    @forget(numbers)
+    @discarded.remove(first)
+  }
 }
 
 pub fn Dispatch.open_job(self, number: JobNumber) -> Job {

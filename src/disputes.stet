@@ -31,7 +31,7 @@ fn dispute_part(edit state: State, key: LineKey, index: Int, reason: Remark) {
     state.dispatch.set_conversation(number, replies)
   }
 
-  state.dispatch.forget(part.job)
+  state.dispatch.forget([part.job])
   line.withdraw_answer(index, number)
   state.set_line(key, line)
 }

@@ -87,6 +87,7 @@ pub fn amend_line(edit state: State, key: LineKey, goods: Goods) {
   if goods == line.goods { return }  // An amendment that's sent twice mustn't cost its answers.
 
   end_jobs(edit state.dispatch, line)
+  state.dispatch.forget(line.answered_jobs())
   job = state.dispatch.start(Job { line: key, version: line.version + 1, goods })
   line.amend(goods, job)
   state.set_line(key, line)
@@ -104,6 +105,7 @@ pub fn remove_line(edit state: State, key: LineKey) {
   check_amendable(state, key)
   line = state.lines.get(key) else fail Refusal.missing
   end_jobs(edit state.dispatch, line)
+  state.dispatch.forget(line.answered_jobs())
   state.set_line(key, none)
   review_if_complete(edit state, invoice_of(key))
 }
@@ -145,6 +147,7 @@ fn remove_lines(edit state: State, invoice: InvoiceKey) {
 
     line = state.lines.get(key) else panic("each key is listed once")
     end_jobs(edit state.dispatch, line)
+    state.dispatch.discard(line.answered_jobs())
     state.lines.remove(key)
   }
 }
@@ -178,6 +181,6 @@ fn end_jobs(edit dispatch: Dispatch, line: Line) {
   for part in line.parts {
     invariant dispatch.only_reroutes(old dispatch) and dispatch.moves_no_job(old dispatch)
 
-    if part.answer is none { dispatch.end(part.job) } else { dispatch.forget(part.job) }
+    if part.answer is none { dispatch.end(part.job) }
   }
 }

@@ -10,7 +10,7 @@ import server/listener
 import server/rules
 import server/saved_state
 import ./staff
-import ./state { database, jobs_per_change }
+import ./state { database, erase_discarded_histories, jobs_per_change }
 import ./talk
 import ./values { JobNumber }
 
@@ -35,6 +35,8 @@ fn reserve_room_for_holders() {
 }
 
 fn serve(address: net.Address, roster: staff.Roster) {
+  erase_discarded_histories()
+
   // The relay has to start even so, or nobody could delete an invoice.
   reserve_room_for_holders() catch failure {
     Log.line("couldn't keep room for every job's holder: {failure}")

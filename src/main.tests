@@ -786,6 +786,22 @@ test "whatever fails, a dispute is kept if confirmed, and the review before it r
   })
 }
 
+test "whatever fails, a deletion that isn't saved leaves each answer its history" {
+  with_one_job(() => {
+    run("ana", ["RECODE 1 6402", "ANSWER 2 fine"])
+    reply = simulate(() => send("cora", "DELETE A"))
+    wait(1m)
+    _ = hello("cora-2", "cora")
+    if send("cora-2", "LIST") == ["OK"] { return }
+    expect not reply.has("OK")
+    run("cora-2", ["REOPEN A"])
+    sign_in(["ben"])
+    run("ben", ["CLAIM 6402"])
+    run("cora-2", ["DISPUTE A 1 6402 Why?"])
+    expect receive("ben")[1..3] == ["VIA 3 ana 6403", "VIA 3 ana 6402"]
+  })
+}
+
 // ## The model
 
 // Has the relay go through an event that the model has been through.

@@ -1,4 +1,6 @@
 // The relay's data. A change runs on a draft, so one that's refused partway leaves no trace.
+import server/listener
+import server/rules
 import server/saved_state
 import server/store
 import ./archive { Archive }
@@ -28,6 +30,18 @@ pub const database = saved_state.Database<State>.new()
 
 // Work on every open job is done in batches, since a change has to fit when memory is short.
 pub const jobs_per_change = 100
+
+// Erases the histories of deleted invoices' answers. Any that are left wait for the next call.
+pub fn erase_discarded_histories() {
+  lines_per_change = jobs_per_change / lines.max_parts
+  while database.state().dispatch.has_discarded() and not listener.is_stopping() {
+    database.change(rules.no_caller(), (state, _) => {
+      state.dispatch.forget_discarded(lines_per_change)
+    }) catch failure {
+      return Log.line("couldn't erase a deleted invoice's histories yet: {failure}")
+    }
+  }
+}
 
 pub State is saved_state.Stored {
   // This runs after every change, and nothing is saved if a rule is broken.

@@ -10,7 +10,7 @@ import ./refusal { Refusal }
 import ./reports { Batch }
 import ./sessions { Replaced, Session }
 import ./staff { Person, Roster }
-import ./state { database }
+import ./state { database, erase_discarded_histories }
 
 const max_hello_size = 512
 const max_command_size = 16_384  // This has room for the largest split.
@@ -113,14 +113,21 @@ fn respond(session: Session, line: [u8]) -> Batch {
   person = session.person
   match protocol.parse(person.role, line) {
     :query(query) => commands.look_up(database.state(), person, query)
-    :command(command) => database.change(rules.no_caller(), (state, tx) => {
-      if not session.is_current(state) { fail Replaced {} }
-
-      // Without a claim nobody can answer, and it's finished invoices that free memory.
-      if command is :add_claim(_) { tx.allow_when_full() }
-      Batch { text: commands.run(edit state, person, command) }
-    })
+    :command(command) => Batch { text: carry_out(session, command) }
   }
+}
+
+fn carry_out(session: Session, command: protocol.Command) -> Text {
+  reply = database.change(rules.no_caller(), (state, tx) => {
+    if not session.is_current(state) { fail Replaced {} }
+
+    // Without a claim nobody can answer, and it's finished invoices that free memory.
+    if command is :add_claim(_) { tx.allow_when_full() }
+    commands.run(edit state, session.person, command)
+  })
+
+  if command is :delete(_) { erase_discarded_histories() }
+  reply
 }
 
 fn refusal_line(reason: Refusal) -> Text { "ERR {reason.name}\n" }
