@@ -20,13 +20,33 @@ def largest_invoice(cora, ana, ben):
     cora.take("REVIEW", 1)
     assert cora.take("ANSWER", 20_000) == [["ANSWER", "ben", LONGEST_TEXT]] * 20_000
     assert cora.notices.get(timeout=60) == ["END", "A"]
+    correct_one_line(cora, ana)
     cora.run(["STATUS A", "DELETE A"])
+
+
+def correct_one_line(cora, ana):
+    cora.run(["SHOW A 1"])
+    first = cora.take_review()
+    ana.run(["CLAIM 2905"])
+    cora.run(["REOPEN A", f"DISPUTE A 1 2905000000000000 {LONGEST_TEXT}", "FINISH A"])
+    ana.run([f"ANSWER {job[1]} fine" for job in ana.take("JOB", 20)])
+    assert cora.take_review()[42:] == first[42:-1] + [["CHANGED", "1"], ["END", "A"]]
+    cora.run(["SHOW A 1"])
+    assert cora.take_review() == first
 
 
 def most_jobs(cora, ana, ben):
     cora.run([f"OPEN {invoice}" for invoice in range(51)])
+    cora.run(["ADD 50 2 64 2 2 shoes"])
+    ana.run([f"SPLIT {ana.take('JOB', 1)[0][1]} 641 1 1 left | 641 1 1 right"])
+    ana.run([f"ANSWER {job[1]} fine" for job in ana.take("JOB", 2)])
     cora.run([f"ADD {n // 1000} {n % 1000 + 1} 8482 1 1 bearing" for n in range(50_000)])
     assert cora.send(["ADD 50 1 8482 1 1 bearing"]) == [["ERR", "over_quota"]]
+
+    # There's room for only one of the two parts, so neither loses its answer.
+    cora.run(["REMOVE 49 1000"])
+    assert cora.send(["DISPUTE 50 2 641 Why?"]) == [["ERR", "over_quota"]]
+    cora.run(["ADD 49 1000 8482 1 1 bearing"])
 
     ana.run(["CLAIM 84"])
     ben.run(["CLAIM 8"])
