@@ -2,6 +2,7 @@
 //
 // Issuing a review copies nothing, since a last answer has to bring one even when memory is full.
 // A review shares its invoice's lines, and a line is only copied here when it's about to change.
+import bytes
 import server/store
 import ./lines { Line }
 import ./packed { Packed }
@@ -32,6 +33,18 @@ pub fn Archive.reopen(edit self, invoice: InvoiceKey) {
 
 // Call this whenever a clerk adds, changes or removes a line.
 pub fn Archive.record_change(edit self, key: LineKey, was: Line?, is_removed: Bool) {
+  claim identical(@reopenings, old @reopenings) and @editions.differs_only_at(old @editions, key)
+  claim if (old self).is_valid() { @is_valid() }
+  claim is_removed or @is_unshared(key)
+
+  // Each reopened review still has the line that it had, whether that was shared or kept here.
+  claim every review: ReviewNumber {
+    if review <= @times_reopened(invoice_of(key)) {
+      @edition(review, key)
+        == if (old self).has_edition(review, key) { (old self).edition(review, key) } else { was }
+    }
+  }
+
   last_review = ReviewNumber.of(@times_reopened(invoice_of(key))) else return
   var editions = @editions.get(key) else []
   if not editions.any(edition => edition.last_review >= last_review) {
@@ -44,6 +57,8 @@ pub fn Archive.record_change(edit self, key: LineKey, was: Line?, is_removed: Bo
 
 // Returns the line as that review has it, given how it stands now.
 pub fn Archive.line_in(self, review: ReviewNumber, key: LineKey, take current: Line?) -> Line? {
+  claim result == if @has_edition(review, key) { @edition(review, key) } else { old current }
+
   editions = @editions.get(key) else []
   edition = editions.first_where(each => each.last_review >= review) else return current
   packed.unpack<Line>(try edition.line)
@@ -65,6 +80,51 @@ pub fn Archive.all_changes(
 }
 
 pub fn Archive.delete(edit self, invoice: InvoiceKey) {
+  claim every other: InvoiceKey {
+    @times_reopened(other) == if other == invoice { 0 } else { (old self).times_reopened(other) }
+  }
+
+  claim every key: LineKey {
+    @editions.row(key) == if invoice_of(key) == invoice { none } else { (old @editions).row(key) }
+  }
+
   @reopenings.remove(invoice)
-  for key in @editions.keys_in(:under(invoice)) { @editions.remove(key) }
+  keys = @editions.all().under(invoice).keys()
+  for done, key in keys {
+    invariant every other: LineKey {
+      @editions.row(other)
+        == if keys[..done].has(other) { none } else { (old @editions).row(other) }
+    }
+
+    @editions.remove(key)
+  }
+}
+
+// ## Terms for claims
+
+// Every edition belongs to reviews that have been reopened.
+pub spec fn Archive.is_valid(self) -> Bool {
+  every key: LineKey {
+    if @editions.row(key) is some(editions) {
+      every edition in editions { edition.last_review <= @times_reopened(invoice_of(key)) }
+    }
+  }
+}
+
+// Whether that review's line is found here, and not among the invoice's own.
+pub spec fn Archive.has_edition(self, review: Int, key: LineKey) -> Bool {
+  editions = @editions.row(key) else return false
+  any edition in editions { edition.last_review >= review }
+}
+
+pub spec fn Archive.edition(self, review: Int, key: LineKey) -> Line? {
+  editions = try @editions.row(key)
+  edition = try editions.first_where(each => each.last_review >= review)
+  bytes.try_decode<Line>(try edition.line)
+}
+
+// Whether the line can change without changing a review that's been reopened.
+pub spec fn Archive.is_unshared(self, key: LineKey) -> Bool {
+  last_review = @times_reopened(invoice_of(key))
+  last_review < 1 or @has_edition(last_review, key)
 }

@@ -1,5 +1,5 @@
 // Carries out a request. Nothing here waits.
-import ./disputes
+import ./disputes { Complaint }
 import ./invariants
 import ./invoices
 import ./protocol { Command, Query }
@@ -18,6 +18,11 @@ pub fn run(edit state: State, sender: Person, command: Command) -> Text {
   claim every key: LineKey {
     names_line(old state, sender, command, key)
       or state.lines.row(key) == (old state).lines.row(key)
+  }
+
+  // **Kept answers.** Only a DISPUTE takes an answer from a line whose goods stay the same.
+  claim if succeeds and command is not :dispute(_, _, _, _) {
+    invariants.withdraws_no_answer(old state, state)
   }
 
   // **Ownership.** All that a command can do to someone else's invoice is complete its review.
@@ -77,7 +82,7 @@ pub fn run(edit state: State, sender: Person, command: Command) -> Text {
     :amend(invoice, line, goods) => invoices.amend_line(edit state, (name, invoice, line), goods)
     :remove(invoice, line) => invoices.remove_line(edit state, (name, invoice, line))
     :dispute(invoice, line, code, reason) =>
-      disputes.dispute(edit state, (name, invoice, line), code, reason)
+      disputes.dispute(edit state, Complaint { line: (name, invoice, line), code, reason })
     :reply(question, text) => state.dispatch.reply(name, question, text)
     :finish(invoice) => invoices.finish(edit state, (name, invoice))
     :reopen(invoice) => invoices.reopen(edit state, (name, invoice))
@@ -143,6 +148,8 @@ spec fn is_carried_out(before: State, after: State, sender: Person, command: Com
     :add(invoice, line, goods) | :amend(invoice, line, goods) =>
       after.lines.row((name, invoice, line))?.goods == goods
     :remove(invoice, line) => after.lines.row((name, invoice, line)) is none
+    :dispute(invoice, line, code, reason) =>
+      disputes.is_disputed(before, after, Complaint { line: (name, invoice, line), code, reason })
     :finish(invoice) => after.invoices.row((name, invoice)) is some(:finished | :reviewed)
     :delete(invoice) => after.invoices.row((name, invoice)) is none
     :answer(job, text) => work.is_answered(before, after, sender, job, text)
@@ -153,6 +160,6 @@ spec fn is_carried_out(before: State, after: State, sender: Person, command: Com
     :ask(job, question) => work.is_asked(before, after, sender, job, question)
     :reply(id, text) => after.dispatch.is_replied(before.dispatch, name, id, text)
     :add_claim(prefix) => after.dispatch.has_taken_over(before.dispatch, name, prefix)
-    :release(_) | :dispute(_, _, _, _) => true
+    :release(_) => true
   }
 }

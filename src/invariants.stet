@@ -1,9 +1,9 @@
 // The rules that tie the relay's tables together. `State.rules` has every change prove `are_kept`,
 // so nothing here runs. A function that carries out a command claims it too, which keeps each proof
 // small, and points to the command at fault.
-import ./lines { Part }
+import ./lines { Line, Part }
 import ./state { State }
-import ./values { invoice_of, InvoiceKey, JobNumber, LineKey }
+import ./values { invoice_of, InvoiceKey, JobNumber, LineKey, ReviewNumber }
 
 pub spec fn are_kept(before: State, after: State) -> Bool {
   keeps_numbers(before, after)
@@ -15,7 +15,10 @@ pub spec fn are_kept(before: State, after: State) -> Bool {
 // ## What's true of every state
 
 pub spec fn is_valid(state: State) -> Bool {
-  jobs_match_parts(state) and reviews_are_complete(state) and reviews_are_prompt(state)
+  jobs_match_parts(state)
+    and reviews_are_complete(state)
+    and reviews_are_prompt(state)
+    and archive_is_in_step(state)
 }
 
 pub proof fn new_state_is_valid() {
@@ -28,7 +31,13 @@ pub proof fn restarted_state_is_valid(state: State) {
 
   spec dispatch = state.dispatch.saved_part()
 
-  claim is_valid(State { invoices: state.invoices, lines: state.lines, dispatch })
+  claim is_valid(State {
+    invoices: state.invoices,
+    lines: state.lines,
+    archive: state.archive,
+    dispatch,
+  })
+
   claim dispatch.is_routed()
   claim every number: JobNumber { not dispatch.is_stranded(number) }
 }
@@ -78,11 +87,34 @@ spec fn reviews_are_prompt(state: State) -> Bool {
   }
 }
 
+// **The archive.** It only has reviews that were reopened, of invoices that still exist. A line
+// that's waiting for an answer is no longer shared with any of them.
+pub spec fn archive_is_in_step(state: State) -> Bool {
+  state.archive.is_valid()
+    and (every key: InvoiceKey {
+      if state.invoices.row(key) is none { state.archive.times_reopened(key) == 0 }
+    })
+    and every number: JobNumber {
+      if state.dispatch.subject(number) is some(job) { state.archive.is_unshared(job.line) }
+    }
+}
+
+// A reviewed invoice's latest review has its lines as they stand, and so only their present
+// answers.
+pub proof fn latest_review_is_current(state: State, review: ReviewNumber, key: LineKey) {
+  require is_valid(state), state.invoices.row(invoice_of(key)) == :reviewed
+  require review == state.reviews_issued(invoice_of(key))
+
+  claim state.reviewed_line(review, key) == state.lines.row(key)
+}
+
 // ## What's true of every change
 
 pub spec fn is_fair_change(before: State, after: State) -> Bool {
   (every key: LineKey { uses_current_answers(before, after, key) })
-    and (every key: LineKey { keeps_answers(before, after, key) })
+    and (every key: LineKey {
+      keeps_answers(before, after, key) or is_disputed(before, after, key)
+    })
     and keeps_reviews(before, after)
 }
 
@@ -136,18 +168,46 @@ spec fn keeps_answers(before: State, after: State, key: LineKey) -> Bool {
     and every part in was.parts { part.answer is none or line.parts.has(part) }
 }
 
-// **Final reviews.** A reviewed invoice and its lines stay as they are until it's deleted.
-spec fn keeps_reviews(before: State, after: State) -> Bool {
-  (every key: InvoiceKey {
-    if is_kept_review(before, after, key) { after.invoices.row(key) == :reviewed }
-  })
-    and every key: LineKey {
-      if is_kept_review(before, after, invoice_of(key)) {
-        after.lines.row(key) == before.lines.row(key)
-      }
+pub spec fn withdraws_no_answer(before: State, after: State) -> Bool {
+  every key: LineKey { keeps_answers(before, after, key) }
+}
+
+// The one exception is a dispute. Each part then stays as it was, or waits for a new job that shows
+// the answer that it lost.
+spec fn is_disputed(before: State, after: State, key: LineKey) -> Bool {
+  was = before.lines.row(key) else return false
+  line = after.lines.row(key) else return false
+  line.version == was.version
+    and line.goods == was.goods
+    and line.parts.size == was.parts.size
+    and every at, part in line.parts {
+      part == was.parts[at]
+        or (part.answer is none
+          and part.goods == was.parts[at].goods
+          and part.job > before.dispatch.last_number()
+          and was.parts[at].answer is some(lost)
+          and after.dispatch.subject(part.job) is some(job)
+          and job.dispute?.answer == lost.text)
     }
 }
 
-spec fn is_kept_review(before: State, after: State, key: InvoiceKey) -> Bool {
-  before.invoices.row(key) == :reviewed and after.invoices.row(key) is not none
+// **Final reviews.** Each review stays, with the same lines, until its invoice is deleted. A new
+// one is only issued as the invoice becomes reviewed.
+spec fn keeps_reviews(before: State, after: State) -> Bool {
+  (every key: InvoiceKey { keeps_review_count(before, after, key) })
+    and every key: LineKey { keeps_reviewed_line(before, after, key) }
+}
+
+spec fn keeps_review_count(before: State, after: State, key: InvoiceKey) -> Bool {
+  stage = after.invoices.row(key) else return true
+  is_issued = stage == :reviewed and before.invoices.row(key) != :reviewed
+  after.reviews_issued(key) == before.reviews_issued(key) + if is_issued { 1 } else { 0 }
+}
+
+spec fn keeps_reviewed_line(before: State, after: State, key: LineKey) -> Bool {
+  after.invoices.row(invoice_of(key)) is none or every review: ReviewNumber {
+    if review <= before.reviews_issued(invoice_of(key)) {
+      after.reviewed_line(review, key) == before.reviewed_line(review, key)
+    }
+  }
 }

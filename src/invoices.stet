@@ -35,6 +35,8 @@ pub fn review_if_complete(edit state: State, key: InvoiceKey) {
 
 pub fn reopen(edit state: State, key: InvoiceKey) {
   claim if succeeds { invariants.are_kept(old state, state) }
+  claim succeeds
+    == ((old state).invoices.row(key) == :reviewed and (old state).reviews_issued(key) < 10)
 
   if state.stage(key) is not :reviewed { fail Refusal.not_reviewed }
   if state.review_count(key) >= max_reviews_per_invoice { fail Refusal.over_quota }
@@ -78,6 +80,7 @@ pub fn add_line(edit state: State, key: LineKey, goods: Goods) {
 pub fn amend_line(edit state: State, key: LineKey, goods: Goods) {
   claim if succeeds { invariants.are_kept(old state, state) }
   claim if succeeds { state.dispatch.moves_no_job((old state).dispatch) }
+  claim if succeeds { invariants.withdraws_no_answer(old state, state) }
   claim if succeeds { state.lines.row(key)?.goods == goods }
   claim if (old state).lines.row(key)?.goods == goods { identical(state, old state) }
   claim state.has_same_lines_but(old state, key)

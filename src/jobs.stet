@@ -24,6 +24,7 @@ pub fn Job.successor(self, name: Str, goods: Goods) -> Job {
   claim succeeds == (@trail.size < max_visits)
   claim if succeeds { result.trail == @trail + [Visit { name, code: @goods.code }] }
   claim if succeeds { result.line == @line and result.version == @version }
+  claim if succeeds { identical(result.dispute, @dispute) }
 
   // The next person is asked about the goods that were passed on, and is found by routing afresh.
   claim if succeeds { result.goods == goods and not result.is_escalated }

@@ -79,6 +79,11 @@ pub fn Line.answer(edit self, job: JobNumber, answer: Answer) {
 
 // Has the part at `index` wait for a new job's answer.
 pub fn Line.withdraw_answer(edit self, index: Int, job: JobNumber) {
+  require 0 <= index < @parts.size
+
+  claim @version == old @version and @goods == old @goods
+  claim @parts == (old @parts).with_item_at(index, Part { job, goods: (old @parts)[index].goods })
+
   @parts[index] = Part { job, goods: @parts[index].goods }
   @padding = padding_for(@parts)
 }

@@ -90,6 +90,8 @@ pub fn State.stage(self, key: InvoiceKey) -> Stage { @invoices.get(key) else fai
 
 // How many reviews the invoice has had.
 pub fn State.review_count(self, key: InvoiceKey) -> Int {
+  claim result == @reviews_issued(key)
+
   @archive.times_reopened(key) + if @invoices.get(key) == :reviewed { 1 } else { 0 }
 }
 
@@ -105,6 +107,8 @@ pub fn State.review_counts(self, clerk: Str) -> Map<InvoiceKey, Int> {
 
 // Returns the line as that review has it.
 pub fn State.line_in(self, review: ReviewNumber, key: LineKey) -> Line? {
+  claim result == @reviewed_line(review, key)
+
   @archive.line_in(review, key, @lines.get(key))
 }
 
@@ -122,6 +126,16 @@ pub fn State.set_line(edit self, key: LineKey, take line: Line?) {
     some(new_line) => @lines.put(key, new_line)
     none => @lines.remove(key)
   }
+}
+
+// ## Terms for claims
+
+pub spec fn State.reviews_issued(self, key: InvoiceKey) -> Int {
+  @archive.times_reopened(key) + if @invoices.row(key) == :reviewed { 1 } else { 0 }
+}
+
+pub spec fn State.reviewed_line(self, review: ReviewNumber, key: LineKey) -> Line? {
+  if @archive.has_edition(review, key) { @archive.edition(review, key) } else { @lines.row(key) }
 }
 
 pub spec fn State.has_same_lines_but(self, before: State, changed: LineKey?) -> Bool {

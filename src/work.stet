@@ -15,6 +15,7 @@ import ./values { Code, Goods, invoice_of, JobNumber, LineKey, Remark }
 pub fn answer(edit state: State, sender: Person, number: JobNumber, text: Remark) {
   claim if succeeds { invariants.are_kept(old state, state) }
   claim if succeeds { state.dispatch.moves_no_job((old state).dispatch) }
+  claim if succeeds { invariants.withdraws_no_answer(old state, state) }
   claim stays_within_job(old state, state, sender, number)
 
   // An answer is taken from whoever holds the job and nobody else, and is saved in their name.
@@ -43,6 +44,7 @@ pub fn ask(edit state: State, sender: Person, number: JobNumber, question: Remar
 pub fn recode(edit state: State, sender: Person, number: JobNumber, code: Code) {
   claim if succeeds { invariants.are_kept(old state, state) }
   claim if succeeds { state.dispatch.moves_no_job((old state).dispatch) }
+  claim if succeeds { invariants.withdraws_no_answer(old state, state) }
   claim stays_within_job(old state, state, sender, number)
   claim if succeeds {
     (old state).dispatch.subject(number) is some(was)
@@ -57,6 +59,7 @@ pub fn recode(edit state: State, sender: Person, number: JobNumber, code: Code) 
 pub fn pass_on(edit state: State, sender: Person, number: JobNumber, parts: [Goods]) {
   claim if succeeds { invariants.are_kept(old state, state) }
   claim if succeeds { state.dispatch.moves_no_job((old state).dispatch) }
+  claim if succeeds { invariants.withdraws_no_answer(old state, state) }
   claim stays_within_job(old state, state, sender, number)
   claim if succeeds {
     (old state).dispatch.subject(number) is some(was)

@@ -8,6 +8,7 @@ spec fn is_division(before: State, after: State, number: JobNumber, shares: [Sha
   line = after.lines.row(job.line) else return false
   last = before.dispatch.last_number()
   identical(after.invoices, before.invoices)
+    and identical(after.archive, before.archive)
     and after.has_same_lines_but(before, job.line)
     and line.is_division_of(was, number, shares)
     and shares.size > 0
