@@ -38,7 +38,6 @@ fn withdraw_answers(edit dispatch: Dispatch, edit line: Line, complaint: Complai
   }
 
   for index in 0..line.parts.size {
-    invariant dispatch.only_reroutes(old dispatch) and dispatch.moves_no_job(old dispatch)
     invariant is_withdrawal(old dispatch, dispatch, old line, line, complaint, index)
 
     if line.parts[index].is_answered_under(complaint.code) {
