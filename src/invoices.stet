@@ -95,8 +95,10 @@ pub fn amend_line(edit state: State, key: LineKey, goods: Goods) {
   line.amend(goods, job)
   state.set_line(key, line)
 
-  // The proof is quicker and steadier in two halves.
+  // The proof is quicker and steadier in stages.
+  prove if invariants.is_valid(old state) { invariants.archive_is_in_step(state) }
   prove if invariants.is_valid(old state) { invariants.is_valid(state) }
+  prove if invariants.is_valid(old state) { invariants.is_fair_change(old state, state) }
 }
 
 pub fn remove_line(edit state: State, key: LineKey) {
