@@ -1,7 +1,7 @@
 # Notes
 
 ## Open questions about the spec
-None.
+- **Who gets the odd cent when a split's `*` values don't add up?** The ticket "Let the relay work out a split's values" rounds each to the nearest cent, with half a cent going up. That can lose or invent money: 100.00 in three equal parts would come to 99.99, and 0.01 in two to 0.02. The spec and rule 1 forbid that, so in just those splits the relay rounds as few `*` parts as it can the other way, and gives 33.34, 33.33 and 33.33. The other choice is `ERR unbalanced`, which would send the specialist back to the calculator.
 
 ## Rules that must always hold
 1. However my line is split, its parts' quantities and values add up to exactly what I entered.
@@ -17,6 +17,8 @@ None.
 11. I hold only jobs that one of my claims matches, apart from those still being handed on after I hung up.
 12. Reopening costs me no answers, and a dispute costs only those that I named.
 13. A part that I dispute is in no later review until it's answered afresh.
+14. A value that I write in a split is the value that its part gets.
+15. The parts that I mark with `*` are valued in proportion to their quantities, to the cent: each is less than a cent from its exact share of what the written values leave.
 
 ## Other rules that a user would notice
 - A `CLAIM` of a new prefix takes each job that another specialist holds, if that very prefix is now the longest that matches its code. Claiming a prefix that you already have changes nothing.
@@ -45,6 +47,8 @@ None.
 - A question doesn't stop its job from being answered or passed on, and either withdraws it. Questions that have replies go on with the job, and count toward the next job's limit.
 - A `STATUS` of over 64 KiB is read as it's sent, so its later lines may show answers that came in meanwhile.
 - A split has at least two parts, and their descriptions can't contain `|`.
+- A `*` part gets the nearest cent, with half a cent going up, whenever the split then adds up. Otherwise each is rounded down, and the cents that are left go to those that lost the most, or to the earlier of two that lost the same.
+- A split that's both over a limit and unbalanced gets `ERR over_quota`, with or without a `*`.
 - Signing in again closes that person's earlier connection, and takes over its claims and jobs.
 - A bad first line closes the connection. After sign-in, a bad line only gets `ERR`, and a connection may stay idle indefinitely, though it's closed after 60 s of silence in the middle of a line.
 - While memory is full, `REOPEN`, `DISPUTE` or a command that adds to an invoice or its questions can get `ERR try_later`. Specialists can still sign in, claim, release and answer, a last answer brings its review, clerks can collect, show and delete their reviews, and a hang-up still hands its jobs on.
