@@ -4,6 +4,7 @@ import ./invariants
 import ./invoices
 import ./protocol { Command, Query }
 import ./reports { Batch }
+import ./splits
 import ./staff { Person }
 import ./state { State }
 import ./values { Code, Goods, InvoiceKey, JobNumber, LineKey }
@@ -92,7 +93,7 @@ pub fn run(edit state: State, sender: Person, command: Command) -> Text {
     :answer(job, text) => work.answer(edit state, sender, job, text)
     :ask(job, question) => work.ask(edit state, sender, job, question)
     :recode(job, code) => work.recode(edit state, sender, job, code)
-    :split(job, parts) => work.pass_on(edit state, sender, job, parts)
+    :split(job, portions) => work.split(edit state, sender, job, portions)
   }
 
   "OK\n"
@@ -155,8 +156,14 @@ spec fn is_carried_out(before: State, after: State, sender: Person, command: Com
     :answer(job, text) => work.is_answered(before, after, sender, job, text)
     :recode(job, code) => before.dispatch.subject(job) is some(was)
       and work.is_passed_on(before, after, was, sender, [Goods { ..was.goods, code }])
-    :split(job, parts) => before.dispatch.subject(job) is some(was)
-      and work.is_passed_on(before, after, was, sender, parts)
+    :split(job, portions) => before.dispatch.subject(job) is some(was)
+      and work.is_passed_on(
+        before,
+        after,
+        was,
+        sender,
+        splits.fill_in_values(was.goods.value, portions),
+      )
     :ask(job, question) => work.is_asked(before, after, sender, job, question)
     :reply(id, text) => after.dispatch.is_replied(before.dispatch, name, id, text)
     :add_claim(prefix) => after.dispatch.has_taken_over(before.dispatch, name, prefix)

@@ -570,6 +570,37 @@ test "after a restart, a split keeps its answers, and the supervisors keep their
   })
 }
 
+test "a supervisor can leave values to the relay too, and they're kept through a restart" {
+  outage = each(Outage.all)
+  with_server(() => {
+    sign_in(["cora", "ana", "ben", "sue"])
+    run("ana", ["CLAIM 64"])
+    run("ben", ["CLAIM 34"])
+    run("cora", ["OPEN A", "ADD A 1 6403 120 2500 shoes and polish"])
+    _ = receive("ana")
+    run("ana", ["SPLIT 1 640399 100 * shoes | 340510 20 60 polish"])
+    run("ana", ["SPLIT 2 640391 25 * boots | 640399 75 * shoes"])
+    _ = receive("sue")
+    run("sue", ["SPLIT 5 640411 30 * sports | 961511 5 30 combs | 640419 40 * canvas"])
+    restart(outage, ["cora", "ana", "ben", "sue"])
+
+    sign_in(["cora"])
+    expect send("cora", "STATUS A")[2..] == [
+      "PART 640391 25 610.00 boots",
+      "PENDING 4 unclaimed",
+      "PART 640411 30 771.43 sports",
+      "PENDING 6 unclaimed",
+      "PART 961511 5 30.00 combs",
+      "PENDING 7 unclaimed",
+      "PART 640419 40 1028.57 canvas",
+      "PENDING 8 unclaimed",
+      "PART 340510 20 60.00 polish",
+      "PENDING 3 unclaimed",
+      "OK",
+    ]
+  })
+}
+
 test "a job's number isn't used again after a restart, even if no job was left" {
   outage = each(Outage.all)
   with_one_job(() => {

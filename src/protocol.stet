@@ -1,5 +1,6 @@
 // Parses the lines that clients send.
 import ./refusal { Refusal }
+import ./splits { Portion }
 import ./staff { Role }
 import ./values {
   Code, Goods, InvoiceName, JobNumber, LineNumber, Money, Quantity, QuestionId, Remark,
@@ -24,7 +25,7 @@ pub type Command =
   | answer(JobNumber, Remark)
   | ask(JobNumber, Remark)
   | recode(JobNumber, Code)
-  | split(JobNumber, List<Goods>)
+  | split(JobNumber, List<Portion>)
 
 // Returns the token in a connection's first line.
 pub fn parse_hello(line: [u8]) -> Text? {
@@ -56,7 +57,7 @@ pub fn parse(role: Role, line: [u8]) -> Request {
     (:specialist | :supervisor, "ANSWER") => :command(:answer(words.number(), words.remark()))
     (:specialist | :supervisor, "ASK") => :command(:ask(words.number(), words.remark()))
     (:specialist | :supervisor, "RECODE") => :command(:recode(words.number(), words.code()))
-    (:specialist | :supervisor, "SPLIT") => :command(:split(words.number(), words.parts()))
+    (:specialist | :supervisor, "SPLIT") => :command(:split(words.number(), words.portions()))
     else => fail Refusal.unknown_command
   }
 
@@ -107,8 +108,15 @@ fn Words.quantity(edit self) -> Quantity {
   Quantity.of(amount) else fail Refusal.bad_quantity
 }
 
-fn Words.value(edit self) -> Value {
-  amount = parse_amount<Money>(@next()) else fail Refusal.bad_value
+fn Words.value(edit self) -> Value { parse_value(@next()) }
+
+fn Words.value_or_star(edit self) -> Value? {
+  word = @next()
+  if word == "*" { none } else { parse_value(word) }
+}
+
+fn parse_value(word: Str) -> Value {
+  amount = parse_amount<Money>(word) else fail Refusal.bad_value
   Value.of(amount) else fail Refusal.bad_value
 }
 
@@ -130,15 +138,19 @@ fn Words.goods(edit self) -> Goods {
   Goods { code: @code(), quantity: @quantity(), value: @value(), description: @remark() }
 }
 
-// Takes all that's left, as two or more goods with `|` between them.
-fn Words.parts(edit self) -> List<Goods> {
-  var parts = List<Goods>()
+fn Words.portion(edit self) -> Portion {
+  Portion { code: @code(), quantity: @quantity(), value: @value_or_star(), description: @remark() }
+}
+
+// Takes all that's left, as two or more portions with `|` between them.
+fn Words.portions(edit self) -> List<Portion> {
+  var portions = List<Portion>()
   for text in @rest.split('|') {
     var words = Words { rest: text }
-    parts.push(words.goods())
+    portions.push(words.portion())
   }
 
-  if parts.size < 2 { fail Refusal.bad_arguments }
+  if portions.size < 2 { fail Refusal.bad_arguments }
   @rest = ""
-  parts
+  portions
 }

@@ -8,6 +8,7 @@ import ./invoices
 import ./jobs { Job, Subject }
 import ./lines { Answer, Line, Share }
 import ./refusal { Refusal }
+import ./splits { Portion }
 import ./staff { Person }
 import ./state { State }
 import ./values { Code, Goods, invoice_of, JobNumber, LineKey, Remark }
@@ -55,8 +56,28 @@ pub fn recode(edit state: State, sender: Person, number: JobNumber, code: Code) 
   pass_on(edit state, sender, number, [Goods { ..job.goods, code }])
 }
 
+pub fn split(edit state: State, sender: Person, number: JobNumber, portions: [Portion]) {
+  claim if succeeds { invariants.are_kept(old state, state) }
+  claim if succeeds { state.dispatch.moves_no_job((old state).dispatch) }
+  claim if succeeds { invariants.withdraws_no_answer(old state, state) }
+  claim stays_within_job(old state, state, sender, number)
+  claim if succeeds {
+    (old state).dispatch.subject(number) is some(was)
+      and is_passed_on(
+        old state,
+        state,
+        was,
+        sender,
+        splits.fill_in_values(was.goods.value, portions),
+      )
+  }
+
+  job = held_job(state, sender, number)
+  pass_on(edit state, sender, number, splits.fill_in_values(job.goods.value, portions))
+}
+
 // Ends a job, and starts one for each of `parts`.
-pub fn pass_on(edit state: State, sender: Person, number: JobNumber, parts: [Goods]) {
+fn pass_on(edit state: State, sender: Person, number: JobNumber, parts: [Goods]) {
   claim if succeeds { invariants.are_kept(old state, state) }
   claim if succeeds { state.dispatch.moves_no_job((old state).dispatch) }
   claim if succeeds { invariants.withdraws_no_answer(old state, state) }
