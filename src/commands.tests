@@ -28,7 +28,9 @@ test "the model's days have each command accepted and refused, and each kind of 
       match model.next_event(edit rng) {
         :send(step) => {
           verb = step.command.cut(' ').0
-          counts.increment("{verb} {office.send(step.sender, step.command)}")
+          reply = office.send(step.sender, step.command)
+          counts.increment("{verb} {reply}")
+          if step.command.contains(" * ") { counts.increment("{verb} * {reply}") }
           has_lost_job = office.notices("ben").any(notice => notice.starts_with("GONE "))
           if has_lost_job { counts.increment("{verb} GONE") }
         }
@@ -50,7 +52,7 @@ test "the model's days have each command accepted and refused, and each kind of 
     DISPUTE OK, DISPUTE ERR missing, DISPUTE ERR reviewed,
     CLAIM OK, CLAIM ERR taken, CLAIM GONE, RELEASE OK, RELEASE ERR missing,
     ANSWER OK, ANSWER ERR stale, ASK OK, ASK ERR stale, RECODE OK, RECODE ERR stale,
-    SPLIT OK, SPLIT ERR stale, SPLIT ERR unbalanced,
+    SPLIT OK, SPLIT ERR stale, SPLIT ERR unbalanced, SPLIT * OK, SPLIT * ERR unbalanced,
     carl QUESTION, carl GONE, carl REVIEW, carl ANSWER, carl ADDED, carl REMOVED, carl CHANGED,
     sue JOB, sue VIA, sue DISPUTED, sue REASON, sue ASKED, sue REPLIED, sue GONE
     """

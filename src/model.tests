@@ -52,10 +52,11 @@ type Screen = Map<Text, List<Text>>
 
 pub fn Model.new() -> Model { Model {} }
 
-fn Item.words(self) -> Text {
+fn Item.words(self, has_star: Bool = false) -> Text {
   fraction = "{@thousandths / 1_000}.{(@thousandths % 1_000).zero_pad(3)}"
   quantity = fraction.trim_suffix("0").trim_suffix("0").trim_suffix(".0")
-  "{@code} {quantity} {@cents / 100}.{(@cents % 100).zero_pad(2)} {@description}"
+  value = if has_star { "*" } else { "{@cents / 100}.{(@cents % 100).zero_pad(2)}" }
+  "{@code} {quantity} {value} {@description}"
 }
 
 fn Model.entries_of(self, clerk: Str, invoice: Str) -> List<Entry> {
@@ -170,6 +171,8 @@ pub fn Model.restart(edit self) {
 }
 
 fn pick(edit rng: Rng, choices: [Text]) -> Text { choices[rng.below(choices.size)] }
+
+fn places(count: Size) -> List<Int> { List.filled_by(count, at => at) }
 
 fn Model.claim_step(edit self, edit rng: Rng) -> Step {
   prefix = pick(edit rng, prefixes)
@@ -402,8 +405,11 @@ fn Model.holder_step(edit self, edit rng: Rng, sender: Str, job: Int) -> Step {
     }
     else => {
       items = cut_up(edit rng, whole)
-      reply = @pass_on(sender, job, items)
-      Step { sender, command: "SPLIT {job} {items.map(item => item.words()).join("|")}", reply }
+      chances_in_three = rng.below(4)
+      stars = places(items.size).filter(_ => rng.below(3) < chances_in_three)
+      parts = List.filled_by(items.size, place => items[place].words(stars.has(place)))
+      reply = @pass_on(sender, job, with_stars_valued(items, stars, whole.cents))
+      Step { sender, command: "SPLIT {job} {parts.join("|")}", reply }
     }
   }
 }
@@ -427,6 +433,38 @@ fn cut_up(edit rng: Rng, whole: Item) -> List<Item> {
   }
 
   items
+}
+
+// The items at the places in `stars` share what the others leave of `cents`.
+fn with_stars_valued(take items: List<Item>, stars: [Int], cents: Int) -> List<Item> {
+  for at in stars { items[at].cents = 0 }
+
+  left = cents - items.sum(item => item.cents)
+  if left < 0 { return items }  // They're unbalanced.
+  for index, share in share_out(left, stars.map(at => items[at].thousandths)) {
+    items[stars[index]].cents = share
+  }
+
+  items
+}
+
+// Rounds each share to the nearest cent, with half a cent going up. While those don't add up, it
+// moves the one that's furthest from its exact share by a cent, favoring the earlier in a tie.
+pub fn share_out(cents: Int, quantities: [Int]) -> List<Int> {
+  total = i128(quantities.sum())
+  var shares = quantities.map(quantity => Int((2 * i128(cents) * quantity + total) / (2 * total)))
+  while not shares.is_empty() and shares.sum() != cents {
+    by_excess =
+      places(shares.size).sorted_by(at => { shares[at] * total - i128(cents) * quantities[at] })
+
+    if shares.sum() < cents {
+      shares[by_excess[0]] += 1
+    } else {
+      shares[by_excess[shares.size - 1]] -= 1
+    }
+  }
+
+  shares
 }
 
 // Returns the reply.

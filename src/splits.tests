@@ -1,3 +1,4 @@
+import ./model
 import ./office { Office }
 
 // Ana has claimed 64 and Ben 34, and Ana has been sent job 1, for these goods.
@@ -119,4 +120,28 @@ test "a split that would make a 21st part is over the limit, even if it's unbala
   values = each(("1", "0"), ("2", "0"), ("1", "*"), ("2", "*"))
   expect office.send("ana", "SPLIT 2 6402 0.5 {values.0} a | 6403 0.5 {values.1} b")
     == "ERR over_quota"
+}
+
+// ## Rounding, compared with the model
+
+fn agrees_with_model(whole: Value, quantities: [Quantity]) -> Bool {
+  portions =
+    quantities.map(quantity => Portion { code: "64", quantity, value: none, description: "x" })
+  fill_in_values(whole, portions).map(goods => goods.value.units)
+    == model.share_out(whole.units, quantities.map(quantity => quantity.units))
+}
+
+test "every small split is rounded as the model says, ties and all" {
+  var splits: List<List<Quantity>> = [[]]
+  quantities: List<Quantity> = [1, 2, 3, 4, 5]
+  for _ in 0..4 {
+    splits = splits.flat_map(start => quantities.map(quantity => start + [quantity]))
+    for cents in 0..=20 {
+      expect splits.filter(split => not agrees_with_model(Value(Money.units(cents)), split)) == []
+    }
+  }
+}
+
+test "any amounts are rounded as the model says" (whole: Value, quantities: List<Quantity>) {
+  expect agrees_with_model(whole, quantities)
 }
