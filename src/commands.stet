@@ -4,7 +4,6 @@ import ./invariants
 import ./invoices
 import ./protocol { Command, Query }
 import ./reports { Batch }
-import ./splits
 import ./staff { Person }
 import ./state { State }
 import ./values { Code, Goods, InvoiceKey, JobNumber, LineKey }
@@ -156,14 +155,7 @@ spec fn is_carried_out(before: State, after: State, sender: Person, command: Com
     :answer(job, text) => work.is_answered(before, after, sender, job, text)
     :recode(job, code) => before.dispatch.subject(job) is some(was)
       and work.is_passed_on(before, after, was, sender, [Goods { ..was.goods, code }])
-    :split(job, portions) => before.dispatch.subject(job) is some(was)
-      and work.is_passed_on(
-        before,
-        after,
-        was,
-        sender,
-        splits.fill_in_values(was.goods.value, portions),
-      )
+    :split(job, portions) => work.is_split(before, after, sender, job, portions)
     :ask(job, question) => work.is_asked(before, after, sender, job, question)
     :reply(id, text) => after.dispatch.is_replied(before.dispatch, name, id, text)
     :add_claim(prefix) => after.dispatch.has_taken_over(before.dispatch, name, prefix)

@@ -6,6 +6,14 @@ pub data Portion { code: Code, quantity: Quantity, value: Value?, description: R
 
 // Returns each portion's goods, for a job that's worth `whole`.
 pub fn fill_in_values(whole: Value, portions: [Portion]) -> List<Goods> {
+  claim result.size == portions.size
+  claim every at, goods in result { is_filled_in(goods, whole, portions, at) }
+
+  // Rounding never unbalances a split. With a `*`, only written values that come to too much do.
+  claim if portions.any(portion => portion.value is none) {
+    (result.sum(goods => goods.value.units) == whole.units) == (cents_left(whole, portions) >= 0)
+  }
+
   // Written values that come to too much leave nothing to share. It's Line.divide that refuses
   // them, so that the limits come first, as for any split.
   written = portions.sum(portion => portion.written_cents())
@@ -24,4 +32,25 @@ fn Portion.written_cents(self) -> Int { @value?.units else 0 }
 
 fn Portion.weight(self) -> Int {
   if @value is none { @quantity.units } else { 0 }
+}
+
+// ## Terms for claims
+
+// The goods are as the portion at `at` gave them. For a `*`, their value is less than a cent from
+// their exact share of what's left.
+pub spec fn is_filled_in(goods: Goods, whole: Value, portions: [Portion], at: Int) -> Bool {
+  portion = portions.get(at) else return false
+  left = max(cents_left(whole, portions), 0)
+  total = portions.sum(each => if each.value is none { each.quantity.units } else { 0 })
+  goods.code == portion.code
+    and goods.quantity == portion.quantity
+    and goods.description == portion.description
+    and match portion.value {
+      some(written) => goods.value == written
+      none => -total < goods.value.units * total - left * portion.quantity.units < total
+    }
+}
+
+spec fn cents_left(whole: Value, portions: [Portion]) -> Int {
+  whole.units - portions.sum(portion => portion.value?.units else 0)
 }

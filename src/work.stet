@@ -61,16 +61,7 @@ pub fn split(edit state: State, sender: Person, number: JobNumber, portions: [Po
   claim if succeeds { state.dispatch.moves_no_job((old state).dispatch) }
   claim if succeeds { invariants.withdraws_no_answer(old state, state) }
   claim stays_within_job(old state, state, sender, number)
-  claim if succeeds {
-    (old state).dispatch.subject(number) is some(was)
-      and is_passed_on(
-        old state,
-        state,
-        was,
-        sender,
-        splits.fill_in_values(was.goods.value, portions),
-      )
-  }
+  claim if succeeds { is_split(old state, state, sender, number, portions) }
 
   job = held_job(state, sender, number)
   pass_on(edit state, sender, number, splits.fill_in_values(job.goods.value, portions))
@@ -228,6 +219,25 @@ pub spec fn is_passed_on(
   after.dispatch.last_number() == last + parts.size and every number: JobNumber {
     if last < number <= last + parts.size {
       after.dispatch.subject(number) == job.passed_on(sender.name, parts[number - last - 1])
+    }
+  }
+}
+
+// The job has been passed on in those portions, with a value for each `*`.
+pub spec fn is_split(
+  before: State,
+  after: State,
+  sender: Person,
+  number: JobNumber,
+  portions: [Portion],
+) -> Bool {
+  job = before.dispatch.subject(number) else return false
+  last = before.dispatch.last_number()
+  after.dispatch.last_number() == last + portions.size and every successor: JobNumber {
+    if last < successor <= last + portions.size {
+      after.dispatch.subject(successor) is some(next)
+        and next == job.passed_on(sender.name, next.goods)
+        and splits.is_filled_in(next.goods, job.goods.value, portions, successor - last - 1)
     }
   }
 }
