@@ -22,8 +22,10 @@ def largest_invoice(cora, carl, ana):
     cora.run([f"REPLY {job}.{question} {LONGEST_TEXT}" for question in range(1, 21)])
     fill_memory(carl)
 
-    too_many_parts = "|".join(["1 1 1 x"] * 2000)
-    assert ana.send([f"SPLIT {job} {too_many_parts}"]) == [["ERR", "over_quota"]]
+    for value in ["1", "*"]:
+        too_many_parts = "|".join([f"1 1 {value} x"] * 2000)
+        assert ana.send([f"SPLIT {job} {too_many_parts}"]) == [["ERR", "over_quota"]]
+
     ana.run([f"ANSWER {job} fine"])
     expect_answers(cora)
 

@@ -35,6 +35,21 @@ def correct_one_line(cora, ana):
     assert cora.take_review() == first
 
 
+def largest_shares(cora, ana):
+    """Each line's exact shares end in .9995, so one of its 20 parts has to be rounded down."""
+    whole = f"6403000000000000 1000000000000 999999999999.99 {LONGEST_TEXT}"
+    cora.run(["OPEN B"] + [f"ADD B {line} {whole}" for line in range(1, 1001)])
+    jobs = [job[1] for job in ana.take("JOB", 1000)]
+    for part, count in [("1 1 * x", 2000), ("1 1000000000000 * x", 800)]:
+        assert ana.send([f"SPLIT {jobs[0]} {'|'.join([part] * count)}"]) == [["ERR", "over_quota"]]
+
+    parts = " | ".join([f"3405000000000000 50000000000.000 * {LONGEST_TEXT}"] * 20)
+    ana.run([f"SPLIT {job} {parts}" for job in jobs])
+    cora.run(["STATUS B", "DELETE B"])
+    values = [part[3] for part in cora.take("PART", 20_000)]
+    assert values == (["50000000000.00"] * 19 + ["49999999999.99"]) * 1000
+
+
 def most_jobs(cora, ana, ben):
     cora.run([f"OPEN {invoice}" for invoice in range(51)])
     cora.run(["ADD 50 2 64 2 2 shoes"])
@@ -64,3 +79,7 @@ def most_jobs(cora, ana, ben):
 with serving({"cora": 1, "ana": 2, "ben": 2}) as clients:
     largest_invoice(*clients)
     most_jobs(*clients)
+
+with serving({"cora": 1, "ana": 2}) as (cora, ana):
+    ana.run(["CLAIM 64"])
+    largest_shares(cora, ana)
