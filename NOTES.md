@@ -1,7 +1,7 @@
 # Notes
 
 ## Open questions about the spec
-- **Who gets the odd cent when a split's `*` values don't add up?** The ticket "Let the relay work out a split's values" rounds each to the nearest cent, with half a cent going up. That can lose or invent money: 100.00 in three equal parts would come to 99.99, and 0.01 in two to 0.02. The spec and rule 1 forbid that, so in just those splits the relay rounds as few `*` parts as it can the other way, and gives 33.34, 33.33 and 33.33. The other choice is `ERR unbalanced`, which would send the specialist back to the calculator.
+None.
 
 ## Rules that must always hold
 1. However my line is split, its parts' quantities and values add up to exactly what I entered.
