@@ -25,9 +25,11 @@ class Client:
         self.run([f"HELLO secret-token-of-{name}"])
 
     def read(self):
-        for line in self.socket.makefile():
-            words = line.split()
-            (self.replies if words[0] in ("OK", "ERR") else self.notices).put(words)
+        with contextlib.suppress(ConnectionResetError):
+            for line in self.socket.makefile():
+                words = line.split()
+                (self.replies if words[0] in ("OK", "ERR", "BYE") else self.notices).put(words)
+        self.replies.put(["the connection closed"])
 
     def send(self, commands):
         self.socket.sendall("".join(f"{command}\n" for command in commands).encode())
@@ -38,6 +40,15 @@ class Client:
         for reply in self.send(commands):
             assert reply[0] == "OK", reply
         print(f"{len(commands)} x {commands[-1].split()[0]}: {time.monotonic() - started:.2f}s")
+
+    def has_room_for(self, commands):
+        """Sends commands that only a lack of memory may refuse, and stops at the first that it does."""
+        for command in commands:
+            [reply] = self.send([command])
+            if reply != ["OK"]:
+                assert reply == ["ERR", "try_later"], (command, reply)
+                return False
+        return True
 
     def take(self, kind, count):
         found = []

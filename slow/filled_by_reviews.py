@@ -1,0 +1,14 @@
+#!/usr/bin/env python3
+"""A relay that holds nothing but reviewed invoices of short lines can delete them all.
+
+This takes minutes. Run it in an empty folder, with the built relay in PROGRAM and a free port in PORT.
+"""
+import pathlib
+import sys
+
+sys.path.append(str(pathlib.Path(__file__).resolve().parents[1] / "test"))
+from full_memory_deleting import filled_by_reviews
+from relay import serving
+
+with serving({"cora": 1, "ana": 2}, STET_MEMORY="40M") as clients:
+    filled_by_reviews(*clients)
