@@ -1,0 +1,41 @@
+#!/usr/bin/env python3
+"""An invoice with thousands of open jobs can be deleted while the relay's memory is full."""
+from relay import LONGEST_NAME, LONGEST_TEXT, fill_memory, serving
+
+
+def split_lines(cora, ana, size):
+    ana.run(["CLAIM 64"])
+    cora.run(["OPEN A"] + [f"ADD A {line} 64 20 20 x" for line in range(1, size + 1)])
+    ana.run([f"SPLIT {job[1]} " + "|".join(["34 1 1 x"] * 20) for job in ana.take("JOB", size)])
+
+
+def unclaimed_jobs(cora, carl, ana):
+    split_lines(cora, ana, 1000)
+    fill_memory(carl)
+    cora.run(["DELETE A"])
+    assert cora.send(["STATUS A"]) == [["ERR", "missing"]]
+
+
+def line_by_line(cora, carl, ana):
+    split_lines(cora, ana, 1000)
+    fill_memory(carl)
+    cora.run([f"REMOVE A {line}" for line in range(1, 1001)] + ["DELETE A"])
+
+
+def after_long_answers(cora, carl, ana, ben):
+    ben.run(["CLAIM 3"])
+    split_lines(cora, ana, 500)
+    cora.run(["FINISH A"])
+    fill_memory(carl)
+    ben.has_room_for(f"ANSWER {job} {LONGEST_TEXT}" for job in range(501, 10_501))
+    cora.run(["DELETE A"])
+    assert cora.send(["STATUS A"]) == [["ERR", "missing"]]
+
+
+staff = {"cora": 1, "carl": 1, "ana": 2}
+with serving(staff, STET_MEMORY="80M") as clients:  # With 100M, Carl runs out of jobs first.
+    unclaimed_jobs(*clients)
+with serving(staff, STET_MEMORY="40M") as clients:
+    line_by_line(*clients)
+with serving(staff | {LONGEST_NAME: 2}, STET_MEMORY="60M") as clients:
+    after_long_answers(*clients)
