@@ -1,0 +1,12 @@
+#!/usr/bin/env python3
+"""With memory full, an invoice can be deleted whose 10 reviews each have 1,000 lines of their own.
+
+This takes minutes. Run it in an empty folder, with the built relay in PROGRAM and a free port in PORT.
+"""
+import pathlib
+import sys
+
+sys.path.append(str(pathlib.Path(__file__).resolve().parents[1] / "test"))
+from full_memory_shapes import Shape, delete_with_longest_names
+
+delete_with_longest_names([Shape(lines=1000, earlier_reviews=9)])
