@@ -19,6 +19,8 @@ None.
 13. A part that I dispute is in no later review until it's answered afresh.
 14. A value that I write in a split is the value that its part gets.
 15. The parts that I mark with `*` are valued in proportion to their quantities, to the cent: each is less than a cent from its exact share of what the written values leave.
+16. Lack of memory never leaves my `DELETE` without a reply, and one that's refused changes nothing.
+17. Nothing that the relay has confirmed is lost to make room.
 
 ## Other rules that a user would notice
 - A `CLAIM` of a new prefix takes each job that another specialist holds, if that very prefix is now the longest that matches its code. Claiming a prefix that you already have changes nothing.
@@ -52,4 +54,5 @@ None.
 - Signing in again closes that person's earlier connection, and takes over its claims and jobs.
 - A bad first line closes the connection. After sign-in, a bad line only gets `ERR`, and a connection may stay idle indefinitely, though it's closed after 60 s of silence in the middle of a line.
 - While memory is full, `REOPEN`, `DISPUTE` or a command that adds to an invoice or its questions can get `ERR try_later`. Specialists can still sign in, claim, release and answer, a last answer brings its review, clerks can collect, show and delete their reviews, and a hang-up still hands its jobs on.
+- A `DELETE` takes effect all at once, and its jobs are then stale, though a large invoice's `GONE`s come in batches. If the disk fails before they're all out, the relay tries again every 10 s, and until then an `OPEN` of that name can get `ERR try_later`.
 - The staff file is read at startup, and can't be a pipe. A name that has two roles, or any role but the three, stops the relay from starting.

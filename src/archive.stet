@@ -34,7 +34,7 @@ pub fn Archive.reopen(edit self, invoice: InvoiceKey) {
 // Call this whenever a clerk adds, changes or removes a line.
 pub fn Archive.record_change(edit self, key: LineKey, was: Line?, is_removed: Bool) {
   claim identical(@reopenings, old @reopenings) and @editions.differs_only_at(old @editions, key)
-  claim if (old self).is_valid() { @is_valid() }
+  claim if (old self).is_valid_at(key) { @is_valid_at(key) }
   claim is_removed or @is_unshared(key)
 
   // Each reopened review still has the line that it had, whether that was shared or kept here.
@@ -68,6 +68,16 @@ pub fn Archive.line_after(self, invoice: InvoiceKey, last: LineKey?) -> LineKey?
   @editions.all().under(invoice).after(last).limit(1).keys().first()
 }
 
+pub fn Archive.has_lines_of(self, invoice: InvoiceKey) -> Bool {
+  claim result or every key: LineKey { invoice_of(key) != invoice or not @has_line(key) }
+
+  @editions.count_under(invoice) > 0
+}
+
+pub fn Archive.first_line_past(self, invoice: InvoiceKey?) -> LineKey? {
+  @editions.all().after(invoice).limit(1).keys().first()
+}
+
 // Returns whether each invoice and each line whose row has changed since `before` passes its test.
 pub fn Archive.all_changes(
   self,
@@ -84,30 +94,29 @@ pub fn Archive.delete(edit self, invoice: InvoiceKey) {
     @times_reopened(other) == if other == invoice { 0 } else { (old self).times_reopened(other) }
   }
 
-  claim every key: LineKey {
-    @editions.row(key) == if invoice_of(key) == invoice { none } else { (old @editions).row(key) }
-  }
-
   @reopenings.remove(invoice)
-  keys = @editions.all().under(invoice).keys()
-  for done, key in keys {
-    invariant every other: LineKey {
-      @editions.row(other)
-        == if keys[..done].has(other) { none } else { (old @editions).row(other) }
-    }
+}
 
-    @editions.remove(key)
-  }
+pub fn Archive.erase_editions(edit self, invoice: InvoiceKey, max_lines: Size) {
+  claim @only_loses_editions_of(old self, invoice)
+
+  for key in @editions.all().under(invoice).limit(max_lines).keys() { @editions.remove(key) }
 }
 
 // ## Terms for claims
 
-// Every edition belongs to reviews that have been reopened.
-pub spec fn Archive.is_valid(self) -> Bool {
+// Each of the line's editions belongs to reviews that have been reopened.
+pub spec fn Archive.is_valid_at(self, key: LineKey) -> Bool {
+  editions = @editions.row(key) else return true
+  every edition in editions { edition.last_review <= @times_reopened(invoice_of(key)) }
+}
+
+pub spec fn Archive.has_line(self, key: LineKey) -> Bool { @editions.row(key) is not none }
+
+spec fn Archive.only_loses_editions_of(self, before: Archive, invoice: InvoiceKey) -> Bool {
   every key: LineKey {
-    if @editions.row(key) is some(editions) {
-      every edition in editions { edition.last_review <= @times_reopened(invoice_of(key)) }
-    }
+    @editions.row(key) == before.editions.row(key)
+      or (invoice_of(key) == invoice and not @has_line(key))
   }
 }
 

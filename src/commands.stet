@@ -62,6 +62,11 @@ pub fn run(edit state: State, sender: Person, command: Command) -> Text {
     succeeds == work.holds(old state, sender, job)
   }
 
+  // Nor is a DELETE of an invoice that exists.
+  claim if command is :delete(invoice) {
+    succeeds == ((old state).invoices.row((sender.name, invoice)) is not none)
+  }
+
   // An amendment is safe to send twice.
   claim if command is :amend(invoice, line, goods)
       and (old state).lines.row((sender.name, invoice, line))?.goods == goods {
@@ -112,10 +117,9 @@ spec fn names_line(state: State, sender: Person, command: Command, key: LineKey)
     :add(invoice, line, _) | :amend(invoice, line, _) | :remove(invoice, line) =>
       key == (sender.name, invoice, line)
     :dispute(invoice, line, _, _) => key == (sender.name, invoice, line)
-    :delete(invoice) => key.0 == sender.name and key.1 == invoice
     :answer(job, _) | :recode(job, _) | :split(job, _) =>
       work.holds(state, sender, job) and state.dispatch.subject(job)?.line == key
-    :open(_) | :finish(_) | :reopen(_) => false
+    :open(_) | :finish(_) | :reopen(_) | :delete(_) => false
     :reply(_, _) | :add_claim(_) | :release(_) | :ask(_, _) => false
   }
 }

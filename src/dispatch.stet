@@ -117,13 +117,7 @@ pub fn Dispatch.forget(edit self, answered: [JobNumber]) {
   }
 }
 
-// Leaves these answered jobs for `forget_discarded`. A whole invoice's are too many to forget in
-// one change when memory is short.
-pub fn Dispatch.discard(edit self, answered: [JobNumber]) {
-  numbers = answered.filter(number => @trails.has(number) or @conversations.has(number))
-  if numbers.first() is some(first) { @discarded.put(first, numbers) }
-}
-
+// An earlier release's DELETE listed its answered jobs, and may have left some to be forgotten.
 pub fn Dispatch.has_discarded(self) -> Bool { @discarded.size() > 0 }
 
 pub fn Dispatch.forget_discarded(edit self, max_lists: Size) {

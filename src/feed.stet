@@ -79,7 +79,9 @@ fn Feed.question_news(self, state: State) -> List<News> {
 
   waiting = state.dispatch.questions_for(@person.name, max_shown)
   unshown = waiting.filter(id => not @questions.has(id))
-  for id in unshown.first_items(room) { news.push(:question(id)) }
+  for id in unshown.first_items(room) {
+    if is_wanted(state, id.0) { news.push(:question(id)) }
+  }
 
   news
 }
@@ -99,9 +101,15 @@ fn Feed.job_news(self, state: State, desk: Desk) -> List<News> {
   }
 
   unshown = oldest.keys().filter(number => not @jobs.has(number))
-  for number in unshown.first_items(room) { news.push(:job(number)) }
+  for number in unshown.first_items(room) {
+    if is_wanted(state, number) { news.push(:job(number)) }
+  }
 
   news
+}
+
+fn is_wanted(state: State, number: JobNumber) -> Bool {
+  not state.is_deleted(state.dispatch.open_job(number).line)
 }
 
 fn Feed.show(edit self, edit batch: Batch, state: State, news: News) {

@@ -70,12 +70,11 @@ pub spec fn has_job_for(state: State, key: LineKey, version: Int, part: Part) ->
     and job.goods == part.goods
 }
 
-// **Reviews.** Every line belongs to an invoice, which isn't reviewed while an answer is missing.
+// **Reviews.** An invoice isn't reviewed while an answer is missing.
 spec fn reviews_are_complete(state: State) -> Bool {
   every key: LineKey {
-    if state.lines.row(key) is some(line) {
-      state.invoices.row(invoice_of(key)) is some(stage)
-        and (stage != :reviewed or every part in line.parts { part.answer is not none })
+    if state.lines.row(key) is some(line) and state.invoices.row(invoice_of(key)) == :reviewed {
+      every part in line.parts { part.answer is not none }
     }
   }
 }
@@ -87,10 +86,10 @@ spec fn reviews_are_prompt(state: State) -> Bool {
   }
 }
 
-// **The archive.** It only has reviews that were reopened, of invoices that still exist. A line
-// that's waiting for an answer is no longer shared with any of them.
+// **The archive.** Apart from a deleted invoice's remains, it only has reviews that were reopened.
+// A line that's waiting for an answer is no longer shared with any of them.
 pub spec fn archive_is_in_step(state: State) -> Bool {
-  state.archive.is_valid()
+  (every key: LineKey { state.is_deleted(key) or state.archive.is_valid_at(key) })
     and (every key: InvoiceKey {
       if state.invoices.row(key) is none { state.archive.times_reopened(key) == 0 }
     })
@@ -116,6 +115,14 @@ pub spec fn is_fair_change(before: State, after: State) -> Bool {
       keeps_answers(before, after, key) or is_disputed(before, after, key)
     })
     and keeps_reviews(before, after)
+    and opens_empty(before, after)
+}
+
+// **New invoices.** One never inherits a line from a deleted invoice of the same name.
+spec fn opens_empty(before: State, after: State) -> Bool {
+  every key: LineKey {
+    if before.is_deleted(key) and not after.is_deleted(key) { after.has_no_trace_of(key) }
+  }
 }
 
 spec fn keeps_desks(before: State, after: State) -> Bool {

@@ -16,6 +16,7 @@ pub fn open(edit state: State, key: InvoiceKey) {
 
   if state.invoices.has(key) { fail Refusal.exists }
   if state.invoices.count_under(key.0) >= max_invoices_per_clerk { fail Refusal.over_quota }
+  if state.has_remains(key) { fail Refusal.try_later }
   state.invoices.insert(key, :open)
 }
 
@@ -44,21 +45,29 @@ pub fn reopen(edit state: State, key: InvoiceKey) {
   state.invoices.put(key, :open)
 }
 
+// This leaves the invoice's lines, and all that goes with them, to `erase_remains`.
 pub fn delete(edit state: State, key: InvoiceKey) {
   claim if succeeds { invariants.are_kept(old state, state) }
-  claim if succeeds { state.dispatch.moves_no_job((old state).dispatch) }
-  claim every line: LineKey {
-    if succeeds and invoice_of(line) == key {
-      state.lines.row(line) is none
-    } else {
-      state.lines.row(line) == (old state).lines.row(line)
-    }
-  }
 
   if not state.invoices.has(key) { fail Refusal.missing }
-  remove_lines(edit state, key)
   state.archive.delete(key)
   state.invoices.remove(key)
+}
+
+// Erases about `batch_size` of a deleted invoice's parts, and as many of its archived lines.
+pub fn erase_remains(edit state: State, invoice: InvoiceKey, batch_size: Size) {
+  claim invariants.are_kept(old state, state)
+
+  // **Erasing.** No invoice that still exists loses a line or a job to it.
+  claim identical(state.invoices, (old state).invoices)
+  claim state.dispatch.moves_no_job((old state).dispatch)
+  claim every key: LineKey {
+    state.is_deleted(key) or state.lines.row(key) == (old state).lines.row(key)
+  }
+
+  if state.invoices.has(invoice) { return }
+  remove_lines(edit state, invoice, batch_size)
+  state.archive.erase_editions(invoice, batch_size)
 }
 
 pub fn add_line(edit state: State, key: LineKey, goods: Goods) {
@@ -119,41 +128,31 @@ pub fn check_amendable(state: State, key: LineKey) {
   if state.stage(invoice_of(key)) is :reviewed { fail Refusal.reviewed }
 }
 
-// Removes all of an invoice's lines, and ends their jobs.
-fn remove_lines(edit state: State, invoice: InvoiceKey) {
+// Removes an invoice's lines with their jobs and histories, until `enough` parts have gone.
+fn remove_lines(edit state: State, invoice: InvoiceKey, enough: Size) {
   spec before = old state
 
   claim identical(state.invoices, before.invoices) and jobs_end_with_lines(before, state)
-  claim every key: LineKey {
-    if invoice_of(key) == invoice { state.lines.row(key) is none }
-  }
+  claim only_loses_lines_of(before, state, invoice)
 
-  claim every key: LineKey {
-    invoice_of(key) == invoice or state.lines.row(key) == before.lines.row(key)
-  }
-
-  keys = state.lines.all().under(invoice).keys()
-  prove every key in keys {
-    invoice_of(key) == invoice and before.lines.row(key) is not none
-  }
-
-  prove every key: LineKey {
-    if invoice_of(key) == invoice and state.lines.row(key) is not none { keys.has(key) }
-  }
-
-  for done, key in keys {
-    invariant every i in 0..done { state.lines.row(keys[i]) is none }
-    invariant every other: LineKey {
-      state.lines.row(other) == before.lines.row(other)
-        or (invoice_of(other) == invoice and state.lines.row(other) is none)
-    }
-
+  var parts = 0
+  for key in state.lines.all().under(invoice).limit(enough).keys() {
+    invariant only_loses_lines_of(before, state, invoice)
     invariant jobs_end_with_lines(before, state)
 
     line = state.lines.get(key) else panic("each key is listed once")
     end_jobs(edit state.dispatch, line)
-    state.dispatch.discard(line.answered_jobs())
+    state.dispatch.forget(line.answered_jobs())
     state.lines.remove(key)
+    parts += line.parts.size
+    if parts >= enough { return }
+  }
+}
+
+spec fn only_loses_lines_of(before: State, after: State, invoice: InvoiceKey) -> Bool {
+  every key: LineKey {
+    after.lines.row(key) == before.lines.row(key)
+      or (invoice_of(key) == invoice and after.lines.row(key) is none)
   }
 }
 

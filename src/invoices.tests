@@ -87,6 +87,39 @@ test "deleting an invoice takes its lines, and no others" {
   expect office.send("cora", "ADD AB 1 64 1 1 x") == "ERR exists"
 }
 
+test "a deleted invoice's remains aren't shown, worked on or inherited while they wait" {
+  var relay = with_secrets()
+  for invoice in ["A", "B"] { delete(edit relay.state, ("cora", invoice)) }
+
+  expect relay.notices("ana") == [] and relay.notices("cora") == []
+  expect relay.send("cora", "LIST") == "OK"
+  for line in ["STATUS A", "SHOW B 1", "REMOVE A 1", "DISPUTE B 1 64 Why?", "DELETE B"] {
+    expect relay.send("cora", line) == "ERR missing"
+  }
+
+  for line in ["ANSWER 1 fine", "ASK 1 Why?", "RECODE 1 29", "SPLIT 1 2 0.5 * x | 3 0.5 * x"] {
+    expect relay.send("ana", line) == "ERR stale"
+  }
+
+  expect relay.send("cora", "OPEN A") == "ERR try_later"
+  office.erase(edit relay.state, ("cora", "A"))
+  relay.run("cora", ["OPEN A"])
+  expect relay.send("cora", "STATUS A") == "INVOICE A open\nOK"
+}
+
+test "a sweep finds each invoice that has lines, even if they're all archived" {
+  var office = with_secrets()
+  office.run("cora", ["REOPEN B", "REMOVE B 1", "ADD A 2 64 1 1 x", "OPEN C", "ADD C 1 64 1 1 x"])
+  var last: InvoiceKey? = none
+  for name in ["A", "B", "C"] {
+    delete(edit office.state, ("cora", name))
+    last = office.state.invoice_with_lines_after(last)
+    expect last == ("cora", name) and office.state.has_remains(("cora", name))
+  }
+
+  expect office.state.invoice_with_lines_after(last) is none
+}
+
 test "a clerk has room for 1,000 invoices, of 1,000 lines" {
   var state = State {}
   goods = Goods { code: "64", quantity: 1, value: 1, description: "shoes" }

@@ -7,10 +7,13 @@ import net
 import system
 import tasks
 import server/listener
+import server/mailbox
 import server/rules
 import server/saved_state
+import ./eraser
+import ./lines
 import ./staff
-import ./state { database, erase_discarded_histories, jobs_per_change }
+import ./state { database, jobs_per_change }
 import ./talk
 import ./values { JobNumber }
 
@@ -22,6 +25,17 @@ data Options is cli.Cli {
 
 // One CLAIM or RELEASE can send every open job to the supervisors, and mustn't be refused for it.
 const store_options: saved_state.Options = saved_state.Options { max_change_bytes: system.no_limit }
+
+fn erase_discarded_histories() {
+  lines_per_change = jobs_per_change / lines.max_parts
+  while database.state().dispatch.has_discarded() {
+    database.change(rules.no_caller(), (state, _) => {
+      state.dispatch.forget_discarded(lines_per_change)
+    }) catch failure {
+      return Log.line("couldn't erase a deleted invoice's histories yet: {failure}")
+    }
+  }
+}
 
 // Holders aren't saved, so the room for them has to be taken again before new lines can use it.
 fn reserve_room_for_holders() {
@@ -35,6 +49,7 @@ fn reserve_room_for_holders() {
 }
 
 fn serve(address: net.Address, roster: staff.Roster) {
+  eraser.sweep()
   erase_discarded_histories()
 
   // The relay has to start even so, or nobody could delete an invoice.
@@ -57,7 +72,8 @@ fn main() {
   system.private_file_modes()  // so that this machine's other users can't read what it saves
   options = cli.read<Options>("relay")
   roster = staff.read_roster(options.staff.path())
-  with saved_state.Store = database.open_in(options.data.path(), store_options) {
-    database.upkeep().run(() => serve(options.listen, roster))
+  with saved_state.Store = database.open_in(options.data.path(), store_options),
+      eraser.Requests = mailbox.new() {
+    database.upkeep().run(() => tasks.cancel_when(() => serve(options.listen, roster), eraser.run))
   }
 }

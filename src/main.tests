@@ -833,6 +833,32 @@ test "whatever fails, a deletion that isn't saved leaves each answer its history
   })
 }
 
+test "whatever fails, an invoice that takes several changes to erase is deleted whole or not at all" {
+  set_time_limit(120s)
+  parts = List.filled(20, "34 1 1 x").join("|")
+  with_server(() => {
+    sign_in(["cora", "ana", "ben"])
+    run_at_once("cora", ["OPEN A"] + List.filled_by(6, at => "ADD A {at + 1} 64 20 20 x"))
+    run_at_once("ana", ["CLAIM 64"] + List.filled_by(6, at => "SPLIT {at + 1} {parts}"))
+    status = send("cora", "STATUS A")
+
+    reply = simulate(() => send("cora", "DELETE A"))
+    wait(1m)
+    _ = hello("cora-2", "cora")
+    _ = hello("ben-2", "ben")
+    if send("cora-2", "LIST") != ["OK"] {
+      expect not reply.has("OK") and send("cora-2", "STATUS A") == status
+      return
+    }
+
+    expect not reply.has("ERR try_later")
+    expect send("ben-2", "CLAIM 34") == ["OK"]
+    run("cora-2", ["OPEN A"])
+    expect send("cora-2", "FINISH A") == ["OK", "REVIEW A", "END A"]
+    expect receive("ben-2") == []
+  })
+}
+
 // ## The model
 
 // Has the relay go through an event that the model has been through.

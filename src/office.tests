@@ -1,10 +1,12 @@
 // A relay for tests, with no network and no disk.
 import ./commands
 import ./feed { Feed }
+import ./invoices
 import ./protocol
 import ./reports { Batch }
 import ./staff { Person }
 import ./state { State }
+import ./values { InvoiceKey }
 
 pub type Office { pub state: State = State {}, feeds: Map<Text, Feed> = Map() }
 
@@ -45,8 +47,17 @@ pub fn Office.hang_up(edit self, name: Str) {
 fn respond(edit state: State, sender: Person, line: Str) -> Text {
   match protocol.parse(sender.role, line) {
     :query(query) => whole_text(state, commands.look_up(state, sender, query))
-    :command(command) => commands.run(edit state, sender, command)
+    :command(command) => {
+      reply = commands.run(edit state, sender, command)
+      if command is :delete(invoice) { erase(edit state, (sender.name, invoice)) }
+      reply
+    }
   }
+}
+
+// This takes the smallest batches, so that even a small invoice needs several.
+pub fn erase(edit state: State, invoice: InvoiceKey) {
+  while state.has_remains(invoice) { invoices.erase_remains(edit state, invoice, 1) }
 }
 
 fn whole_text(state: State, batch: Batch) -> Text {

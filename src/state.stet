@@ -1,6 +1,4 @@
 // The relay's data. A change runs on a draft, so one that's refused partway leaves no trace.
-import server/listener
-import server/rules
 import server/saved_state
 import server/store
 import ./archive { Archive }
@@ -30,18 +28,6 @@ pub const database = saved_state.Database<State>.new()
 
 // Work on every open job is done in batches, since a change has to fit when memory is short.
 pub const jobs_per_change = 100
-
-// Erases the histories of deleted invoices' answers. Any that are left wait for the next call.
-pub fn erase_discarded_histories() {
-  lines_per_change = jobs_per_change / lines.max_parts
-  while database.state().dispatch.has_discarded() and not listener.is_stopping() {
-    database.change(rules.no_caller(), (state, _) => {
-      state.dispatch.forget_discarded(lines_per_change)
-    }) catch failure {
-      return Log.line("couldn't erase a deleted invoice's histories yet: {failure}")
-    }
-  }
-}
 
 pub State is saved_state.Stored {
   // This runs after every change, and nothing is saved if a rule is broken.
@@ -114,10 +100,32 @@ pub fn State.line_in(self, review: ReviewNumber, key: LineKey) -> Line? {
 
 // Returns the next line that the invoice has, or that any of its reviews had.
 pub fn State.line_after(self, invoice: InvoiceKey, last: LineKey?) -> LineKey? {
-  archived = @archive.line_after(invoice, last)
-  [current] = @lines.all().under(invoice).after(last).limit(1).keys() else return archived
-  if archived is some(key) and key < current { key } else { current }
+  current = @lines.all().under(invoice).after(last).limit(1).keys()
+  earlier(current.first(), @archive.line_after(invoice, last))
 }
+
+// Returns the next invoice that has lines here or in the archive, even if it's been deleted.
+pub fn State.invoice_with_lines_after(self, last: InvoiceKey?) -> InvoiceKey? {
+  current = @lines.all().after(last).limit(1).keys()
+  invoice_of(try earlier(current.first(), @archive.first_line_past(last)))
+}
+
+fn earlier(one: LineKey?, other: LineKey?) -> LineKey? {
+  key = one else return other
+  if other is some(rival) and rival < key { rival } else { key }
+}
+
+// Whether a deleted invoice has left anything that's still to be erased (eraser.stet).
+pub fn State.has_remains(self, invoice: InvoiceKey) -> Bool {
+  claim result or every key: LineKey {
+    if invoice_of(key) == invoice and @is_deleted(key) { @has_no_trace_of(key) }
+  }
+
+  not @invoices.has(invoice) and (@lines.count_under(invoice) > 0 or @archive.has_lines_of(invoice))
+}
+
+// Whether the line has no invoice. Nobody may then be sent its jobs, or act on them.
+pub fn State.is_deleted(self, line: LineKey) -> Bool { not @invoices.has(invoice_of(line)) }
 
 // A clerk's changes to a line go through here, so that they don't reach an earlier review.
 pub fn State.set_line(edit self, key: LineKey, take line: Line?) {
@@ -136,6 +144,10 @@ pub spec fn State.reviews_issued(self, key: InvoiceKey) -> Int {
 
 pub spec fn State.reviewed_line(self, review: ReviewNumber, key: LineKey) -> Line? {
   if @archive.has_edition(review, key) { @archive.edition(review, key) } else { @lines.row(key) }
+}
+
+pub spec fn State.has_no_trace_of(self, key: LineKey) -> Bool {
+  @lines.row(key) is none and not @archive.has_line(key)
 }
 
 pub spec fn State.has_same_lines_but(self, before: State, changed: LineKey?) -> Bool {

@@ -4,13 +4,14 @@ import net
 import server/listener
 import server/rules
 import ./commands
+import ./eraser
 import ./feed { Feed }
 import ./protocol
 import ./refusal { Refusal }
 import ./reports { Batch }
 import ./sessions { Replaced, Session }
 import ./staff { Person, Roster }
-import ./state { database, erase_discarded_histories }
+import ./state { database }
 
 const max_hello_size = 512
 const max_command_size = 16_384  // This has room for the largest split.
@@ -118,6 +119,8 @@ fn respond(session: Session, line: [u8]) -> Batch {
 }
 
 fn carry_out(session: Session, command: protocol.Command) -> Text {
+  name = session.person.name
+  if command is :open(invoice) { eraser.finish_erasing((name, invoice)) }
   reply = database.change(rules.no_caller(), (state, tx) => {
     if not session.is_current(state) { fail Replaced {} }
 
@@ -126,7 +129,7 @@ fn carry_out(session: Session, command: protocol.Command) -> Text {
     commands.run(edit state, session.person, command)
   })
 
-  if command is :delete(_) { erase_discarded_histories() }
+  if command is :delete(invoice) { eraser.finish_erasing((name, invoice)) }
   reply
 }
 

@@ -147,7 +147,9 @@ fn held_job(state: State, sender: Person, number: JobNumber) -> Job {
 
   desk = state.dispatch.desk_of(number) else fail Refusal.stale
   if desk != sender.desk() { fail Refusal.stale }
-  state.dispatch.open_job(number)
+  job = state.dispatch.open_job(number)
+  if state.is_deleted(job.line) { fail Refusal.stale }
+  job
 }
 
 fn line_of(state: State, job: Job) -> Line {
@@ -156,9 +158,10 @@ fn line_of(state: State, job: Job) -> Line {
 
 // ## Terms for claims
 
-// Whether the job is open, and is on this person's desk.
+// Whether the job is open, still has its invoice, and is on this person's desk.
 pub spec fn holds(state: State, person: Person, number: JobNumber) -> Bool {
-  state.dispatch.subject(number) is not none and match person.role {
+  job = state.dispatch.subject(number) else return false
+  not state.is_deleted(job.line) and match person.role {
     :clerk => false
     :specialist => state.dispatch.holder(number) == person.name
     :supervisor => state.dispatch.holder(number) is none and state.dispatch.is_escalated(number)

@@ -2,15 +2,19 @@
 import contextlib
 import itertools
 import os
+import pathlib
 import queue
+import re
 import shutil
 import socket
 import subprocess
+import sys
 import threading
 import time
 
 PORT = int(os.environ["PORT"])
 COMMAND = [os.environ["PROGRAM"], "--listen", f"127.0.0.1:{PORT}", "--data", "data"]
+LOG = pathlib.Path("relay.log")
 LONGEST_NAME = "b" * 255
 LONGEST_TEXT = "x" * 500
 
@@ -98,13 +102,16 @@ def serving(roles, keeps_data=False, **environment):
             print(name, role, f"secret-token-of-{name}", file=staff)
 
     command = [*COMMAND, "--staff", "staff.txt"]
-    relay = subprocess.Popen(command, stdout=subprocess.PIPE, env=os.environ | environment)
+    with open(LOG, "w") as log:
+        relay = subprocess.Popen(command, stdout=subprocess.PIPE, stderr=log, env=os.environ | environment)
     try:
         assert relay.stdout.readline().startswith(b"listening")
         yield [Client(name) for name in roles]
         relay.terminate()
         assert relay.wait(timeout=30) == 0
+        assert not re.search("task stopped|couldn't erase", LOG.read_text())
         if not keeps_data:
             shutil.rmtree("data")
     finally:
         relay.kill()
+        sys.stderr.write(LOG.read_text())
