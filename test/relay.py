@@ -92,13 +92,14 @@ def hang_up(specialist, clerk, invoice, desks):
 
 
 @contextlib.contextmanager
-def serving(roles, keeps_data=False, **environment):
+def serving(roles, absent={}, keeps_data=False, **environment):
     """Runs a relay, and gives a signed-in client for each name in `roles`.
 
-    With `keeps_data`, the next relay starts from what this one saved.
+    Those in `absent` are on the staff too. With `keeps_data`, the next relay starts from what this
+    one saved.
     """
     with open("staff.txt", "w") as staff:
-        for name, role in roles.items():
+        for name, role in (roles | absent).items():
             print(name, role, f"secret-token-of-{name}", file=staff)
 
     command = [*COMMAND, "--staff", "staff.txt"]
