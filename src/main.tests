@@ -1,5 +1,6 @@
 // These tests run the real main on a simulated network, disk and clock.
 import random
+import runtime
 import tasks
 import server/scenarios {
   checkpoint, close, kill, power_loss, send_sigterm, set_disk_fault, start, wait, write_bytes,
@@ -896,6 +897,41 @@ test "the whole relay agrees with the model, through each kind of restart" (seed
       for step in clerks.flat_map(clerk => model.queries(clerk)) {
         expect send(step.sender, step.command).join("\n") == step.reply
       }
+    }
+  })
+}
+
+test "after any day, a shortage of memory lets everyone in, and clerks read and delete" (
+  seed: u64,
+) {
+  set_time_limit(120s)
+  with_server(() => {
+    var rng = random.new(seed), model = Model()
+    sign_in(everyone.map(name => name[..]))
+    for _ in 0..40 {
+      event = model.next_event(edit rng)
+      play(edit model, event)
+    }
+
+    runtime.simulate_memory_shortage(true)
+    for name in everyone { close(name) }
+
+    wait(1s)
+    for name in everyone {
+      greeting = hello(name, name)
+      expect greeting[0].starts_with("OK {name} ")
+      if not clerks.has(name) { continue }
+      for line in send(name, "LIST") {
+        [_, invoice, stage] = line.words().list() else continue
+        if stage == "reviewed" {
+          expect greeting.has("END {invoice}")
+          expect send(name, "SHOW {invoice} 1").last_items(2) == ["END {invoice}", "OK"]
+        }
+
+        run(name, ["DELETE {invoice}"])
+      }
+
+      expect send(name, "LIST") == ["OK"]
     }
   })
 }
