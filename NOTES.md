@@ -21,6 +21,7 @@ None.
 15. The parts that I mark with `*` are valued in proportion to their quantities, to the cent: each is less than a cent from its exact share of what the written values leave.
 16. Lack of memory never leaves my `DELETE` without a reply, and one that's refused changes nothing.
 17. Nothing that the relay has confirmed is lost to make room.
+18. However full memory is, a relay that's listening lets me sign in, read my reviews and delete a reviewed invoice.
 
 ## Other rules that a user would notice
 - A `CLAIM` of a new prefix takes each job that another specialist holds, if that very prefix is now the longest that matches its code. Claiming a prefix that you already have changes nothing.

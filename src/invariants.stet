@@ -135,7 +135,7 @@ spec fn keeps_desks(before: State, after: State) -> Bool {
 // stranded with the same person ever since their session ended.
 spec fn stays_claimed(before: State, after: State, number: JobNumber) -> Bool {
   name = after.dispatch.holder(number) else return true
-  hangs_up = before.sessions.row(name) is not none and after.sessions.row(name) is none
+  hangs_up = before.is_signed_in(name) and not after.is_signed_in(name)
   if after.dispatch.is_stranded(number) {
     before.dispatch.holder(number) == name and (hangs_up or before.dispatch.is_stranded(number))
   }

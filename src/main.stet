@@ -12,6 +12,7 @@ import server/rules
 import server/saved_state
 import ./eraser
 import ./lines
+import ./sessions
 import ./staff
 import ./state { database, jobs_per_change }
 import ./talk
@@ -51,6 +52,7 @@ fn reserve_room_for_holders() {
 fn serve(address: net.Address, roster: staff.Roster) {
   eraser.sweep()
   erase_discarded_histories()
+  for name, role in roster.roles { sessions.add_seat(staff.Person { name, role }) }
 
   // The relay has to start even so, or nobody could delete an invoice.
   reserve_room_for_holders() catch failure {

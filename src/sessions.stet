@@ -5,8 +5,10 @@ import server/listener
 import server/rules
 import ./dispatch { Dispatch }
 import ./staff { Person }
-import ./state { database, jobs_per_change, SessionId, State }
+import ./state { database, jobs_per_change, Seat, SessionId, State }
 import ./values { JobNumber }
+
+const id_size = 16
 
 // However a connection ends, its Session is dropped. That waits until the store works.
 pub unique type Session { pub readonly person: Person, id: SessionId } cleanup sign_out(person, id)
@@ -14,21 +16,33 @@ pub unique type Session { pub readonly person: Person, id: SessionId } cleanup s
 // The person has signed in on another connection.
 pub data Replaced {}
 
+// Adds the rows that a person would otherwise need when they first sign in or get a job.
+pub fn add_seat(person: Person) {
+  database.change(rules.no_caller(), (state, tx) => {
+    tx.allow_when_full()
+    state.sessions.put(person.name, Seat { session: List.filled(id_size, u8(0)), is_taken: false })
+    if person.role is :specialist { state.dispatch.enroll(person.name) }
+  })
+}
+
+fn taken_by(session: SessionId) -> Seat { Seat { session, is_taken: true } }
+
 // A session is built before it's signed in, since the task may be stopped during that change.
-pub fn Session.new(person: Person) -> Session { Session { person, id: Random.bytes(16) } }
+pub fn Session.new(person: Person) -> Session { Session { person, id: Random.bytes(id_size) } }
 
 pub fn Session.sign_in(self) {
   database.change(rules.no_caller(), (state, tx) => {
     tx.allow_when_full()
-    state.sessions.put(@person.name, @id)
-    if @person.role is :specialist { state.dispatch.enroll(@person.name) }
+    state.sessions.put(@person.name, taken_by(@id))
   })
 }
 
 // Drops a session that was never signed in, without waiting for the store.
 pub fn Session.abandon(take self) { @cancel_cleanup() }
 
-pub fn Session.is_current(self, state: State) -> Bool { state.sessions.get(@person.name) == @id }
+pub fn Session.is_current(self, state: State) -> Bool {
+  state.sessions.get(@person.name) == taken_by(@id)
+}
 
 // This keeps trying while the store is failing, or jobs would stay with someone who has gone.
 fn sign_out(person: Person, id: SessionId) {
@@ -57,9 +71,9 @@ fn end_session(person: Person, id: SessionId) {
   }
 
   database.change(rules.no_caller(), (state, tx) => {
-    if state.sessions.get(person.name) != id { return }
+    if state.sessions.get(person.name) != taken_by(id) { return }
     tx.allow_when_full()
-    state.sessions.remove(person.name)
+    state.sessions.put(person.name, Seat { session: id, is_taken: false })
     state.dispatch.end_claims(person.name)
   })
 

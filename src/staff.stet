@@ -23,7 +23,7 @@ pub fn Person.desk(self) -> Desk? {
   }
 }
 
-pub type Roster { tokens: config.Tokens, roles: Map<Text, Role> }
+pub type Roster { tokens: config.Tokens, pub readonly roles: Map<Text, Role> }
 
 pub fn read_roster(file: Path) -> Roster {
   // It's read twice, and a pipe would be empty the second time.

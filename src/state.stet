@@ -14,12 +14,15 @@ pub type Stage = open | finished | reviewed
 
 pub type SessionId = List<u8>
 
+// Everyone has a seat from startup on. It keeps its size, so signing in needs no more memory.
+pub data Seat { session: SessionId, is_taken: Bool }
+
 pub type State {
   pub invoices: store.Table<InvoiceKey, Stage> = store.Table(),
   pub lines: store.Table<LineKey, Line> = store.Table(),
   pub archive: Archive = Archive(),
   pub dispatch: Dispatch = Dispatch(),  // This has a job for each unanswered part of a line.
-  pub sessions: store.Table<Text, SessionId, store.Unsaved> = store.Table(),  // by person
+  pub sessions: store.Table<Text, Seat, store.Unsaved> = store.Table(),  // by person
 }
 
 pub State is store.Tables
@@ -71,6 +74,8 @@ fn reads_the_same(before: State, after: State, key: LineKey) -> Bool {
 
   true
 }
+
+pub fn State.is_signed_in(self, name: Str) -> Bool { @sessions.get(name)?.is_taken == true }
 
 pub fn State.stage(self, key: InvoiceKey) -> Stage { @invoices.get(key) else fail Refusal.missing }
 

@@ -6,6 +6,7 @@ import server/rules
 import ./commands
 import ./eraser
 import ./feed { Feed }
+import ./memory
 import ./protocol
 import ./refusal { Refusal }
 import ./reports { Batch }
@@ -39,7 +40,7 @@ pub fn handle_connection(edit connection: listener.Connection, roster: Roster) {
     return
   }
 
-  serve(edit connection, session) catch e {
+  serve(edit connection, session, roster) catch e {
     match e {
       listener.EndReason(reason) => fail reason
       Replaced(_) => hang_up(edit connection, "BYE replaced\n")
@@ -60,7 +61,7 @@ fn hang_up(edit connection: listener.Connection, goodbye: Str) {
   Net.shutdown(connection.socket)
 }
 
-fn serve(edit connection: listener.Connection, session: Session) {
+fn serve(edit connection: listener.Connection, session: Session, roster: Roster) {
   person = session.person
   connection.idle_timeout = forever  // People wait for each other. TCP keepalive drops a dead peer.
   connection.send("OK {person.name} {person.role.name}\n")
@@ -84,7 +85,7 @@ fn serve(edit connection: listener.Connection, session: Session) {
     }
 
     line = input else continue
-    reply = respond(session, line) catch e {
+    reply = respond(session, line, memory.level(roster)) catch e {
       match e {
         Refusal(reason) => Batch { text: refusal_line(reason) }
         error.Error(failure) if failure.had_no_effect() => Batch { text: refusal_line(:try_later) }
@@ -110,15 +111,15 @@ fn send_all(edit connection: listener.Connection, session: Session, take first: 
   }
 }
 
-fn respond(session: Session, line: [u8]) -> Batch {
+fn respond(session: Session, line: [u8], level: memory.Level) -> Batch {
   person = session.person
   match protocol.parse(person.role, line) {
     :query(query) => commands.look_up(database.state(), person, query)
-    :command(command) => Batch { text: carry_out(session, command) }
+    :command(command) => Batch { text: carry_out(session, command, level) }
   }
 }
 
-fn carry_out(session: Session, command: protocol.Command) -> Text {
+fn carry_out(session: Session, command: protocol.Command, level: memory.Level) -> Text {
   name = session.person.name
   if command is :open(invoice) { eraser.finish_erasing((name, invoice)) }
   reply = database.change(rules.no_caller(), (state, tx) => {
@@ -126,7 +127,12 @@ fn carry_out(session: Session, command: protocol.Command) -> Text {
 
     // Without a claim nobody can answer, and it's finished invoices that free memory.
     if command is :add_claim(_) { tx.allow_when_full() }
-    commands.run(edit state, session.person, command)
+
+    // A command that's wrong is told so, even if there'd be no room for it.
+    is_admitted = level.admits(state, session.person, command)
+    text = commands.run(edit state, session.person, command)
+    if not is_admitted { fail Refusal.try_later }
+    text
   })
 
   if command is :delete(invoice) { eraser.finish_erasing((name, invoice)) }
