@@ -31,7 +31,7 @@ def short_lines(cora, carl, ana):
         fill_memory(carl)
         cora.run([f"DELETE {invoice}"])
     cora.run(["LIST"])
-    assert not any(notice[0] == "INVOICE" for notice in list(cora.notices.queue))
+    assert not any(notice[0] == "INVOICE" for notice in cora.take_rest())
 
 
 def filled_by_reviews(cora, ana):

@@ -21,6 +21,10 @@ LONGEST_TEXT = "x" * 500
 filler_names = itertools.count()
 
 
+class DidNotStart(Exception):
+    """Its arguments are the relay's exit code and last message."""
+
+
 class Client:
     def __init__(self, name):
         self.socket = socket.create_connection(("127.0.0.1", PORT))
@@ -61,6 +65,9 @@ class Client:
             if notice[0] == kind:
                 found.append(notice)
         return found
+
+    def take_rest(self):
+        return [self.notices.get() for _ in range(self.notices.qsize())]
 
     def take_review(self):
         lines = self.take("REVIEW", 1)
@@ -106,7 +113,8 @@ def serving(roles, absent={}, keeps_data=False, **environment):
     with open(LOG, "w") as log:
         relay = subprocess.Popen(command, stdout=subprocess.PIPE, stderr=log, env=os.environ | environment)
     try:
-        assert relay.stdout.readline().startswith(b"listening")
+        if not relay.stdout.readline().startswith(b"listening"):
+            raise DidNotStart(relay.wait(timeout=30), LOG.read_text().splitlines()[-1])
         yield [Client(name) for name in roles]
         relay.terminate()
         assert relay.wait(timeout=30) == 0

@@ -1,0 +1,41 @@
+#!/usr/bin/env python3
+"""A relay that has too much data either lets a clerk delete some, or refuses to start."""
+import shutil
+
+from relay import DidNotStart, fill_memory, serving
+
+STAFF = {"carl": 1, "ana": 2}
+
+
+def all_lines(carl):
+    carl.run(["LIST"])
+    invoices = [notice[1] for notice in carl.take_rest() if notice[0] == "INVOICE"]
+    carl.run([f"STATUS {invoice}" for invoice in invoices])
+    return [notice for notice in carl.take_rest() if notice[0] != "PENDING"]
+
+
+def starts(memory, lines):
+    """Tries a copy of the folder "full", which has those lines, under this limit."""
+    shutil.copytree("full", "data")
+    try:
+        with serving(STAFF, STET_MEMORY=memory) as (carl, _):
+            assert all_lines(carl) == lines
+            carl.run([f"DELETE {lines[0][1]}"])
+        return True
+    except DidNotStart as refusal:
+        code, message = refusal.args
+        assert code == 2 and "STET_MEMORY" in message, refusal
+
+    with serving(STAFF, STET_MEMORY="100M") as (carl, _):
+        assert all_lines(carl) == lines
+    return False
+
+
+with serving(STAFF, keeps_data=True, STET_MEMORY="100M") as (carl, _):
+    fill_memory(carl)
+    lines = all_lines(carl)
+shutil.move("data", "full")
+assert starts("90M", lines)
+starts("85M", lines)  # This is close to the least that's needed, so it may do either.
+for memory in ["78M", "70M", "60M"]:
+    assert not starts(memory, lines)
