@@ -39,3 +39,27 @@ assert starts("90M", lines)
 starts("85M", lines)  # This is close to the least that's needed, so it may do either.
 for memory in ["78M", "70M", "60M"]:
     assert not starts(memory, lines)
+
+# Wherever the line is drawn, a relay just above it has to work, and one just below it to say why.
+too_little, enough = 16 << 10, 90 << 10
+assert not starts(f"{too_little}K", lines)
+while enough - too_little > 256:
+    middle = (too_little + enough) // 2
+    too_little, enough = (too_little, middle) if starts(f"{middle}K", lines) else (middle, enough)
+
+# A restart packs the data, which makes room for more. That mustn't ever be too much to start with.
+with serving(STAFF, keeps_data=True, STET_MEMORY="40M") as (carl, _):
+    for invoice in "ABCDEFGH":
+        carl.run([f"OPEN {invoice}"] + [f"ADD {invoice} {line} 29 1 1 x" for line in range(1, 1001)])
+amendments = (
+    f"AMEND {invoice} {line} 29 1 1 {'x' * size}"
+    for size in range(100, 501, 100)
+    for invoice in "ABCDEFGH"
+    for line in range(1, 1001)
+)
+for _ in range(5):
+    with serving(STAFF, keeps_data=True, STET_MEMORY="40M") as (carl, _):
+        fill_memory(carl)
+        assert not carl.has_room_for(amendments)
+with serving(STAFF, STET_MEMORY="40M") as (carl, _):
+    carl.run(["DELETE A"])
