@@ -3,15 +3,18 @@
 // Divides clerks' invoices among specialists, and assembles their answers. README.md has the
 // protocol.
 import cli
+import error
 import net
 import system
 import tasks
+import server/config
 import server/listener
 import server/mailbox
 import server/rules
 import server/saved_state
 import ./eraser
 import ./lines
+import ./memory
 import ./sessions
 import ./staff
 import ./state { database, jobs_per_change }
@@ -38,6 +41,21 @@ fn erase_discarded_histories() {
   }
 }
 
+// A relay that couldn't let a clerk sign in and delete an invoice mustn't listen.
+fn seat_staff(roster: staff.Roster) {
+  too_little = config.invalid("STET_MEMORY", "it's too little for this data, so raise it")
+  if not memory.has_room_to_connect(roster) { fail too_little }
+  memory.change_in_reserve(state => state.renew_reserve_pass()) catch failure {
+    Log.line("couldn't save a pass to the store's reserve: {failure}")
+  }
+
+  for name, role in roster.roles {
+    sessions.add_seat(staff.Person { name, role }) catch error.Error { cause: :no_memory, .. } {
+      fail too_little
+    }
+  }
+}
+
 // Holders aren't saved, so the room for them has to be taken again before new lines can use it.
 fn reserve_room_for_holders() {
   var last: JobNumber? = none
@@ -52,7 +70,7 @@ fn reserve_room_for_holders() {
 fn serve(address: net.Address, roster: staff.Roster) {
   eraser.sweep()
   erase_discarded_histories()
-  for name, role in roster.roles { sessions.add_seat(staff.Person { name, role }) }
+  seat_staff(roster)
 
   // The relay has to start even so, or nobody could delete an invoice.
   reserve_room_for_holders() catch failure {

@@ -3,7 +3,9 @@
 // The store always accepts a change that adds nothing. It refuses others from 75% of the limit,
 // apart from small ones: until 77% if they call `allow_when_full`, and until 80% if they remove a
 // row. Not far beyond that, the runtime begins to end connections.
+import error
 import serving
+import server/rules
 import ./protocol { Command }
 import ./staff { Person, Roster }
 import ./state { database, State }
@@ -18,6 +20,9 @@ const store_full_percent = 75
 // These two count the room that's kept for the staff as used. A small staff's costs invoices none.
 const full_percent = 76
 const spent_percent = 78
+
+// Connections begin to be ended at about 87%.
+const start_percent = 84
 
 // However large the staff is, its room doesn't come out of this much.
 const unkept_percent = 50
@@ -47,6 +52,25 @@ pub fn Level.admits(self, state: State, sender: Person, command: Command) -> Boo
       self is not :spent or state.lines.get((sender.name, invoice, line))?.goods == goods
     :answer(_, _) | :ask(_, _) | :recode(_, _) | :split(_, _) => self is not :spent
     :reply(_, _) | :reopen(_) | :dispute(_, _, _, _) => self is not :spent
+  }
+}
+
+pub fn has_room_to_connect(roster: Roster) -> Bool {
+  not is_past(start_percent, roster.roles.size * connection_bytes)
+}
+
+// Makes a small change that may use all of the store's reserve. The pass is a last resort, since it
+// has to be written to the disk.
+pub inline fn change_in_reserve<E: Copy + Owned>(make_edit: pure fn(edit State) fails E) {
+  database.change(rules.no_caller(), (state, tx) => {
+    tx.allow_when_full()
+    make_edit(edit state)
+  }) catch error.Error { cause: :no_memory, .. } {
+    database.change(rules.no_caller(), (state, tx) => {
+      tx.allow_when_full()
+      state.renew_reserve_pass()
+      make_edit(edit state)
+    })
   }
 }
 

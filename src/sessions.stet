@@ -4,6 +4,7 @@ import tasks
 import server/listener
 import server/rules
 import ./dispatch { Dispatch }
+import ./memory
 import ./staff { Person }
 import ./state { database, jobs_per_change, Seat, SessionId, State }
 import ./values { JobNumber }
@@ -18,8 +19,7 @@ pub data Replaced {}
 
 // Adds the rows that a person would otherwise need when they first sign in or get a job.
 pub fn add_seat(person: Person) {
-  database.change(rules.no_caller(), (state, tx) => {
-    tx.allow_when_full()
+  memory.change_in_reserve(state => {
     state.sessions.put(person.name, Seat { session: List.filled(id_size, u8(0)), is_taken: false })
     if person.role is :specialist { state.dispatch.enroll(person.name) }
   })

@@ -37,12 +37,11 @@ with serving(STAFF, keeps_data=True, STET_MEMORY="100M") as (carl, _):
 shutil.move("data", "full")
 assert starts("90M", lines)
 starts("85M", lines)  # This is close to the least that's needed, so it may do either.
-for memory in ["78M", "70M", "60M"]:
+for memory in ["78M", "70M", "60M", "16M"]:
     assert not starts(memory, lines)
 
 # Wherever the line is drawn, a relay just above it has to work, and one just below it to say why.
-too_little, enough = 16 << 10, 90 << 10
-assert not starts(f"{too_little}K", lines)
+too_little, enough = 78 << 10, 90 << 10
 while enough - too_little > 256:
     middle = (too_little + enough) // 2
     too_little, enough = (too_little, middle) if starts(f"{middle}K", lines) else (middle, enough)
