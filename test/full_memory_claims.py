@@ -1,6 +1,9 @@
 #!/usr/bin/env python3
 """With memory full, nobody's claims stop others from signing in, making their first 50, or deleting."""
-from relay import Client, fill_memory, serving
+import socket
+import time
+
+from relay import LONGEST_TEXT, Client, fill_memory, serving
 
 
 def claim_most(name, place):
@@ -26,4 +29,27 @@ with serving({"carl": 1}, claimants | OTHERS, STET_MEMORY="40M") as [carl]:
     filler = fill_memory(carl)
     for place, name in enumerate(claimants):
         claim_most(name, place)
+    others_get_in(carl, filler)
+
+# A large staff with the longest names and prefixes makes its claims after the reserve has gone to
+# answers. One of them already has 1,000, which have to end when he hangs up.
+claimants = {f"{place:0255}": 2 for place in range(80)}
+with serving({"carl": 1, "ben": 2}, claimants | OTHERS, STET_MEMORY="40M") as (carl, ben):
+    first, *rest = claimants
+    hoarder = claim_most(first, 0)
+    ben.run(["CLAIM 29"])
+    for invoice in "ABCDEFGH":
+        carl.run([f"OPEN {invoice}"] + [f"ADD {invoice} {line} 29 1 1 x" for line in range(1, 1001)])
+    filler = fill_memory(carl)
+    assert not ben.has_room_for(f"ANSWER {job} {LONGEST_TEXT}" for job in range(1, 8001))
+
+    for place, name in enumerate(rest):
+        prefixes = [f"7{place:03}{n:012}" for n in range(100)]
+        specialist = Client(name)
+        specialist.run([f"CLAIM {prefix}" for prefix in prefixes[:50]])
+        specialist.has_room_for(f"CLAIM {prefix}" for prefix in prefixes[50:])
+
+    hoarder.socket.shutdown(socket.SHUT_RDWR)
+    time.sleep(2)
+    ben.run(["CLAIM 100000", "CLAIM 100999"])
     others_get_in(carl, filler)
