@@ -238,6 +238,12 @@ pub fn Dispatch.progress(self, number: JobNumber) -> Progress {
 // This is done ahead of a first claim, which with a long name would add too much if memory is full.
 pub fn Dispatch.enroll(edit self, specialist: Str) { _ = @holders.enroll(specialist) }
 
+pub fn Dispatch.is_claimed(self, prefix: Code) -> Bool { @claims.has(prefix) }
+
+pub fn Dispatch.claim_count(self, specialist: Str) -> Int {
+  @claims.count_by(it => it.specialist, specialist)
+}
+
 pub fn Dispatch.add_claim(edit self, specialist: Str, prefix: Code) {
   claim @has_same_jobs(old self)
   claim @keeps_routing(old self)
@@ -265,9 +271,7 @@ pub fn Dispatch.add_claim(edit self, specialist: Str, prefix: Code) {
     return
   }
 
-  if @claims.count_by(it => it.specialist, specialist) >= max_claims_per_specialist {
-    fail Refusal.over_quota
-  }
+  if @claim_count(specialist) >= max_claims_per_specialist { fail Refusal.over_quota }
 
   @claims.insert(prefix, specialist)
   numbers = @jobs.all_by(it => it.code).with_prefix(prefix).keys()

@@ -36,7 +36,6 @@ pub proof fn restarted_state_is_valid(state: State) {
     lines: state.lines,
     archive: state.archive,
     dispatch,
-    reserve_pass: state.reserve_pass,
   })
 
   claim dispatch.is_routed()

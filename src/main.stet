@@ -45,10 +45,6 @@ fn erase_discarded_histories() {
 fn seat_staff(roster: staff.Roster) {
   too_little = config.invalid("STET_MEMORY", "it's too little for this data, so raise it")
   if not memory.has_room_to_connect(roster) { fail too_little }
-  memory.change_in_reserve(state => state.renew_reserve_pass()) catch failure {
-    Log.line("couldn't save a pass to the store's reserve: {failure}")
-  }
-
   for name, role in roster.roles {
     sessions.add_seat(staff.Person { name, role }) catch error.Error { cause: :no_memory, .. } {
       fail too_little

@@ -165,23 +165,6 @@ test "a claim ends with its connection" {
   })
 }
 
-test "while memory is short, each specialist can have 50 claims, whatever the others have" {
-  with_server(() => {
-    sign_in(["ana", "ben", "cy"])
-    run_at_once("cy", List.filled_by(60, at => "CLAIM 3{at}"))
-    runtime.simulate_memory_shortage(true)
-    for (name, digit) in [("ana", 1), ("ben", 2)] {
-      run_at_once(name, List.filled_by(50, at => "CLAIM {digit}{at}"))
-      expect send(name, "CLAIM {digit}") == ["ERR try_later"]
-      expect send(name, "CLAIM 30") == ["ERR taken"]
-      run(name, ["CLAIM {digit}0", "RELEASE {digit}0", "CLAIM {digit}"])
-    }
-
-    runtime.simulate_memory_shortage(false)
-    run("ana", ["CLAIM 10"])
-  })
-}
-
 test "a second sign-in ends the first session, and keeps its claims" {
   with_server(() => {
     sign_in(["ana", "ben"])

@@ -1,11 +1,9 @@
 // Decides who may use the last of the memory, so that the staff can always get in to free some.
 //
 // The store always accepts a change that adds nothing. It refuses others from 75% of the limit,
-// apart from small ones: until 77% if they call `allow_when_full`, and until 80% if they remove a
-// row. Not far beyond that, the runtime begins to end connections.
-import error
+// apart from small ones. Those that call `allow_when_full`, as a claim does, work until 77%. Those
+// that also remove rows, as an answer does, work until 80%, so they have to be stopped here.
 import serving
-import server/rules
 import ./protocol { Command }
 import ./staff { Person, Roster }
 import ./state { database, State }
@@ -13,40 +11,53 @@ import ./state { database, State }
 pub type Level =
   | spare
   | full   // Nothing new is begun, but the work in hand goes on.
-  | spent  // What's left is for signing in and clearing up.
+  | spent  // What's left is for signing in, first claims and clearing up.
 
 const store_full_percent = 75
-
-// These two count the room that's kept for the staff as used. A small staff's costs invoices none.
-const full_percent = 76
-const spent_percent = 78
-
-// Connections begin to be ended at about 87%.
-const start_percent = 84
+const store_reserve_percent = 77
+const crowded_percent = 84  // Not far beyond this, the runtime begins to end connections.
 
 // However large the staff is, its room doesn't come out of this much.
 const unkept_percent = 50
 
+// This is for over 2,000 long answers. With a large limit, the store's reserve has room for more.
+const least_work_bytes = 1_152 << 10
+
+// Rows take more memory until the store has packed them.
+const slack_bytes = 384 << 10
+
 const connection_bytes = 16 << 10
+const assured_claims = 50
+const max_name_size = 255
+const max_room_per_person = connection_bytes + assured_claims * claim_bytes(max_name_size)
 const page_bytes = 4 << 10
 
 pub fn level(roster: Roster) -> Level {
   // This nearly always saves looking at each person.
-  if not is_past(store_full_percent, roster.roles.size * connection_bytes) { return :spare }
+  if level_keeping(roster.roles.size * max_room_per_person) is :spare { return :spare }
 
   state = database.state()
-  var kept = 0
-  for name, role in roster.roles { kept += room_for(state, Person { name, role }) }
+  var staff_bytes = 0
+  for name, role in roster.roles { staff_bytes += room_for(state, Person { name, role }) }
 
-  if is_past(spent_percent, kept) { return :spent }
-  if is_past(full_percent, kept) or is_past(store_full_percent, 0) { :full } else { :spare }
+  level_keeping(staff_bytes)
+}
+
+fn level_keeping(staff_bytes: Int) -> Level {
+  kept = staff_bytes + slack_bytes
+  if is_past(store_reserve_percent, kept) { return :spent }
+  if is_past(store_reserve_percent, kept + least_work_bytes) { return :full }
+  if is_past(store_full_percent, 0) { :full } else { :spare }
 }
 
 // Whether a command may be saved at this level, given the state before it. The store may still
 // refuse it.
 pub fn Level.admits(self, state: State, sender: Person, command: Command) -> Bool {
   match command {
-    :delete(_) | :remove(_, _) | :finish(_) | :release(_) | :add_claim(_) => true
+    :delete(_) | :remove(_, _) | :finish(_) | :release(_) => true
+    :add_claim(prefix) => self is :spare
+      or state.dispatch.claim_count(sender.name) < assured_claims
+      or state.dispatch.is_claimed(prefix)
     :open(_) | :add(_, _, _) => self is :spare
     :amend(invoice, line, goods) =>
       self is not :spent or state.lines.get((sender.name, invoice, line))?.goods == goods
@@ -56,28 +67,19 @@ pub fn Level.admits(self, state: State, sender: Person, command: Command) -> Boo
 }
 
 pub fn has_room_to_connect(roster: Roster) -> Bool {
-  not is_past(start_percent, roster.roles.size * connection_bytes)
-}
-
-// Makes a small change that may use all of the store's reserve. The pass is a last resort, since it
-// has to be written to the disk.
-pub inline fn change_in_reserve<E: Copy + Owned>(make_edit: pure fn(edit State) fails E) {
-  database.change(rules.no_caller(), (state, tx) => {
-    tx.allow_when_full()
-    make_edit(edit state)
-  }) catch error.Error { cause: :no_memory, .. } {
-    database.change(rules.no_caller(), (state, tx) => {
-      tx.allow_when_full()
-      state.renew_reserve_pass()
-      make_edit(edit state)
-    })
-  }
+  not is_past(crowded_percent, roster.roles.size * connection_bytes)
 }
 
 // The bytes that a person may still need, however full memory is.
 fn room_for(state: State, person: Person) -> Int {
-  if state.is_signed_in(person.name) { 0 } else { connection_bytes }
+  to_connect = if state.is_signed_in(person.name) { 0 } else { connection_bytes }
+  if person.role is not :specialist { return to_connect }
+  claims_left = max(assured_claims - state.dispatch.claim_count(person.name), 0)
+  to_connect + claims_left * claim_bytes(person.name.size)
 }
+
+// A claim's row and its index entry each have the name.
+fn claim_bytes(name_size: Int) -> Int { 2 * name_size + 256 }
 
 fn is_past(percent: Int, kept: Int) -> Bool {
   serving.lasts_past(unkept_percent, 0) and serving.lasts_past(percent, kept.ceil_div(page_bytes))

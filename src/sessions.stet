@@ -4,7 +4,6 @@ import tasks
 import server/listener
 import server/rules
 import ./dispatch { Dispatch }
-import ./memory
 import ./staff { Person }
 import ./state { database, jobs_per_change, Seat, SessionId, State }
 import ./values { JobNumber }
@@ -19,7 +18,8 @@ pub data Replaced {}
 
 // Adds the rows that a person would otherwise need when they first sign in or get a job.
 pub fn add_seat(person: Person) {
-  memory.change_in_reserve(state => {
+  database.change(rules.no_caller(), (state, tx) => {
+    tx.allow_when_full()
     state.sessions.put(person.name, Seat { session: List.filled(id_size, u8(0)), is_taken: false })
     if person.role is :specialist { state.dispatch.enroll(person.name) }
   })

@@ -23,7 +23,6 @@ pub type State {
   pub archive: Archive = Archive(),
   pub dispatch: Dispatch = Dispatch(),  // This has a job for each unanswered part of a line.
   pub sessions: store.Table<Text, Seat, store.Unsaved> = store.Table(),  // by person
-  pub reserve_pass: store.Table<Int, Bool> = store.Table(),
 }
 
 pub State is store.Tables
@@ -74,14 +73,6 @@ fn reads_the_same(before: State, after: State, key: LineKey) -> Bool {
   }
 
   true
-}
-
-// Moves a row that means nothing, so that the store counts this change as a removal. The row is
-// saved, since a relay that starts nearly full has no room to add it.
-pub fn State.renew_reserve_pass(edit self) {
-  was = if @reserve_pass.has(1) { 1 } else { 2 }
-  @reserve_pass.remove(was)
-  @reserve_pass.put(3 - was, true)
 }
 
 pub fn State.is_signed_in(self, name: Str) -> Bool { @sessions.get(name)?.is_taken == true }

@@ -6,13 +6,14 @@ import server/rules
 import ./commands
 import ./eraser
 import ./feed { Feed }
+import ./invariants
 import ./memory
-import ./protocol
+import ./protocol { Command }
 import ./refusal { Refusal }
 import ./reports { Batch }
 import ./sessions { Replaced, Session }
 import ./staff { Person, Roster }
-import ./state { database }
+import ./state { database, State }
 
 const max_hello_size = 512
 const max_command_size = 16_384  // This has room for the largest split.
@@ -119,23 +120,33 @@ fn respond(session: Session, line: [u8], level: memory.Level) -> Batch {
   }
 }
 
-fn carry_out(session: Session, command: protocol.Command, level: memory.Level) -> Text {
+fn carry_out(session: Session, command: Command, level: memory.Level) -> Text {
   name = session.person.name
   if command is :open(invoice) { eraser.finish_erasing((name, invoice)) }
   reply = database.change(rules.no_caller(), (state, tx) => {
-    if not session.is_current(state) { fail Replaced {} }
-
     // Without a claim nobody can answer, and it's finished invoices that free memory.
     if command is :add_claim(_) { tx.allow_when_full() }
-
-    // A command that's wrong is told so, even if there'd be no room for it.
-    is_admitted = level.admits(state, session.person, command)
-    text = commands.run(edit state, session.person, command)
-    if not is_admitted { fail Refusal.try_later }
-    text
+    apply(edit state, session, command, level)
   })
 
   if command is :delete(invoice) { eraser.finish_erasing((name, invoice)) }
+  reply
+}
+
+fn apply(edit state: State, session: Session, command: Command, level: memory.Level) -> Text {
+  claim if succeeds { invariants.are_kept(old state, state) }
+
+  // However short memory is, the relay itself never refuses a clerk's DELETE of her invoice.
+  claim if command is :delete(invoice) and session.is_current(old state) {
+    succeeds == ((old state).invoices.row((session.person.name, invoice)) is not none)
+  }
+
+  if not session.is_current(state) { fail Replaced {} }
+
+  // A command that's wrong is told so, even if there'd be no room for it.
+  is_admitted = level.admits(state, session.person, command)
+  reply = commands.run(edit state, session.person, command)
+  if not is_admitted { fail Refusal.try_later }
   reply
 }
 

@@ -12,6 +12,7 @@ def claim_most(name, place):
     replies = specialist.send([f"CLAIM {100_000 + place * 1000 + n}" for n in range(1000)])
     assert replies[:50] == [["OK"]] * 50, (place, replies[:50])
     assert all(reply in (["OK"], ["ERR", "try_later"]) for reply in replies)
+    assert specialist.send(["CLAIM 100000"]) == [["ERR", "taken"] if place else ["OK"]]
     return specialist
 
 

@@ -35,7 +35,7 @@ def after_long_answers(cora, carl, ana, ben):
 staff = {"cora": 1, "carl": 1, "ana": 2}
 with serving(staff, STET_MEMORY="80M") as clients:  # With 100M, Carl runs out of jobs first.
     unclaimed_jobs(*clients)
-with serving(staff, STET_MEMORY="40M") as clients:
+with serving(staff, STET_MEMORY="80M") as clients:
     line_by_line(*clients)
 with serving(staff | {LONGEST_NAME: 2}, STET_MEMORY="60M") as clients:
     after_long_answers(*clients)

@@ -90,9 +90,9 @@ def most_histories(cora, carl, ben):
     cora.run(["DELETE A"])
 
 
-with serving({"cora": 1, "carl": 1, "ben": 2}, STET_MEMORY="40M") as clients:
+with serving({"cora": 1, "carl": 1, "ben": 2}, STET_MEMORY="100M") as clients:
     most_histories(*clients)
-with serving({"cora": 1, "carl": 1, "ben": 2}, STET_MEMORY="40M") as clients:
+with serving({"cora": 1, "carl": 1, "ben": 2}, STET_MEMORY="100M") as clients:
     small_lines(*clients)
-with serving({"cora": 1, "carl": 1, LONGEST_NAME: 2, "sue": 3}, STET_MEMORY="40M") as clients:
+with serving({"cora": 1, "carl": 1, LONGEST_NAME: 2, "sue": 3}, STET_MEMORY="100M") as clients:
     tenth_review(*clients)

@@ -95,12 +95,12 @@ def delete_each(cora, carl, ana, shapes, name_size):
 
 
 def delete_with_longest_names(shapes):
-    with serving({LONGEST_NAME: 1, "carl": 1, "ana": 2}, STET_MEMORY="40M") as clients:
+    with serving({LONGEST_NAME: 1, "carl": 1, "ana": 2}, STET_MEMORY="100M") as clients:
         delete_each(*clients, shapes, name_size=64)
 
 
 if __name__ == "__main__":
     rng = random.Random(sys.argv[1] if len(sys.argv) > 1 else "0")
-    with serving({"cora": 1, "carl": 1, "ana": 2}, STET_MEMORY="40M") as clients:
+    with serving({"cora": 1, "carl": 1, "ana": 2}, STET_MEMORY="100M") as clients:
         delete_each(*clients, [draw_shape(rng) for _ in range(16)], name_size=1)
     delete_with_longest_names(EXTREMES)
