@@ -1,5 +1,5 @@
 #!/usr/bin/env python3
-"""After every command that can use the reserve has had all it can, the whole staff can sign in.
+"""After recodes, answers and amendments have had all the memory that they may, the whole staff can sign in.
 
 The clerk whose connection needs the most memory is then sent everything, and deletes it.
 """
@@ -9,7 +9,6 @@ from relay import LONGEST_NAME, LONGEST_TEXT, Client, fill_memory, serving
 
 INVOICES = [f"{number:064}" for number in range(1000)]
 LINES = range(1, 1001)
-LATECOMERS = {f"{number:0255}": number % 3 + 1 for number in range(60)}
 
 
 def most_reviews_and_questions(cora, ana):
@@ -23,7 +22,7 @@ def most_reviews_and_questions(cora, ana):
 
 
 def use_up_the_reserve(carl, ben):
-    """Carl's short lines grow in each of the ways that the store allows once it's full."""
+    """Carl's short lines grow in ways that the store allows once it's full."""
     for invoice in "ABCDEFGH":
         carl.run([f"OPEN {invoice}"] + [f"ADD {invoice} {line} 29 2 2 x" for line in LINES])
     ben.run(["CLAIM 29"])
@@ -39,14 +38,21 @@ def use_up_the_reserve(carl, ben):
     assert not carl.has_room_for(amendments)
 
 
-with serving({LONGEST_NAME: 1, "carl": 1, "ana": 2, "ben": 2}, LATECOMERS, STET_MEMORY="40M") as clients:
-    cora, carl, ana, ben = clients
+def way_out(cora, carl, ana, ben, latecomers):
     most_reviews_and_questions(cora, ana)
     cora.socket.shutdown(socket.SHUT_RDWR)
     use_up_the_reserve(carl, ben)
 
-    latecomers = {name: Client(name) for name in LATECOMERS}
+    for name in latecomers:
+        Client(name)
     cora = Client(LONGEST_NAME)
     assert cora.take("END", 999) == [["END", invoice] for invoice in INVOICES[:-1]]
     cora.take("QUESTION", 1000)
     cora.run(["LIST", f"SHOW {INVOICES[0]} 1"] + [f"DELETE {invoice}" for invoice in INVOICES])
+
+
+# Under a small limit, the relay's code and connections take more than the store leaves for them.
+for memory, count in [("40M", 60), ("24M", 6)]:
+    latecomers = {f"{number:0255}": number % 3 + 1 for number in range(count)}
+    with serving({LONGEST_NAME: 1, "carl": 1, "ana": 2, "ben": 2}, latecomers, STET_MEMORY=memory) as clients:
+        way_out(*clients, latecomers)
