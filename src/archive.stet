@@ -6,7 +6,7 @@ import bytes
 import server/store
 import ./lines { Line }
 import ./packed { Packed }
-import ./values { invoice_of, InvoiceKey, LineKey, ReviewNumber }
+import ./values { invoice_of, InvoiceKey, InvoiceName, LineKey, ReviewNumber }
 
 // A line as it was in each review that came after its previous edition, up to `last_review`. It's
 // none if those reviews didn't have it.
@@ -23,8 +23,11 @@ pub fn Archive.new() -> Archive { Archive {} }
 
 pub fn Archive.times_reopened(self, invoice: InvoiceKey) -> Int { @reopenings.get(invoice) else 0 }
 
-pub fn Archive.reopenings_by(self, clerk: Str) -> Map<InvoiceKey, Int> {
-  @reopenings.all().under(clerk).to_map()
+pub fn Archive.reopenings_by(self, clerk: Str) -> Map<InvoiceName, Int> {
+  var counts = Map<InvoiceName, Int>()
+  for row in @reopenings.all().under(clerk) { counts[row.key().1] = row.value() }
+
+  counts
 }
 
 pub fn Archive.reopen(edit self, invoice: InvoiceKey) {

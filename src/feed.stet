@@ -7,7 +7,7 @@ import ./reports { Batch }
 import ./routing { Desk }
 import ./staff { Person }
 import ./state { State }
-import ./values { InvoiceKey, JobNumber, QuestionId, ReviewNumber }
+import ./values { InvoiceName, JobNumber, QuestionId, ReviewNumber }
 
 // A person is shown this many jobs or questions at a time, and more as those end.
 const max_shown = 1_000
@@ -16,7 +16,7 @@ pub type Feed {
   person: Person,
   jobs: Map<JobNumber, Progress> = Map(),
   questions: Set<QuestionId> = Set(),
-  reviews: Map<InvoiceKey, Int>,  // how many have been sent or skipped
+  reviews: Map<InvoiceName, Int>,  // how many have been sent or skipped
 }
 
 type News =
@@ -24,8 +24,8 @@ type News =
   | job_gone(JobNumber)
   | question(QuestionId)
   | question_gone(QuestionId)
-  | review(InvoiceKey, ReviewNumber)
-  | review_gone(InvoiceKey)
+  | review(InvoiceName, ReviewNumber)
+  | review_gone(InvoiceName)
 
 // A new connection skips the reviews that their clerk has reopened.
 pub fn Feed.new(person: Person, state: State) -> Feed {
@@ -55,13 +55,13 @@ fn Feed.news(self, state: State) -> List<News> {
 fn Feed.review_news(self, state: State) -> List<News> {
   counts = state.review_counts(@person.name)
   var news = List<News>()
-  for key, _ in @reviews {
-    if not counts.has(key) { news.push(:review_gone(key)) }
+  for invoice, _ in @reviews {
+    if not counts.has(invoice) { news.push(:review_gone(invoice)) }
   }
 
-  for key, count in counts {
-    sent = @reviews.get(key) else 0
-    for number in sent + 1..=count { news.push(:review(key, number)) }
+  for invoice, count in counts {
+    sent = @reviews.get(invoice) else 0
+    for number in sent + 1..=count { news.push(:review(invoice, number)) }
   }
 
   news
@@ -127,13 +127,13 @@ fn Feed.show(edit self, edit batch: Batch, state: State, news: News) {
       @questions.swap_remove(id)
       batch.text.add("GONE {id.0}.{id.1}\n")
     }
-    :review(key, number) => {
-      @reviews[key] = number
-      review = reports.review(state, key, number)
+    :review(invoice, number) => {
+      @reviews[invoice] = number
+      review = reports.review(state, (@person.name, invoice), number)
       batch.text.add(review.text)
       batch.rest = review.rest
     }
-    :review_gone(key) => @reviews.swap_remove(key)
+    :review_gone(invoice) => @reviews.swap_remove(invoice)
   }
 }
 

@@ -3,6 +3,7 @@
 // The store always accepts a change that adds nothing. It refuses others from 75% of the limit,
 // apart from small ones. Those that call `allow_when_full`, as a claim does, work until 77%. Those
 // that also remove rows, as an answer does, work until 80%, so they have to be stopped here.
+import runtime
 import serving
 import ./protocol { Command }
 import ./staff { Person, Roster }
@@ -15,10 +16,10 @@ pub type Level =
 
 const store_full_percent = 75
 const store_reserve_percent = 77
-const crowded_percent = 84  // Not far beyond this, the runtime begins to end connections.
 
-// However large the staff is, its room doesn't come out of this much.
-const unkept_percent = 50
+// Code and connections need this much beside the data. It only matters under a limit of 40M.
+const running_bytes = 9 << 20
+const least_running_bytes = 7 << 20
 
 // This is for over 2,000 long answers. With a large limit, the store's reserve has room for more.
 const least_work_bytes = 1_152 << 10
@@ -44,10 +45,9 @@ pub fn level(roster: Roster) -> Level {
 }
 
 fn level_keeping(staff_bytes: Int) -> Level {
-  kept = staff_bytes + slack_bytes
-  if is_past(store_reserve_percent, kept) { return :spent }
-  if is_past(store_reserve_percent, kept + least_work_bytes) { return :full }
-  if is_past(store_full_percent, 0) { :full } else { :spare }
+  kept = affordable(staff_bytes) + slack_bytes
+  if not has_room_for(kept) { return :spent }
+  if has_room_for(kept + least_work_bytes) and fits(0, store_full_percent) { :spare } else { :full }
 }
 
 // Whether a command may be saved at this level, given the state before it. The store may still
@@ -67,7 +67,7 @@ pub fn Level.admits(self, state: State, sender: Person, command: Command) -> Boo
 }
 
 pub fn has_room_to_connect(roster: Roster) -> Bool {
-  not is_past(crowded_percent, roster.roles.size * connection_bytes)
+  fits(least_running_bytes + affordable(roster.roles.size * connection_bytes), percent: 100)
 }
 
 // The bytes that a person may still need, however full memory is.
@@ -81,6 +81,17 @@ fn room_for(state: State, person: Person) -> Int {
 // A claim's row and its index entry each have the name.
 fn claim_bytes(name_size: Int) -> Int { 2 * name_size + 256 }
 
-fn is_past(percent: Int, kept: Int) -> Bool {
-  serving.lasts_past(unkept_percent, 0) and serving.lasts_past(percent, kept.ceil_div(page_bytes))
+// However large the staff is, it leaves most of the memory for invoices.
+fn affordable(staff_bytes: Int) -> Int {
+  limit = runtime.read(:memory_limit) else return staff_bytes
+  min(staff_bytes, limit / 4)
+}
+
+fn has_room_for(bytes: Int) -> Bool {
+  fits(bytes, store_reserve_percent) and fits(bytes + running_bytes, percent: 100)
+}
+
+// Whether the data and that many more bytes would be within this much of the limit.
+fn fits(bytes: Int, percent: Int) -> Bool {
+  not serving.lasts_past(percent, bytes.ceil_div(page_bytes))
 }

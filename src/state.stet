@@ -6,7 +6,7 @@ import ./dispatch { Dispatch }
 import ./invariants
 import ./lines { Line }
 import ./refusal { Refusal }
-import ./values { invoice_of, InvoiceKey, LineKey, ReviewNumber }
+import ./values { invoice_of, InvoiceKey, InvoiceName, LineKey, ReviewNumber }
 
 // An invoice is finished once its clerk has asked for the review, and can still be amended until
 // it's reviewed. Reopening it makes it open again.
@@ -87,10 +87,10 @@ pub fn State.review_count(self, key: InvoiceKey) -> Int {
 }
 
 // The same for each of a clerk's invoices that has had one, without a lookup for each.
-pub fn State.review_counts(self, clerk: Str) -> Map<InvoiceKey, Int> {
+pub fn State.review_counts(self, clerk: Str) -> Map<InvoiceName, Int> {
   var counts = @archive.reopenings_by(clerk)
   for row in @invoices.all().under(clerk) {
-    if row.value() is :reviewed { counts.increment(row.key()) }
+    if row.value() is :reviewed { counts.increment(row.key().1) }
   }
 
   counts
