@@ -841,19 +841,22 @@ test "whatever fails, an invoice that takes several changes to erase is deleted 
     sign_in(["cora", "ana", "ben"])
     run_at_once("cora", ["OPEN A"] + List.filled_by(6, at => "ADD A {at + 1} 64 20 20 x"))
     run_at_once("ana", ["CLAIM 64"] + List.filled_by(6, at => "SPLIT {at + 1} {parts}"))
+    run("ben", ["CLAIM 34"])
     status = send("cora", "STATUS A")
 
     reply = simulate(() => send("cora", "DELETE A"))
     wait(1m)
+    notices = write_bytes("ben", "", 1s)
     _ = hello("cora-2", "cora")
-    _ = hello("ben-2", "ben")
+    desk = hello("ben-2", "ben") + send("ben-2", "CLAIM 34")
     if send("cora-2", "LIST") != ["OK"] {
       expect not reply.has("OK") and send("cora-2", "STATUS A") == status
       return
     }
 
     expect not reply.has("ERR try_later")
-    expect send("ben-2", "CLAIM 34") == ["OK"]
+    expect notices.is_closed() or notices.bytes().utf8_lossy().count("GONE ") == 120
+    expect desk == ["OK ben specialist", "OK"]
     run("cora-2", ["OPEN A"])
     expect send("cora-2", "FINISH A") == ["OK", "REVIEW A", "END A"]
     expect receive("ben-2") == []

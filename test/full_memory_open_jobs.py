@@ -3,10 +3,10 @@
 from relay import LONGEST_NAME, LONGEST_TEXT, fill_memory, serving
 
 
-def split_lines(cora, ana, size):
+def split_lines(cora, ana, size, text="x"):
     ana.run(["CLAIM 64"])
     cora.run(["OPEN A"] + [f"ADD A {line} 64 20 20 x" for line in range(1, size + 1)])
-    ana.run([f"SPLIT {job[1]} " + "|".join(["34 1 1 x"] * 20) for job in ana.take("JOB", size)])
+    ana.run([f"SPLIT {job[1]} " + "|".join([f"34 1 1 {text}"] * 20) for job in ana.take("JOB", size)])
 
 
 def unclaimed_jobs(cora, carl, ana):
@@ -32,6 +32,15 @@ def after_long_answers(cora, carl, ana, ben):
     assert cora.send(["STATUS A"]) == [["ERR", "missing"]]
 
 
+def stopped_partway(cora, ana):
+    """Leaves the relay erasing an invoice that's too large for the next one."""
+    split_lines(cora, ana, 1000, LONGEST_TEXT)
+    ana.run(["CLAIM 3"])
+    ana.take("JOB", 1000)
+    cora.socket.sendall(b"DELETE A\n")
+    ana.take("GONE", 1)
+
+
 staff = {"cora": 1, "carl": 1, "ana": 2}
 with serving(staff, STET_MEMORY="80M") as clients:  # With 100M, Carl runs out of jobs first.
     unclaimed_jobs(*clients)
@@ -39,3 +48,7 @@ with serving(staff, STET_MEMORY="80M") as clients:
     line_by_line(*clients)
 with serving(staff | {LONGEST_NAME: 2}, STET_MEMORY="60M") as clients:
     after_long_answers(*clients)
+with serving({"cora": 1, "ana": 2}, keeps_data=True) as clients:
+    stopped_partway(*clients)
+with serving({"cora": 1}, STET_MEMORY="30M") as [cora]:
+    cora.run(["OPEN A", "ADD A 1 64 1 1 x"])
