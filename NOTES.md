@@ -22,6 +22,7 @@ None.
 16. Lack of memory never leaves my `DELETE` without a reply, and one that's refused changes nothing.
 17. Nothing that the relay has confirmed is lost to make room.
 18. However full memory is, a relay that's listening lets me sign in, read my reviews and delete a reviewed invoice.
+19. Nobody's claims stop me from signing in, making my own first 50, or deleting.
 
 ## Other rules that a user would notice
 - A `CLAIM` of a new prefix takes each job that another specialist holds, if that very prefix is now the longest that matches its code. Claiming a prefix that you already have changes nothing.
@@ -54,6 +55,6 @@ None.
 - A split that's both over a limit and unbalanced gets `ERR over_quota`, with or without a `*`.
 - Signing in again closes that person's earlier connection, and takes over its claims and jobs.
 - A bad first line closes the connection. After sign-in, a bad line only gets `ERR`, and a connection may stay idle indefinitely, though it's closed after 60 s of silence in the middle of a line.
-- While memory is full, `REOPEN`, `DISPUTE` or a command that adds to an invoice or its questions can get `ERR try_later`. Specialists can still sign in, claim, release and answer, a last answer brings its review, clerks can collect, show and delete their reviews, and a hang-up still hands its jobs on.
+- While memory is full, `REOPEN`, `DISPUTE` or a command that adds to an invoice or its questions can get `ERR try_later`. Specialists can still release and answer, a last answer brings its review, and a hang-up still hands its jobs on. Once the reserve is used up, even a short answer or a recode is refused, but `FINISH`, `REMOVE` and an amendment that changes nothing aren't.
 - A `DELETE` takes effect all at once, and its jobs are then stale, though a large invoice's `GONE`s come in batches. If the disk fails before they're all out, the relay tries again every 10 s, and until then an `OPEN` of that name can get `ERR try_later`.
 - The staff file is read at startup, and can't be a pipe. A name that has two roles, or any role but the three, stops the relay from starting.

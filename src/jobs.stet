@@ -1,5 +1,5 @@
 // A job asks for the answer to one part of a line. It lasts until that part is answered, passed on,
-// amended or removed.
+// amended, removed or erased.
 import ./refusal { Refusal }
 import ./routing { Visit }
 import ./values { Goods, LineKey, Remark }
