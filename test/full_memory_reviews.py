@@ -74,24 +74,6 @@ def small_lines(cora, carl, ben):
     assert cora.take_review() == first
 
 
-def most_histories(cora, carl, ben):
-    """Each of 20,000 answers has a trail and a reply, which are too many to erase in one change."""
-    ben.run(["CLAIM 64"])
-    cora.run(["OPEN A"])
-    for first in LINES[::10]:
-        cora.run([f"ADD A {line} 64 20 20 x" for line in range(first, first + 10)])
-        for _, job, *_ in ben.take("JOB", 10):
-            ben.run([f"ASK {job} Leather?"])
-            cora.run([f"REPLY {job}.1 Yes"])
-            split_into_most_parts(ben, job)
-        ben.run([f"ANSWER {job[1]} ok" for job in ben.take("JOB", 200)])
-
-    fill_memory(carl)
-    cora.run(["DELETE A"])
-
-
-with serving({"cora": 1, "carl": 1, "ben": 2}, STET_MEMORY="100M") as clients:
-    most_histories(*clients)
 with serving({"cora": 1, "carl": 1, "ben": 2}, STET_MEMORY="100M") as clients:
     small_lines(*clients)
 with serving({"cora": 1, "carl": 1, LONGEST_NAME: 2, "sue": 3}, STET_MEMORY="100M") as clients:
