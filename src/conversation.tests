@@ -63,3 +63,24 @@ test "a job has room for 20 questions" {
 
   expect office.send("ana", "ASK 1 Why?") == "ERR over_quota"
 }
+
+test "only the questions that had replies go on with a job, and count toward its 20" {
+  var office = Office()
+  office.run("ana", ["CLAIM 64"])
+  office.run("ben", ["CLAIM 34"])
+  office.run("cora", ["OPEN A", "ADD A 1 6403 10 100 shoes"])
+  for _ in 0..20 { office.run("ana", ["ASK 1 why"]) }
+  for number in 2..=20 { office.run("cora", ["REPLY 1.{number} so"]) }
+  office.run("ana", ["RECODE 1 3405"])
+
+  var expected: List<Text> = ["JOB 2 cora A 1 v1 3405 10 100.00 shoes", "VIA 2 ana 6403"]
+  for number in 1..=19 {
+    expected.append(["ASKED 2.{number} ana why", "REPLIED 2.{number} so"])
+  }
+
+  expect office.notices("ben") == expected
+
+  office.run("ben", ["ASK 2 wax"])
+  expect office.notices("cora") == ["QUESTION 2.20 A 1 3405 ben wax"]
+  expect office.send("ben", "ASK 2 wax") == "ERR over_quota"
+}

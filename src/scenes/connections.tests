@@ -1,7 +1,10 @@
 // Signing in, and how a connection's lines are read.
 import tasks
 import server/scenarios { checkpoint, close, send_sigterm, wait, write_bytes }
-import ../main { hello, receive, run, send, sign_in, staff_file, with_server, with_server_stopped }
+import ../main {
+  exchange, hello, receive, restart, review, run, send, sign_in, staff_file, with_server,
+  with_server_stopped,
+}
 
 with scenarios
 
@@ -83,6 +86,25 @@ test "a claim that races a second sign-in doesn't outlive both connections" {
   })
 }
 
+test "a clerk who's taken off the staff is turned away, and gets her review once she's back" {
+  with_server(() => {
+    sign_in(["cora"])
+    run("cora", ["OPEN A", "ADD A 1 6403 10 100 shoes", "FINISH A"])
+
+    scenarios.write_file("staff.txt", staff_file.replace("cora 1 secret-token-of-cora\n", ""))
+    restart(:shutdown, ["cora"])
+    expect hello("cora", "cora") == ["BYE denied"]
+    sign_in(["ana"])
+    expect send("ana", "CLAIM 64") == ["OK", "JOB 1 cora A 1 v1 6403 10 100.00 shoes"]
+    run("ana", ["ANSWER 1 fine"])
+
+    scenarios.write_file("staff.txt", staff_file)
+    restart(:shutdown, ["cora", "ana"])
+    greeting = hello("cora", "cora")
+    expect greeting[0] == "OK cora clerk" and greeting[1..] == review
+  })
+}
+
 // ## Reading lines
 
 test "a slip of the keyboard doesn't end a session" {
@@ -91,5 +113,51 @@ test "a slip of the keyboard doesn't end a session" {
     expect send("cora", "OPNE A") == ["ERR unknown_command"]
     expect send("cora", "OPEN {"A".repeat(17_000)}") == ["ERR too_long"]
     expect send("cora", "OPEN A\r") == ["OK"]
+  })
+}
+
+test "a command can have 16,384 bytes, and no more" {
+  with_server(() => {
+    sign_in(["cora"])
+    expect send("cora", "OPEN A".pad_end(16_384)) == ["OK"]
+    expect send("cora", "OPEN B".pad_end(16_385)) == ["ERR too_long"]
+    expect send("cora", "LIST") == ["INVOICE A open", "OK"]
+  })
+}
+
+test "a HELLO can have 512 bytes, and a longer one closes the connection with no reply" {
+  line = "HELLO secret-token-of-carl"
+  with_server(() => {
+    expect send("longest", line.pad_end(512)) == ["OK carl clerk"]
+    reply = write_bytes("longer", "{line.pad_end(513)}\n", 1s)
+    expect reply.bytes() == "" and reply.is_closed()
+  })
+}
+
+test "a command that's cut off by a hang-up isn't carried out" {
+  with_server(() => {
+    sign_in(["cora"])
+    run("cora", ["OPEN A"])
+    expect exchange("cora", "ADD A 1 6403 10 100 sho") == []
+    close("cora")
+    wait(1s)  // Signing in any sooner could be what stopped the command.
+
+    sign_in(["cora"])
+    expect send("cora", "STATUS A") == ["INVOICE A open", "OK"]
+  })
+}
+
+test "60 s of silence closes a connection in the middle of a line, but not between lines" {
+  with_server(() => {
+    sign_in(["ana", "carl"])
+    run("carl", ["OPEN B"])
+    early = write_bytes("carl", "DELETE B", 59s)
+    expect early.bytes() == "" and not early.is_closed()
+    late = write_bytes("carl", "", 2s)
+    expect late.bytes() == "" and late.is_closed()
+
+    expect hello("carl-2", "carl") == ["OK carl clerk"]
+    expect send("carl-2", "LIST") == ["INVOICE B open", "OK"]
+    expect send("ana", "CLAIM 64") == ["OK"]
   })
 }
