@@ -1,13 +1,11 @@
-import ./office { Office }
+import ./office { Office, with_line }
 
 // Ana has asked question 1.1, and both she and Cora have seen it.
 fn with_question() -> Office {
-  var office = Office()
-  office.run("ana", ["CLAIM 64"])
+  var office = with_line("6403 10 100.00 shoes", line: 7)
   office.run("ben", ["CLAIM 6"])
-  office.run("cora", ["OPEN A", "ADD A 7 6403 10 100 shoes"])
   office.run("ana", ["ASK 1 Leather?"])
-  expect office.notices("ana")[1..] == ["ASKED 1.1 ana Leather?"]
+  expect office.notices("ana") == ["ASKED 1.1 ana Leather?"]
   expect office.notices("cora") == ["QUESTION 1.1 A 7 6403 ana Leather?"]
   office
 }
@@ -65,10 +63,8 @@ test "a job has room for 20 questions" {
 }
 
 test "only the questions that had replies go on with a job, and count toward its 20" {
-  var office = Office()
-  office.run("ana", ["CLAIM 64"])
+  var office = with_line("6403 10 100.00 shoes")
   office.run("ben", ["CLAIM 34"])
-  office.run("cora", ["OPEN A", "ADD A 1 6403 10 100 shoes"])
   for _ in 0..20 { office.run("ana", ["ASK 1 why"]) }
   for number in 2..=20 { office.run("cora", ["REPLY 1.{number} so"]) }
   office.run("ana", ["RECODE 1 3405"])

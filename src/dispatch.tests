@@ -1,4 +1,4 @@
-import ./office { Office }
+import ./office { Office, with_line }
 
 fn mixed_invoice() -> Office {
   var office = Office()
@@ -69,19 +69,12 @@ test "the histories that an earlier release discarded are forgotten" {
 
 // ## Closer claims
 
-// The specialist has claimed the prefix, and has been shown job 1.
-fn shoes_with(name: Str, prefix: Str) -> Office {
-  var office = Office()
-  office.run(name, ["CLAIM {prefix}"])
-  office.run("cora", ["OPEN A", "ADD A 1 640399 10 100 shoes"])
-  expect office.notices(name) == [shoe_job(1)]
-  office
-}
+const shoes = "640399 10 100.00 shoes"
 
-fn shoe_job(job: Int, line: Int = 1) -> Text { "JOB {job} cora A {line} v1 640399 10 100.00 shoes" }
+fn shoe_job(job: Int, line: Int = 1) -> Text { "JOB {job} cora A {line} v1 {shoes}" }
 
 test "a closer claim takes just the jobs that it matches and their holder hasn't asked about" {
-  var office = shoes_with("ben", "6")
+  var office = with_line(shoes, holder: "ben", prefix: "6")
   office.run("cora", ["ADD A 2 640399 10 100 shoes", "ADD A 3 610910 10 100 shirts"])
   office.run("ben", ["ASK 1 Leather?"])
   office.run("cora", ["REPLY 1.1 Yes"])
@@ -98,7 +91,7 @@ test "a closer claim takes just the jobs that it matches and their holder hasn't
 }
 
 test "someone else's question doesn't keep a job, and moves with it unknown to the clerk" {
-  var office = shoes_with("ana", "6403")
+  var office = with_line(shoes, holder: "ana", prefix: "6403")
   office.run("ben", ["CLAIM 6"])
   office.run("ana", ["ASK 1 Leather?"])
   expect office.notices("cora") == ["QUESTION 1.1 A 1 640399 ana Leather?"]
@@ -117,7 +110,7 @@ test "someone else's question doesn't keep a job, and moves with it unknown to t
 }
 
 test "a holder's question from before a recode keeps the job only if it's still shown" {
-  var office = shoes_with("ben", "6")
+  var office = with_line(shoes, holder: "ben", prefix: "6")
   is_replied = each(true, false)
   office.run("ben", ["ASK 1 Leather?"])
   if is_replied { office.run("cora", ["REPLY 1.1 No"]) }
@@ -127,7 +120,7 @@ test "a holder's question from before a recode keeps the job only if it's still 
 }
 
 test "getting back a job that a closer claim took isn't a return" {
-  var office = shoes_with("ben", "6")
+  var office = with_line(shoes, holder: "ben", prefix: "6")
   office.run("ana", ["CLAIM 6403"])
   expect office.notices("ana") == [shoe_job(1)]
   expect office.notices("ben") == ["GONE 1"]
@@ -141,7 +134,7 @@ test "getting back a job that a closer claim took isn't a return" {
 }
 
 test "a closer claim leaves a job that its claimant passed on, or that the supervisors have" {
-  var office = shoes_with("ana", "6")
+  var office = with_line(shoes, holder: "ana", prefix: "6")
   office.run("ana", ["ASK 1 Leather?"])
   office.run("ben", ["CLAIM 64"])
   expect office.notices("ben") == []
@@ -160,7 +153,7 @@ test "a closer claim leaves a job that its claimant passed on, or that the super
 }
 
 test "a claim takes nothing unless its own prefix is both new and the longest" {
-  var office = shoes_with("ben", "640399")
+  var office = with_line(shoes, holder: "ben", prefix: "640399")
   office.run("ana", ["CLAIM 6403"])
   office.run("ben", ["CLAIM 6", "RELEASE 640399"])
   office.run("ana", ["CLAIM 6403", "CLAIM 64"])

@@ -1,15 +1,7 @@
-import ./office { Office }
-
-// Ana has job 1, for line 1 of invoice A.
-fn with_line(goods: Str, prefix: Str = "64") -> Office {
-  var office = Office()
-  office.run("ana", ["CLAIM {prefix}"])
-  office.run("cora", ["OPEN A", "ADD A 1 {goods}"])
-  office
-}
+import ./office { with_line }
 
 test "a disputed part goes out again with its history, and the line keeps its other answers" {
-  var office = with_line("6403 120 2500 shoes and polish")
+  var office = with_line("6403 120 2500.00 shoes and polish")
   office.run("ben", ["CLAIM 34"])
   office.run("cora", ["FINISH A"])
   office.run("ana", ["ASK 1 How much is polish?"])
@@ -17,6 +9,7 @@ test "a disputed part goes out again with its history, and the line keeps its ot
   office.run("ana", ["SPLIT 1 640399 100 2440 shoes | 340510 20 60 polish", "ANSWER 2 8.5%"])
   office.run("ben", ["ANSWER 3 Free"])
   expect office.notices("cora")[0] == "REVIEW A"
+  expect office.notices("ana") == ["GONE 1"]
 
   command = "DISPUTE A 1 640399 The uppers are canvas"
   expect office.send("cora", command) == "ERR reviewed"
@@ -58,7 +51,7 @@ test "a disputed part goes out again with its history, and the line keeps its ot
 }
 
 test "a dispute withdraws each answer under exactly its code, and the parts keep their places" {
-  var office = with_line("64 10 100 mixed")
+  var office = with_line("64 10 100.00 mixed")
   parts = "640399 1 10 red | 640419 2 20 blue | 640399 3 30 green | 640399 4 40 black"
   office.run("ana", ["SPLIT 1 {parts}", "ANSWER 2 a", "ANSWER 3 b", "ANSWER 4 c"])
   office.run("cora", ["FINISH A"])
@@ -91,9 +84,9 @@ test "a dispute withdraws each answer under exactly its code, and the parts keep
 }
 
 test "a dispute is refused whole if one of its parts has been passed on 50 times" {
-  var office = with_line("6 2 2 mixed")
+  var office = with_line("6 2 2.00 mixed", prefix: "6")
   passes = each(49, 50)
-  office.run("ana", ["CLAIM 6", "SPLIT 1 64{passes + 1} 1 1 red | 64 1 1 blue", "ANSWER 2 fine"])
+  office.run("ana", ["CLAIM 64", "SPLIT 1 64{passes + 1} 1 1 red | 64 1 1 blue", "ANSWER 2 fine"])
   for job in 3..passes + 2 { office.run("ana", ["RECODE {job} 64{job}"]) }
   office.run("ana", ["ANSWER {passes + 2} fine"])
 

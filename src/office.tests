@@ -12,6 +12,16 @@ pub type Office { pub state: State = State {}, feeds: Map<Text, Feed> = Map() }
 
 pub fn Office.new() -> Office { Office {} }
 
+// Cora's invoice A has one line, and `holder` has claimed `prefix` and been shown its job, which is
+// number 1. Write `goods` as the relay shows them.
+pub fn with_line(goods: Str, holder: Str = "ana", prefix: Str = "64", line: Int = 1) -> Office {
+  var office = Office()
+  office.run(holder, ["CLAIM {prefix}"])
+  office.run("cora", ["OPEN A", "ADD A {line} {goods}"])
+  expect office.notices(holder) == ["JOB 1 cora A {line} v1 {goods}"]
+  office
+}
+
 pub fn person(name: Str) -> Person {
   match name {
     "cora" | "carl" => Person { name, role: :clerk }

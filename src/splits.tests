@@ -1,15 +1,5 @@
 import ./model
-import ./office { Office }
-
-// Ana has claimed 64 and Ben 34, and Ana has been sent job 1, for these goods.
-fn with_line(goods: Str) -> Office {
-  var office = Office()
-  office.run("ana", ["CLAIM 64"])
-  office.run("ben", ["CLAIM 34"])
-  office.run("cora", ["OPEN A", "ADD A 1 {goods}"])
-  _ = office.notices("ana")
-  office
-}
+import ./office { Office, with_line }
 
 fn Office.new_jobs(edit self, name: Str) -> List<Text> {
   @notices(name).filter(notice => notice.starts_with("JOB "))
@@ -23,7 +13,7 @@ fn values_after(goods: Str, parts: Str) -> List<Text> {
 }
 
 test "a value that was worked out is shown as a number, in its job and in the review" {
-  var office = with_line("6403 120 2400 footwear")
+  var office = with_line("6403 120 2400.00 footwear")
   office.run("cora", ["FINISH A"])
   office.run("ana", ["SPLIT 1 640391 80 * boots | 640399 40 * shoes"])
   expect office.notices("ana") == [
@@ -46,7 +36,8 @@ test "a value that was worked out is shown as a number, in its job and in the re
 }
 
 test "the parts with a star share what the written values leave of their own job's value" {
-  var office = with_line("6403 120 2500 shoes and polish")
+  var office = with_line("6403 120 2500.00 shoes and polish")
+  office.run("ben", ["CLAIM 34"])
   office.run("ana", ["SPLIT 1 640399 100 * shoes | 340510 20 60 polish"])
   expect office.new_jobs("ana") == ["JOB 2 cora A 1 v1 640399 100 2440.00 shoes"]
   expect office.new_jobs("ben") == ["JOB 3 cora A 1 v1 340510 20 60.00 polish"]
@@ -57,7 +48,7 @@ test "the parts with a star share what the written values leave of their own job
 }
 
 test "a share is rounded to the nearest cent, and half a cent goes up" {
-  expect values_after("64 7.5 1000 mixed", "6401 0.5 * a | 6402 3 * b | 6403 4 * c")
+  expect values_after("64 7.5 1000.00 mixed", "6401 0.5 * a | 6402 3 * b | 6403 4 * c")
     == ["66.67", "400.00", "533.33"]
   expect values_after("64 4 10.01 mixed", "6401 1 * a | 6402 2 * b | 6403 1 * c")
     == ["2.50", "5.01", "2.50"]
@@ -65,8 +56,8 @@ test "a share is rounded to the nearest cent, and half a cent goes up" {
 
 test "where the nearest cents wouldn't add up, the fewest parts are rounded the other way" {
   thirds = "6401 1 * a | 6402 1 * b | 6403 1 * c"
-  expect values_after("64 3 100 mixed", thirds) == ["33.34", "33.33", "33.33"]
-  expect values_after("64 3 200 mixed", thirds) == ["66.67", "66.67", "66.66"]
+  expect values_after("64 3 100.00 mixed", thirds) == ["33.34", "33.33", "33.33"]
+  expect values_after("64 3 200.00 mixed", thirds) == ["66.67", "66.67", "66.66"]
   expect values_after("64 2 0.01 mixed", "6401 1 * a | 6402 1 * b") == ["0.01", "0.00"]
 
   // The exact shares are 3.3, 3.3 and 3.4 cents.
@@ -80,7 +71,7 @@ test "an odd cent never goes to a written value, or to a share that's exact" {
 }
 
 test "the written values may leave nothing, but no less, and the quantities have to add up" {
-  var office = with_line("64 10 50 shoes")
+  var office = with_line("64 10 50.00 shoes")
   expect office.send("ana", "SPLIT 1 6401 8 50.01 shoes | 6402 2 * samples") == "ERR unbalanced"
   expect office.send("ana", "SPLIT 1 6401 8 * shoes | 6402 1 * samples") == "ERR unbalanced"
   expect office.pending() == ["1 specialist ana"]
@@ -91,13 +82,14 @@ test "the written values may leave nothing, but no less, and the quantities have
 }
 
 test "the largest value is shared exactly" {
-  bulk = "64 1000000000000 1000000000000 bulk"
+  bulk = "64 1000000000000 1000000000000.00 bulk"
   expect values_after(bulk, "6401 999999999999.99 * a | 6402 0.01 * b")
     == ["999999999999.99", "0.01"]
 }
 
 test "only a lone star counts, and only as the value of a split's part" {
-  var office = with_line("64 10 50 shoes")
+  var office = with_line("64 10 50.00 shoes")
+  office.run("ben", ["CLAIM 34"])
   for (name, line, reply) in [
     ("cora", "ADD A 2 64 10 * shoes", "ERR bad_value"),
     ("cora", "AMEND A 1 64 10 * shoes", "ERR bad_value"),
@@ -115,7 +107,7 @@ test "only a lone star counts, and only as the value of a split's part" {
 }
 
 test "a split that would make a 21st part is over the limit, even if it's unbalanced too" {
-  var office = with_line("64 20 20 shoes")
+  var office = with_line("64 20 20.00 shoes")
   office.run("ana", ["SPLIT 1 {List.filled(20, "6401 1 * a").join("|")}"])
   values = each(("1", "0"), ("2", "0"), ("1", "*"), ("2", "*"))
   expect office.send("ana", "SPLIT 2 6402 0.5 {values.0} a | 6403 0.5 {values.1} b")
