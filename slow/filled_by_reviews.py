@@ -8,7 +8,8 @@ import sys
 
 sys.path.append(str(pathlib.Path(__file__).resolve().parents[1] / "test"))
 from full_memory_deleting import filled_by_reviews
+from memory import RELAY_REFUSES_FIRST
 from relay import serving
 
-with serving({"cora": 1, "ana": 2}, STET_MEMORY="40M") as clients:
+with serving({"cora": 1, "ana": 2}, STET_MEMORY=RELAY_REFUSES_FIRST) as clients:
     filled_by_reviews(*clients)

@@ -9,4 +9,4 @@ import sys
 sys.path.append(str(pathlib.Path(__file__).resolve().parents[1] / "test"))
 from full_memory_answers import run_with
 
-run_with("100M", description_size=400)
+run_with(STORE_REFUSES_FIRST, description_size=400)

@@ -1,13 +1,13 @@
 #!/usr/bin/env python3
 """What adds no data still works while the relay's memory is full, even on the largest invoice."""
-from relay import LONGEST_TEXT, Client, fill_memory, hang_up, serving
+from memory import STORE_REFUSES_FIRST, fill_memory
+from relay import LONGEST_TEXT, Client, hang_up, serving, split_into_most_parts
 
 
 def answer_lines(cora, ana, lines):
     """Adds lines to invoice A, each with the most parts and the longest answers."""
-    parts = "|".join([f"642 1 1 {LONGEST_TEXT}"] * 20)
     cora.run([f"ADD A {line} 641 20 20 {LONGEST_TEXT}" for line in lines])
-    ana.run([f"SPLIT {job[1]} {parts}" for job in ana.take("JOB", len(lines))])
+    ana.run([split_into_most_parts(job[1], f"642 1 1 {LONGEST_TEXT}") for job in ana.take("JOB", len(lines))])
     ana.run([f"ANSWER {job[1]} {LONGEST_TEXT}" for job in ana.take("JOB", 20 * len(lines))])
 
 
@@ -49,8 +49,7 @@ def largest_hang_ups(cora, carl, ana, ben, cy, sue):
     ana.run([f"ASK {job} Leather?" for job in range(1, 1001)])  # so that they stay hers to split
     ben.run(["CLAIM 641"])
     cy.run(["CLAIM 64"])
-    parts = "|".join([f"641 1 1 {LONGEST_TEXT}"] * 20)
-    ana.run([f"SPLIT {job[1]} {parts}" for job in ana.take("JOB", 1000)])
+    ana.run([split_into_most_parts(job[1], f"641 1 1 {LONGEST_TEXT}") for job in ana.take("JOB", 1000)])
     filler = fill_memory(carl)
     ben.run(["CLAIM 8"])  # This matches all of Carl's jobs, and moves none.
 
@@ -60,10 +59,10 @@ def largest_hang_ups(cora, carl, ana, ben, cy, sue):
     assert sue.take("JOB", 1000) == ben.take("JOB", 1000)
 
 
-with serving({"cora": 1, "carl": 1, "ana": 2}, STET_MEMORY="100M") as (cora, carl, ana):
+with serving({"cora": 1, "carl": 1, "ana": 2}, STET_MEMORY=STORE_REFUSES_FIRST) as (cora, carl, ana):
     ana.run(["CLAIM 64"])
     largest_invoice(cora, carl, ana)
 
 staff = {"cora": 1, "carl": 1, "ana": 2, "ben": 2, "cy": 2, "sue": 3}
-with serving(staff, STET_MEMORY="100M") as clients:
+with serving(staff, STET_MEMORY=STORE_REFUSES_FIRST) as clients:
     largest_hang_ups(*clients)

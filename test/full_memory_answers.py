@@ -4,6 +4,7 @@ import itertools
 import socket
 import time
 
+from memory import RELAY_REFUSES_FIRST
 from relay import LONGEST_TEXT, Client, serving
 
 
@@ -40,4 +41,4 @@ def run_with(memory, description_size):
 
 
 if __name__ == "__main__":
-    run_with("40M", description_size=200)
+    run_with(RELAY_REFUSES_FIRST, description_size=200)

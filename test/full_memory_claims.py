@@ -3,7 +3,8 @@
 import socket
 import time
 
-from relay import LONGEST_TEXT, Client, fill_memory, serving
+from memory import RELAY_REFUSES_FIRST, add_short_lines, fill_memory
+from relay import LONGEST_TEXT, Client, serving
 
 
 def claim_most(name, place):
@@ -26,7 +27,7 @@ def others_get_in(carl, filler):
 OTHERS = {"ana": 2, "sue": 3, "cora": 1}
 
 claimants = {f"s{place}": 2 for place in range(10)}
-with serving({"carl": 1}, claimants | OTHERS, STET_MEMORY="40M") as [carl]:
+with serving({"carl": 1}, claimants | OTHERS, STET_MEMORY=RELAY_REFUSES_FIRST) as [carl]:
     filler = fill_memory(carl)
     for place, name in enumerate(claimants):
         claim_most(name, place)
@@ -35,12 +36,11 @@ with serving({"carl": 1}, claimants | OTHERS, STET_MEMORY="40M") as [carl]:
 # A large staff with the longest names and prefixes makes its claims after the reserve has gone to
 # answers. One of them already has 1,000, which have to end when he hangs up.
 claimants = {f"{place:0255}": 2 for place in range(80)}
-with serving({"carl": 1, "ben": 2}, claimants | OTHERS, STET_MEMORY="40M") as (carl, ben):
+with serving({"carl": 1, "ben": 2}, claimants | OTHERS, STET_MEMORY=RELAY_REFUSES_FIRST) as (carl, ben):
     first, *rest = claimants
     hoarder = claim_most(first, 0)
     ben.run(["CLAIM 29"])
-    for invoice in "ABCDEFGH":
-        carl.run([f"OPEN {invoice}"] + [f"ADD {invoice} {line} 29 1 1 x" for line in range(1, 1001)])
+    add_short_lines(carl)
     filler = fill_memory(carl)
     assert not ben.has_room_for(f"ANSWER {job} {LONGEST_TEXT}" for job in range(1, 8001))
 

@@ -2,7 +2,8 @@
 """A clerk can delete her invoices while the relay's memory is full."""
 import itertools
 
-from relay import fill_memory, serving
+from memory import RELAY_REFUSES_FIRST, STORE_REFUSES_FIRST, fill_memory
+from relay import serving
 
 STAFF = {"cora": 1, "carl": 1, "ana": 2}
 
@@ -49,7 +50,7 @@ def topped_up_by_reviews(cora, carl, ana):
 
 
 if __name__ == "__main__":
-    with serving(STAFF, STET_MEMORY="100M") as clients:
+    with serving(STAFF, STET_MEMORY=STORE_REFUSES_FIRST) as clients:
         short_lines(*clients)
-    with serving(STAFF, STET_MEMORY="40M") as clients:
+    with serving(STAFF, STET_MEMORY=RELAY_REFUSES_FIRST) as clients:
         topped_up_by_reviews(*clients)

@@ -1,6 +1,7 @@
 #!/usr/bin/env python3
 """The invoice with the most histories can be deleted while the relay's memory is full."""
-from relay import fill_memory, serving
+from memory import STORE_REFUSES_FIRST, fill_memory
+from relay import serving, split_into_most_parts
 
 
 def most_histories(cora, carl, ben):
@@ -12,12 +13,12 @@ def most_histories(cora, carl, ben):
         for _, job, *_ in ben.take("JOB", 10):
             ben.run([f"ASK {job} Leather?"])
             cora.run([f"REPLY {job}.1 Yes"])
-            ben.run([f"SPLIT {job} " + "|".join(["64999 1 1 x"] * 20)])
+            ben.run([split_into_most_parts(job, "64999 1 1 x")])
         ben.run([f"ANSWER {job[1]} ok" for job in ben.take("JOB", 200)])
 
     fill_memory(carl)
     cora.run(["DELETE A"])
 
 
-with serving({"cora": 1, "carl": 1, "ben": 2}, STET_MEMORY="100M") as clients:
+with serving({"cora": 1, "carl": 1, "ben": 2}, STET_MEMORY=STORE_REFUSES_FIRST) as clients:
     most_histories(*clients)

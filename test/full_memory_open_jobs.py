@@ -1,12 +1,13 @@
 #!/usr/bin/env python3
 """An invoice with thousands of open jobs can be deleted while the relay's memory is full."""
-from relay import LONGEST_NAME, LONGEST_TEXT, fill_memory, serving
+from memory import STORE_REFUSES_SOONEST, fill_memory
+from relay import LONGEST_NAME, LONGEST_TEXT, serving, split_into_most_parts
 
 
 def split_lines(cora, ana, size, text="x"):
     ana.run(["CLAIM 64"])
     cora.run(["OPEN A"] + [f"ADD A {line} 64 20 20 x" for line in range(1, size + 1)])
-    ana.run([f"SPLIT {job[1]} " + "|".join([f"34 1 1 {text}"] * 20) for job in ana.take("JOB", size)])
+    ana.run([split_into_most_parts(job[1], f"34 1 1 {text}") for job in ana.take("JOB", size)])
 
 
 def unclaimed_jobs(cora, carl, ana):
@@ -42,9 +43,9 @@ def stopped_partway(cora, ana):
 
 
 staff = {"cora": 1, "carl": 1, "ana": 2}
-with serving(staff, STET_MEMORY="80M") as clients:  # With 100M, Carl runs out of jobs first.
+with serving(staff, STET_MEMORY=STORE_REFUSES_SOONEST) as clients:
     unclaimed_jobs(*clients)
-with serving(staff, STET_MEMORY="80M") as clients:
+with serving(staff, STET_MEMORY=STORE_REFUSES_SOONEST) as clients:
     line_by_line(*clients)
 with serving(staff | {LONGEST_NAME: 2}, STET_MEMORY="60M") as clients:
     after_long_answers(*clients)

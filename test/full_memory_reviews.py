@@ -1,8 +1,10 @@
 #!/usr/bin/env python3
 """A corrected invoice can be answered, shown and deleted while the relay's memory is full."""
-from relay import LONGEST_NAME, LONGEST_TEXT, fill_memory, serving
+from memory import STORE_REFUSES_FIRST, fill_memory
+from relay import LONGEST_NAME, LONGEST_TEXT, serving, split_into_most_parts
 
 LINES = range(1, 1001)
+PART = "64999 1 1 x"
 
 
 def answer_jobs(specialist, count):
@@ -17,10 +19,6 @@ def lengthen_history(cora, ben, job):
     return ben.take("JOB", 48)[-1][1]
 
 
-def split_into_most_parts(ben, job):
-    ben.run([f"SPLIT {job} " + "|".join(["64999 1 1 x"] * 20)])
-
-
 def tenth_review(cora, carl, ben, sue):
     """Every line changes between reviews, and the last answers have the longest histories."""
     ben.run(["CLAIM 64"])
@@ -30,13 +28,13 @@ def tenth_review(cora, carl, ben, sue):
         cora.run([f"{start} A"] + [f"{verb} A {line} 64 20 20 lot {value}" for line in LINES])
         jobs = [job[1] for job in ben.take("JOB", len(LINES))]
         ben.run([f"ANSWER {job} {LONGEST_TEXT}" for job in jobs[1:]])
-        split_into_most_parts(ben, jobs[0])
+        ben.run([split_into_most_parts(jobs[0], PART)])
         answer_jobs(ben, 20)
         cora.run(["FINISH A"])
         reviews.append(cora.take_review())
 
     cora.run(["REOPEN A", "AMEND A 2 64 20 20 x"])
-    split_into_most_parts(ben, lengthen_history(cora, ben, ben.take("JOB", 1)[0][1]))
+    ben.run([split_into_most_parts(lengthen_history(cora, ben, ben.take("JOB", 1)[0][1]), PART)])
     answer_jobs(ben, 1)
     cora.run([f"DISPUTE A 2 64999 {LONGEST_TEXT}"])
 
@@ -60,11 +58,11 @@ def small_lines(cora, carl, ben):
     """A line that the store would pack takes long answers, or moves to the archive."""
     ben.run(["CLAIM 64"])
     cora.run(["OPEN A", "ADD A 1 64 20 20 x", "FINISH A"])
-    split_into_most_parts(ben, ben.take("JOB", 1)[0][1])
+    ben.run([split_into_most_parts(ben.take("JOB", 1)[0][1], PART)])
     ben.run([f"ANSWER {job[1]} ok" for job in ben.take("JOB", 20)])
     first = cora.take_review()
     cora.run(["REOPEN A", "ADD A 2 64 20 20 x", "FINISH A"])
-    split_into_most_parts(ben, lengthen_history(cora, ben, ben.take("JOB", 1)[0][1]))
+    ben.run([split_into_most_parts(lengthen_history(cora, ben, ben.take("JOB", 1)[0][1]), PART)])
 
     fill_memory(carl)
     cora.run(["REMOVE A 1"])
@@ -74,7 +72,7 @@ def small_lines(cora, carl, ben):
     assert cora.take_review() == first
 
 
-with serving({"cora": 1, "carl": 1, "ben": 2}, STET_MEMORY="100M") as clients:
+with serving({"cora": 1, "carl": 1, "ben": 2}, STET_MEMORY=STORE_REFUSES_FIRST) as clients:
     small_lines(*clients)
-with serving({"cora": 1, "carl": 1, LONGEST_NAME: 2, "sue": 3}, STET_MEMORY="100M") as clients:
+with serving({"cora": 1, "carl": 1, LONGEST_NAME: 2, "sue": 3}, STET_MEMORY=STORE_REFUSES_FIRST) as clients:
     tenth_review(*clients)

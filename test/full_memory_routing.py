@@ -1,6 +1,7 @@
 #!/usr/bin/env python3
 """Jobs still reach the right desk while the relay's memory is full."""
-from relay import LONGEST_NAME, LONGEST_TEXT, Client, fill_memory, hang_up, serving
+from memory import STORE_REFUSES_FIRST, fill_memory
+from relay import LONGEST_NAME, LONGEST_TEXT, Client, hang_up, serving
 
 LINES = range(1, 1001)
 
@@ -59,11 +60,11 @@ def moves_after_restart(cora, carl, ana, ben, cy):
     move(cy, "CLAIM 6", cora, carl, everything_at("supervisor"))
 
 
-with serving({"cora": 1, "carl": 1, "ana": 2}, STET_MEMORY="100M") as clients:
+with serving({"cora": 1, "carl": 1, "ana": 2}, STET_MEMORY=STORE_REFUSES_FIRST) as clients:
     last_job_after_reconnecting(*clients)
 
 staff = {"cora": 1, "carl": 1, "ana": 2, LONGEST_NAME: 2, "cy": 2}
-with serving(staff, keeps_data=True, STET_MEMORY="100M") as clients:
+with serving(staff, keeps_data=True, STET_MEMORY=STORE_REFUSES_FIRST) as clients:
     every_kind_of_move(*clients)
-with serving(staff, STET_MEMORY="100M") as clients:
+with serving(staff, STET_MEMORY=STORE_REFUSES_FIRST) as clients:
     moves_after_restart(*clients)

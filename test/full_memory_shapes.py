@@ -7,7 +7,8 @@ import dataclasses
 import random
 import sys
 
-from relay import LONGEST_NAME, LONGEST_TEXT, fill_memory, serving
+from memory import STORE_REFUSES_FIRST, fill_memory
+from relay import LONGEST_NAME, LONGEST_TEXT, serving
 
 
 @dataclasses.dataclass
@@ -95,12 +96,12 @@ def delete_each(cora, carl, ana, shapes, name_size):
 
 
 def delete_with_longest_names(shapes):
-    with serving({LONGEST_NAME: 1, "carl": 1, "ana": 2}, STET_MEMORY="100M") as clients:
+    with serving({LONGEST_NAME: 1, "carl": 1, "ana": 2}, STET_MEMORY=STORE_REFUSES_FIRST) as clients:
         delete_each(*clients, shapes, name_size=64)
 
 
 if __name__ == "__main__":
     rng = random.Random(sys.argv[1] if len(sys.argv) > 1 else "0")
-    with serving({"cora": 1, "carl": 1, "ana": 2}, STET_MEMORY="100M") as clients:
+    with serving({"cora": 1, "carl": 1, "ana": 2}, STET_MEMORY=STORE_REFUSES_FIRST) as clients:
         delete_each(*clients, [draw_shape(rng) for _ in range(16)], name_size=1)
     delete_with_longest_names(EXTREMES)

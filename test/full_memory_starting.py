@@ -2,7 +2,8 @@
 """A relay that has too much data either lets a clerk delete some, or refuses to start."""
 import shutil
 
-from relay import DidNotStart, fill_memory, serving
+from memory import RELAY_REFUSES_FIRST, SHORT_LINES, STORE_REFUSES_FIRST, add_short_lines, fill_memory
+from relay import DidNotStart, serving
 
 STAFF = {"carl": 1, "ana": 2}
 
@@ -26,12 +27,12 @@ def starts(memory, lines):
         code, message = refusal.args
         assert code == 2 and "STET_MEMORY" in message, refusal
 
-    with serving(STAFF, STET_MEMORY="100M") as (carl, _):
+    with serving(STAFF, STET_MEMORY=STORE_REFUSES_FIRST) as (carl, _):
         assert all_lines(carl) == lines
     return False
 
 
-with serving(STAFF, keeps_data=True, STET_MEMORY="100M") as (carl, _):
+with serving(STAFF, keeps_data=True, STET_MEMORY=STORE_REFUSES_FIRST) as (carl, _):
     fill_memory(carl)
     lines = all_lines(carl)
 shutil.move("data", "full")
@@ -47,18 +48,16 @@ while enough - too_little > 256:
     too_little, enough = (too_little, middle) if starts(f"{middle}K", lines) else (middle, enough)
 
 # A restart packs the data, which makes room for more. That mustn't ever be too much to start with.
-with serving(STAFF, keeps_data=True, STET_MEMORY="40M") as (carl, _):
-    for invoice in "ABCDEFGH":
-        carl.run([f"OPEN {invoice}"] + [f"ADD {invoice} {line} 29 1 1 x" for line in range(1, 1001)])
+with serving(STAFF, keeps_data=True, STET_MEMORY=RELAY_REFUSES_FIRST) as (carl, _):
+    add_short_lines(carl)
 amendments = (
     f"AMEND {invoice} {line} 29 1 1 {'x' * size}"
     for size in range(100, 501, 100)
-    for invoice in "ABCDEFGH"
-    for line in range(1, 1001)
+    for invoice, line in SHORT_LINES
 )
 for _ in range(5):
-    with serving(STAFF, keeps_data=True, STET_MEMORY="40M") as (carl, _):
+    with serving(STAFF, keeps_data=True, STET_MEMORY=RELAY_REFUSES_FIRST) as (carl, _):
         fill_memory(carl)
         assert not carl.has_room_for(amendments)
-with serving(STAFF, STET_MEMORY="40M") as (carl, _):
+with serving(STAFF, STET_MEMORY=RELAY_REFUSES_FIRST) as (carl, _):
     carl.run(["DELETE A"])

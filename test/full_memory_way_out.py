@@ -5,7 +5,8 @@ The clerk whose connection needs the most memory is then sent everything, and de
 """
 import socket
 
-from relay import LONGEST_NAME, LONGEST_TEXT, Client, fill_memory, serving
+from memory import CRAMPED, RELAY_REFUSES_FIRST, SHORT_LINES, add_short_lines, fill_memory
+from relay import LONGEST_NAME, LONGEST_TEXT, Client, serving
 
 INVOICES = [f"{number:064}" for number in range(1000)]
 LINES = range(1, 1001)
@@ -23,8 +24,7 @@ def most_reviews_and_questions(cora, ana):
 
 def use_up_the_reserve(carl, ben):
     """Carl's short lines grow in ways that the store allows once it's full."""
-    for invoice in "ABCDEFGH":
-        carl.run([f"OPEN {invoice}"] + [f"ADD {invoice} {line} 29 2 2 x" for line in LINES])
+    add_short_lines(carl)
     ben.run(["CLAIM 29"])
     first = int(ben.take("JOB", 1)[0][1])
     fill_memory(carl)
@@ -34,7 +34,8 @@ def use_up_the_reserve(carl, ben):
         ben.has_room_for(f"RECODE {next(jobs)} 3400000000000000" for _ in range(200))
         ben.has_room_for(f"ANSWER {job} {LONGEST_TEXT}" for job in jobs)
         first += 2000
-    amendments = (f"AMEND {invoice} {line} 34 2 2 {LONGEST_TEXT[:100]}" for invoice in "EFGH" for line in LINES)
+    untouched = SHORT_LINES[4000:]
+    amendments = (f"AMEND {invoice} {line} 34 2 2 {LONGEST_TEXT[:100]}" for invoice, line in untouched)
     assert not carl.has_room_for(amendments)
 
 
@@ -51,8 +52,7 @@ def way_out(cora, carl, ana, ben, latecomers):
     cora.run(["LIST", f"SHOW {INVOICES[0]} 1"] + [f"DELETE {invoice}" for invoice in INVOICES])
 
 
-# Under a small limit, the relay's code and connections take more than the store leaves for them.
-for memory, count in [("40M", 60), ("24M", 6)]:
+for memory, count in [(RELAY_REFUSES_FIRST, 60), (CRAMPED, 6)]:
     latecomers = {f"{number:0255}": number % 3 + 1 for number in range(count)}
     with serving({LONGEST_NAME: 1, "carl": 1, "ana": 2, "ben": 2}, latecomers, STET_MEMORY=memory) as clients:
         way_out(*clients, latecomers)

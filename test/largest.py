@@ -2,7 +2,7 @@
 """Runs the largest invoice, and the most open jobs, through the built relay."""
 import socket
 
-from relay import LONGEST_TEXT, Client, serving
+from relay import LONGEST_TEXT, Client, serving, split_into_most_parts
 
 
 def largest_invoice(cora, ana, ben):
@@ -12,8 +12,8 @@ def largest_invoice(cora, ana, ben):
     cora.run(["OPEN A"] + [f"ADD A {line} {whole}" for line in range(1, 1001)])
     cora.run(["FINISH A"])
 
-    parts = " | ".join([f"2905000000000000 50000000000.000 50000000000.00 {LONGEST_TEXT}"] * 20)
-    ana.run([f"SPLIT {job[1]} {parts}" for job in ana.take("JOB", 1000)])
+    part = f"2905000000000000 50000000000.000 50000000000.00 {LONGEST_TEXT}"
+    ana.run([split_into_most_parts(job[1], part) for job in ana.take("JOB", 1000)])
     for _ in range(20):
         ben.run([f"ANSWER {job[1]} {LONGEST_TEXT}" for job in ben.take("JOB", 1000)])
 
@@ -43,8 +43,8 @@ def largest_shares(cora, ana):
     for part, count in [("1 1 * x", 2000), ("1 1000000000000 * x", 800)]:
         assert ana.send([f"SPLIT {jobs[0]} {'|'.join([part] * count)}"]) == [["ERR", "over_quota"]]
 
-    parts = " | ".join([f"3405000000000000 50000000000.000 * {LONGEST_TEXT}"] * 20)
-    ana.run([f"SPLIT {job} {parts}" for job in jobs])
+    part = f"3405000000000000 50000000000.000 * {LONGEST_TEXT}"
+    ana.run([split_into_most_parts(job, part) for job in jobs])
     cora.run(["STATUS B", "DELETE B"])
     values = [part[3] for part in cora.take("PART", 20_000)]
     assert values == (["50000000000.00"] * 19 + ["49999999999.99"]) * 1000

@@ -1,6 +1,5 @@
 """What the scripts here share: the built relay, and a client for it."""
 import contextlib
-import itertools
 import os
 import pathlib
 import queue
@@ -17,8 +16,6 @@ COMMAND = [os.environ["PROGRAM"], "--listen", f"127.0.0.1:{PORT}", "--data", "da
 LOG = pathlib.Path("relay.log")
 LONGEST_NAME = "b" * 255
 LONGEST_TEXT = "x" * 500
-
-filler_names = itertools.count()
 
 
 class DidNotStart(Exception):
@@ -76,15 +73,9 @@ class Client:
         return lines
 
 
-def fill_memory(clerk):
-    """Adds invoices of 500 lines, and returns the name of the last that was accepted in full."""
-    replies = []
-    while ["ERR", "try_later"] not in replies:
-        assert all(reply == ["OK"] for reply in replies), replies
-        name = next(filler_names)
-        lines = [f"ADD {name} {line} 84 1 1 {LONGEST_TEXT}" for line in range(1, 501)]
-        replies = clerk.send([f"OPEN {name}", *lines])
-    return name - 1
+def split_into_most_parts(job, goods):
+    """Returns the command that splits a job into 20 parts, each with those goods."""
+    return f"SPLIT {job} " + " | ".join([goods] * 20)
 
 
 def hang_up(specialist, clerk, invoice, desks):
