@@ -1,7 +1,7 @@
 #!/usr/bin/env python3
 """Runs test/full_memory_answers.py with more memory, where it takes many more answers to fill.
 
-This takes minutes. Run it in an empty folder, with the built relay in PROGRAM and a free port in PORT.
+This takes minutes. Run it in an empty folder, with the built relay in PROGRAM.
 """
 import pathlib
 import sys

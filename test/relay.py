@@ -1,4 +1,5 @@
 """What the scripts here share: the built relay, and a client for it."""
+import concurrent.futures
 import contextlib
 import os
 import pathlib
@@ -8,14 +9,16 @@ import shutil
 import socket
 import subprocess
 import sys
+import tempfile
 import threading
 import time
 
-PORT = int(os.environ["PORT"])
-COMMAND = [os.environ["PROGRAM"], "--listen", f"127.0.0.1:{PORT}", "--data", "data"]
+COMMAND = [os.environ["PROGRAM"], "--listen", "127.0.0.1:0", "--data", "data"]
 LOG = pathlib.Path("relay.log")
 LONGEST_NAME = "b" * 255
 LONGEST_TEXT = "x" * 500
+
+port = None  # The relay chooses a free one each time that it starts.
 
 
 class DidNotStart(Exception):
@@ -24,7 +27,7 @@ class DidNotStart(Exception):
 
 class Client:
     def __init__(self, name):
-        self.socket = socket.create_connection(("127.0.0.1", PORT))
+        self.socket = socket.create_connection(("127.0.0.1", port))
         self.replies, self.notices = queue.Queue(), queue.Queue()
         threading.Thread(target=self.read, daemon=True).start()
         self.run([f"HELLO secret-token-of-{name}"])
@@ -96,6 +99,7 @@ def serving(roles, absent={}, keeps_data=False, **environment):
     Those in `absent` are on the staff too. With `keeps_data`, the next relay starts from what this
     one saved.
     """
+    global port
     with open("staff.txt", "w") as staff:
         for name, role in (roles | absent).items():
             print(name, role, f"secret-token-of-{name}", file=staff)
@@ -104,8 +108,10 @@ def serving(roles, absent={}, keeps_data=False, **environment):
     with open(LOG, "w") as log:
         relay = subprocess.Popen(command, stdout=subprocess.PIPE, stderr=log, env=os.environ | environment)
     try:
-        if not relay.stdout.readline().startswith(b"listening"):
+        greeting = relay.stdout.readline()
+        if not greeting.startswith(b"listening"):
             raise DidNotStart(relay.wait(timeout=30), LOG.read_text().splitlines()[-1])
+        port = int(greeting.rpartition(b":")[2])
         yield [Client(name) for name in roles]
         relay.terminate()
         assert relay.wait(timeout=30) == 0
@@ -115,3 +121,15 @@ def serving(roles, absent={}, keeps_data=False, **environment):
     finally:
         relay.kill()
         sys.stderr.write(LOG.read_text())
+
+
+def run_cases(*cases):
+    """Runs the cases side by side, each in a folder of its own. Put the slowest first."""
+    folders = [tempfile.mkdtemp(prefix=case.__name__, dir=os.getcwd()) for case in cases]
+    with concurrent.futures.ProcessPoolExecutor(max_workers=4) as pool:
+        list(pool.map(run_in, folders, cases))
+
+
+def run_in(folder, case):
+    os.chdir(folder)
+    case()

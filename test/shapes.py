@@ -1,14 +1,8 @@
-#!/usr/bin/env python3
-"""With memory full, an invoice of any shape can be deleted, and leaves nothing to its name.
-
-An argument chooses other random shapes.
-"""
+"""Builds invoices of any shape, and checks that they can be deleted while memory is full."""
 import dataclasses
-import random
-import sys
 
 from memory import STORE_REFUSES_FIRST, fill_memory
-from relay import LONGEST_NAME, LONGEST_TEXT, serving
+from relay import LONGEST_TEXT, serving
 
 
 @dataclasses.dataclass
@@ -21,14 +15,6 @@ class Shape:
     has_replies: bool = False
     earlier_reviews: int = 0  # Each has lines of its own.
     is_answered: bool = True
-
-
-# The most histories, archived lines and open questions that can be made in a few seconds.
-EXTREMES = [
-    Shape(lines=1000, recodes=1),
-    Shape(lines=200, earlier_reviews=9),
-    Shape(lines=25, parts=20, questions=20, is_answered=False),
-]
 
 
 def draw_shape(rng):
@@ -75,33 +61,23 @@ def build(cora, ana, invoice, shape):
             cora.run([f"REOPEN {invoice}"] + [f"REMOVE {invoice} {line}" for line in lines])
 
 
-def delete_each(cora, carl, ana, shapes, name_size):
-    ana.run(["CLAIM 64"])
+def delete_each(shapes, clerk, name_size):
+    """Expects that each invoice can be deleted, and leaves nothing to the next of its name."""
     invoices = [f"{number:0{name_size}}" for number in range(len(shapes))]
-    for invoice, shape in zip(invoices, shapes):
-        build(cora, ana, invoice, shape)
+    with serving({clerk: 1, "carl": 1, "ana": 2}, STET_MEMORY=STORE_REFUSES_FIRST) as (cora, carl, ana):
+        ana.run(["CLAIM 64"])
+        for invoice, shape in zip(invoices, shapes):
+            build(cora, ana, invoice, shape)
 
-    for invoice, shape in zip(invoices, shapes):
-        filler = fill_memory(carl)
-        replies = cora.send([f"DELETE {invoice}"])
-        assert replies == [["OK"]], (shape, replies)
+        for invoice, shape in zip(invoices, shapes):
+            filler = fill_memory(carl)
+            replies = cora.send([f"DELETE {invoice}"])
+            assert replies == [["OK"]], (shape, replies)
 
-    carl.send([f"DELETE {name}" for name in range(filler + 1)])
-    cora.run(["OPEN mark", "FINISH mark"])
-    while cora.take_review()[0] != ["REVIEW", "mark"]:
-        pass
-    for invoice in invoices:
-        cora.run([f"OPEN {invoice}", f"FINISH {invoice}"])
-        assert cora.take_review() == [["REVIEW", invoice], ["END", invoice]]
-
-
-def delete_with_longest_names(shapes):
-    with serving({LONGEST_NAME: 1, "carl": 1, "ana": 2}, STET_MEMORY=STORE_REFUSES_FIRST) as clients:
-        delete_each(*clients, shapes, name_size=64)
-
-
-if __name__ == "__main__":
-    rng = random.Random(sys.argv[1] if len(sys.argv) > 1 else "0")
-    with serving({"cora": 1, "carl": 1, "ana": 2}, STET_MEMORY=STORE_REFUSES_FIRST) as clients:
-        delete_each(*clients, [draw_shape(rng) for _ in range(16)], name_size=1)
-    delete_with_longest_names(EXTREMES)
+        carl.send([f"DELETE {name}" for name in range(filler + 1)])
+        cora.run(["OPEN mark", "FINISH mark"])
+        while cora.take_review()[0] != ["REVIEW", "mark"]:
+            pass
+        for invoice in invoices:
+            cora.run([f"OPEN {invoice}", f"FINISH {invoice}"])
+            assert cora.take_review() == [["REVIEW", invoice], ["END", invoice]]
