@@ -1,5 +1,5 @@
 #!/usr/bin/env python3
-"""Runs test/full_memory_answers.py with more memory, where it takes many more answers to fill.
+"""Reviews can be collected once answers have used up the larger reserve that more memory gives.
 
 This takes minutes. Run it in an empty folder, with the built relay in PROGRAM.
 """
@@ -7,6 +7,7 @@ import pathlib
 import sys
 
 sys.path.append(str(pathlib.Path(__file__).resolve().parents[1] / "test"))
-from full_memory_answers import run_with
+from full_memory_signing_in import answer_until_refused_and_collect
+from memory import STORE_REFUSES_FIRST
 
-run_with(STORE_REFUSES_FIRST, description_size=400)
+answer_until_refused_and_collect(STORE_REFUSES_FIRST, description="d" * 400)
