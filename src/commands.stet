@@ -136,7 +136,7 @@ spec fn is_fair_to_prefix(
   command: Command,
   prefix: Code,
 ) -> Bool {
-  (was, now) = (before.dispatch.owner(prefix), after.dispatch.owner(prefix))
+  (was, now) = (before.dispatch.claims.row(prefix), after.dispatch.claims.row(prefix))
   match command {
     :add_claim(named) if named == prefix => now == sender.name and (was is none or was == now)
     :release(named) if named == prefix => was == sender.name and now is none

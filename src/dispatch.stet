@@ -2,16 +2,16 @@
 // starts, when its holder lets go of it, when a claim matches it while it waits, and when a closer
 // claim takes it over.
 import server/store
+import ./claims { Claims }
 import ./conversation { Conversation, Progress }
 import ./holders { Holders }
 import ./jobs { Job, Subject }
 import ./packed { Packed }
 import ./refusal { Refusal }
-import ./routing { Claim, Desk, Visit }
+import ./routing { Desk, Visit }
 import ./values { Code, invoice_of, InvoiceKey, JobNumber, QuestionId, Remark }
 
 const max_open_jobs = 50_000
-const max_claims_per_specialist = 1_000
 
 // Claims and holders last only as long as a connection, so they aren't saved.
 pub type Dispatch {
@@ -20,7 +20,7 @@ pub type Dispatch {
     store.Table(),
   trails: store.Table<JobNumber, Packed> = store.Table(),              // of answered jobs
   discarded: store.Table<JobNumber, List<JobNumber>> = store.Table(),  // keyed by each list's first
-  claims: store.Table<Text, Text, store.Unsaved, ClaimIndexes> = store.Table(),
+  pub readonly claims: Claims = Claims(),
   holders: Holders = Holders(),
 
   // This has one row. A change to a plain field would wake every connection's watch.
@@ -36,7 +36,6 @@ data JobIndexes {
 }
 
 data QuestionIndexes { open: store.Index<(Text, JobNumber, Int)> }
-data ClaimIndexes { specialist: store.Index<Text> }
 
 JobIndexes is store.Indexes<JobNumber, Job> {
   fn add_keys(edit self, number: JobNumber, job: Job) {
@@ -52,10 +51,6 @@ QuestionIndexes is store.Indexes<JobNumber, Conversation> {
       @open.add((conversation.clerk, number, question))
     }
   }
-}
-
-ClaimIndexes is store.Indexes<Text, Text> {
-  fn add_keys(edit self, _prefix: Text, specialist: Text) { @specialist.add(specialist) }
 }
 
 pub fn Dispatch.new() -> Dispatch { Dispatch {} }
@@ -175,7 +170,7 @@ fn Dispatch.route(edit self, number: JobNumber) {
   }
 
   job = @open_job(number)
-  match routing.route(@claims_on(job.goods.code), job.goods.code, job.trail) {
+  match routing.route(@claims.matching(job.goods.code), job.goods.code, job.trail) {
     some(:specialist(name)) => @holders.put(number, name)
     some(:supervisor) => {
       @holders.remove(number)
@@ -238,12 +233,6 @@ pub fn Dispatch.progress(self, number: JobNumber) -> Progress {
 // This is done ahead of a first claim, which with a long name would add too much if memory is full.
 pub fn Dispatch.enroll(edit self, specialist: Str) { _ = @holders.enroll(specialist) }
 
-pub fn Dispatch.is_claimed(self, prefix: Code) -> Bool { @claims.has(prefix) }
-
-pub fn Dispatch.claim_count(self, specialist: Str) -> Int {
-  @claims.count_by(it => it.specialist, specialist)
-}
-
 pub fn Dispatch.add_claim(edit self, specialist: Str, prefix: Code) {
   claim @has_same_jobs(old self)
   claim @keeps_routing(old self)
@@ -266,14 +255,8 @@ pub fn Dispatch.add_claim(edit self, specialist: Str, prefix: Code) {
 
   claim if succeeds { @has_taken_over(old self, specialist, prefix) }
 
-  if @claims.get(prefix) is some(owner) {
-    if owner != specialist { fail Refusal.taken }
-    return
-  }
-
-  if @claim_count(specialist) >= max_claims_per_specialist { fail Refusal.over_quota }
-
-  @claims.insert(prefix, specialist)
+  if @claims.owner(prefix) == specialist { return }
+  @claims.add(specialist, prefix)
   numbers = @jobs.all_by(it => it.code).with_prefix(prefix).keys()
   spec unrouted = self
   prove if (old self).is_routed() {
@@ -319,7 +302,7 @@ fn Dispatch.can_take_over(self, number: JobNumber, claimant: Str, prefix: Code) 
   holder = @holders.get(number) else return false
   if holder == claimant { return false }
   job = @open_job(number)
-  is_longest = @claims_on(job.goods.code).max_by(each => each.prefix.size)?.prefix == prefix
+  is_longest = @claims.matching(job.goods.code).max_by(each => each.prefix.size)?.prefix == prefix
   has_asked = @conversation(number)?.has_question_from(holder) else false
   is_longest and not has_asked and not routing.is_return(job.trail, claimant, job.goods.code)
 }
@@ -342,8 +325,7 @@ pub fn Dispatch.release(edit self, specialist: Str, prefix: Code) {
     (old self).holder(number) == specialist or @has_stayed(old self, number)
   }
 
-  if @claims.get(prefix) != specialist { fail Refusal.missing }
-  @claims.remove(prefix)
+  @claims.remove(specialist, prefix)
   @hand_on(@jobs_of(specialist))
 }
 
@@ -353,7 +335,7 @@ pub fn Dispatch.end_claims(edit self, specialist: Str) {
   claim @keeps_routing(old self)
   claim every prefix: Code { @claims.row(prefix) != specialist }
 
-  remove_claims(edit @claims, specialist)
+  @claims.remove_all_of(specialist)
 }
 
 // Routes each of these jobs again, if it's stranded.
@@ -376,45 +358,9 @@ pub fn Dispatch.hand_on(edit self, numbers: [JobNumber]) {
     }
 
     holder = @holders.get(number) else continue
-    matches = @claims_on(@open_job(number).goods.code)
+    matches = @claims.matching(@open_job(number).goods.code)
     if not matches.any(each => each.specialist == holder) { @route(number) }
   }
-}
-
-fn remove_claims(edit claims: Claims, specialist: Str) {
-  claim every prefix: Code {
-    claims.row(prefix)
-      == if (old claims).row(prefix) == specialist { none } else { (old claims).row(prefix) }
-  }
-
-  prefixes = claims.all_with_key(it => it.specialist, specialist).keys()
-  for done, prefix in prefixes {
-    invariant every other: Code {
-      claims.row(other) == if prefixes[..done].has(other) { none } else { (old claims).row(other) }
-    }
-
-    claims.remove(prefix)
-  }
-}
-
-fn Dispatch.claims_on(self, code: Code) -> List<Claim> {
-  claim every each in result {
-    code.starts_with(each.prefix) and @claims.row(each.prefix) == each.specialist
-  }
-
-  claim every prefix: Code {
-    if code.starts_with(prefix) and @claims.row(prefix) is not none {
-      any each in result { each.prefix == prefix }
-    }
-  }
-
-  var found = List<Claim>()
-  for last in 0..code.size {
-    prefix = code[..last + 1]
-    if @claims.get(prefix) is some(specialist) { found.push(Claim { specialist, prefix }) }
-  }
-
-  found
 }
 
 // ## Terms for claims
@@ -423,8 +369,6 @@ fn Dispatch.claims_on(self, code: Code) -> List<Claim> {
 pub spec fn Dispatch.subject(self, number: JobNumber) -> Subject? {
   if @jobs.row(number) is some(job) { job.subject() } else { none }
 }
-
-pub spec fn Dispatch.owner(self, prefix: Code) -> Text? { @claims.row(prefix) }
 
 pub spec fn Dispatch.holder(self, number: JobNumber) -> Text? { @holders.row(number) }
 
@@ -493,7 +437,7 @@ spec fn Dispatch.has_moved_rightly(self, before: Dispatch) -> Bool {
 spec fn Dispatch.is_in_place(self, number: JobNumber) -> Bool {
   job = @subject(number) else return @holder(number) is none
   code = job.goods.code
-  name = @holder(number) else return @is_escalated(number) or is_unclaimed(@claims, code)
+  name = @holder(number) else return @is_escalated(number) or @claims.is_unclaimed(code)
   not @is_escalated(number) and not routing.has_seen(job.trail, name, code)
 }
 
@@ -501,7 +445,7 @@ spec fn Dispatch.is_in_place(self, number: JobNumber) -> Bool {
 // hang-up may cause that (`invariants.stays_claimed`).
 pub spec fn Dispatch.is_stranded(self, number: JobNumber) -> Bool {
   job = @subject(number) else return false
-  @holder(number) is some(name) and not has_match(@claims, name, job.goods.code)
+  @holder(number) is some(name) and not @claims.has_match(name, job.goods.code)
 }
 
 // **Matching.** A job is with its most specific match, or with the supervisors because that person
@@ -509,13 +453,13 @@ pub spec fn Dispatch.is_stranded(self, number: JobNumber) -> Bool {
 spec fn Dispatch.is_freshly_routed(self, number: JobNumber) -> Bool {
   job = @subject(number) else return true
   code = job.goods.code
-  if @holder(number) is some(name) { return has_best_match(@claims, name, code) }
+  if @holder(number) is some(name) { return @claims.has_best_match(name, code) }
   if @is_escalated(number) {
     any visit in job.trail {
-      visit.code == code and has_best_match(@claims, visit.name, code)
+      visit.code == code and @claims.has_best_match(visit.name, code)
     }
   } else {
-    is_unclaimed(@claims, code)
+    @claims.is_unclaimed(code)
   }
 }
 
@@ -528,7 +472,7 @@ spec fn Dispatch.is_open_to(self, number: JobNumber, claimant: Str, prefix: Code
   job = @subject(number) else return false
   holder = @holder(number) else return false
   holder != claimant
-    and is_longest_match(@claims, prefix, job.goods.code)
+    and @claims.is_longest_match(prefix, job.goods.code)
     and not @has_asked(holder, number)
     and not routing.has_seen(job.trail, claimant, job.goods.code)
 }
@@ -545,12 +489,12 @@ pub spec fn Dispatch.is_lost_fairly(self, before: Dispatch, number: JobNumber) -
   job = @subject(number) else return true
   code = job.goods.code
   name = before.holder(number) else return true
-  if @holder(number) == name or not has_match(@claims, name, code) { return true }
+  if @holder(number) == name or not @claims.has_match(name, code) { return true }
   taker = @holder(number) else return false
   not before.has_asked(name, number) and any prefix: Code {
     before.claims.row(prefix) is none
       and @claims.row(prefix) == taker
-      and is_longest_match(@claims, prefix, code)
+      and @claims.is_longest_match(prefix, code)
   }
 }
 
@@ -596,31 +540,4 @@ spec fn Dispatch.has_stayed(self, before: Dispatch, number: JobNumber) -> Bool {
 spec fn Dispatch.moves_only(self, before: Dispatch, moved: JobNumber) -> Bool {
   identical(@claims, before.claims)
     and every number: JobNumber { number == moved or @has_stayed(before, number) }
-}
-
-// The specialist who has claimed each prefix.
-type Claims = store.Table<Text, Text, store.Unsaved, ClaimIndexes>
-
-spec fn is_unclaimed(claims: Claims, code: Code) -> Bool {
-  every prefix: Code {
-    if code.starts_with(prefix) { claims.row(prefix) is none }
-  }
-}
-
-spec fn has_match(claims: Claims, name: Text, code: Code) -> Bool {
-  any prefix: Code { code.starts_with(prefix) and claims.row(prefix) == name }
-}
-
-spec fn is_longest_match(claims: Claims, prefix: Code, code: Code) -> Bool {
-  code.starts_with(prefix) and every other: Code {
-    if code.starts_with(other) and other.size > prefix.size { claims.row(other) is none }
-  }
-}
-
-spec fn has_best_match(claims: Claims, name: Text, code: Code) -> Bool {
-  any best: Code {
-    code.starts_with(best) and claims.row(best) == name and every other: Code {
-      if code.starts_with(other) and other.size > best.size { claims.row(other) is none }
-    }
-  }
 }

@@ -56,8 +56,8 @@ pub fn Level.admits(self, state: State, sender: Person, command: Command) -> Boo
   match command {
     :delete(_) | :remove(_, _) | :finish(_) | :release(_) => true
     :add_claim(prefix) => self is :spare
-      or state.dispatch.claim_count(sender.name) < assured_claims
-      or state.dispatch.is_claimed(prefix)
+      or state.dispatch.claims.count_of(sender.name) < assured_claims
+      or state.dispatch.claims.owner(prefix) is not none
     :open(_) | :add(_, _, _) => self is :spare
     :amend(invoice, line, goods) =>
       self is not :spent or state.lines.get((sender.name, invoice, line))?.goods == goods
@@ -74,7 +74,7 @@ pub fn has_room_to_connect(roster: Roster) -> Bool {
 fn room_for(state: State, person: Person) -> Int {
   to_connect = if state.is_signed_in(person.name) { 0 } else { connection_bytes }
   if person.role is not :specialist { return to_connect }
-  claims_left = max(assured_claims - state.dispatch.claim_count(person.name), 0)
+  claims_left = max(assured_claims - state.dispatch.claims.count_of(person.name), 0)
   to_connect + claims_left * claim_bytes(person.name.size)
 }
 
