@@ -50,10 +50,11 @@ pub fn run(edit state: State, sender: Person, command: Command) -> Text {
   // claims a closer one.
   claim if succeeds and invariants.is_valid(old state) and (old state).dispatch.is_routed() {
     every number: JobNumber {
-      state.dispatch.keeps_desk((old state).dispatch, number)
-        or (command is :release(_) and (old state).dispatch.holder(number) == sender.name)
-        or (command is :add_claim(prefix)
-          and (old state).dispatch.yields_to(number, sender.name, prefix))
+      if state.dispatch.is_taken_off_desk((old state).dispatch, number) {
+        (command is :release(_) and (old state).dispatch.holder(number) == sender.name)
+          or (command is :add_claim(prefix)
+            and (old state).dispatch.yields_to(number, sender.name, prefix))
+      }
     }
   }
 

@@ -57,7 +57,7 @@ pub fn Dispatch.start(edit self, take job: Job) -> JobNumber {
   }
 
   claim if succeeds { @has_same_jobs_but(old self, result) }
-  claim if succeeds { @moves_only(old self, result) }
+  claim if succeeds { @changes_only_job(old self, result) }
   claim if succeeds and not (old job).is_escalated {
     @is_in_place(result) and @is_freshly_routed(result)
   }
@@ -73,7 +73,7 @@ pub fn Dispatch.start(edit self, take job: Job) -> JobNumber {
 pub fn Dispatch.end(edit self, number: JobNumber) {
   claim @subject(number) is none and @has_same_jobs_but(old self, number)
   claim @last_number() == (old self).last_number()
-  claim @holder(number) is none and @moves_only(old self, number)
+  claim @holder(number) is none and @changes_only_job(old self, number)
 
   @jobs.remove(number)
   @conversations.remove(number)
@@ -126,7 +126,6 @@ pub spec fn Dispatch.has_same_jobs_but(self, before: Dispatch, changed: JobNumbe
   }
 }
 
-// What a restart leaves.
-pub spec fn Dispatch.saved_part(self) -> Dispatch {
-  Dispatch { jobs: @jobs, conversations: @conversations, counters: @counters }
+pub spec fn Dispatch.after_restart(self) -> Dispatch {
+  Dispatch { ..self, claims: Claims(), holders: Holders() }
 }

@@ -16,7 +16,10 @@ pub data Complaint { line: LineKey, code: Code, reason: Remark }
 
 pub fn dispute(edit state: State, complaint: Complaint) {
   claim if succeeds { invariants.are_kept(old state, state) }
-  claim if succeeds { state.dispatch.moves_no_job((old state).dispatch) }
+  claim if succeeds {
+    state.dispatch.only_starts_or_ends_jobs((old state).dispatch)
+  }
+
   claim if succeeds { is_disputed(old state, state, complaint) }
   claim state.has_same_lines_but(old state, complaint.line)
 
@@ -30,7 +33,7 @@ pub fn dispute(edit state: State, complaint: Complaint) {
 
 fn withdraw_answers(edit dispatch: Dispatch, edit line: Line, complaint: Complaint) {
   claim if succeeds {
-    dispatch.only_reroutes(old dispatch) and dispatch.moves_no_job(old dispatch)
+    dispatch.routes_by_same_claims(old dispatch) and dispatch.only_starts_or_ends_jobs(old dispatch)
   }
 
   claim if succeeds {
@@ -55,7 +58,7 @@ fn ask_again(edit dispatch: Dispatch, version: Int, part: Part, complaint: Compl
   claim if succeeds { asks_again(dispatch, result, version, part, complaint) }
   claim if succeeds { dispatch.has_same_jobs_but(old dispatch, result) }
   claim if succeeds {
-    dispatch.only_reroutes(old dispatch) and dispatch.moves_no_job(old dispatch)
+    dispatch.routes_by_same_claims(old dispatch) and dispatch.only_starts_or_ends_jobs(old dispatch)
   }
 
   answer = part.answer else panic("the part is answered")

@@ -29,7 +29,7 @@ pub proof fn new_state_is_valid() {
 pub proof fn restarted_state_is_valid(state: State) {
   require is_valid(state)
 
-  spec dispatch = state.dispatch.saved_part()
+  spec dispatch = state.dispatch.after_restart()
 
   claim is_valid(State {
     invoices: state.invoices,

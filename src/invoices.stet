@@ -60,7 +60,7 @@ pub fn erase_remains(edit state: State, invoice: InvoiceKey, batch_size: Size) {
 
   // **Erasing.** No invoice that still exists loses a line or a job to it.
   claim identical(state.invoices, (old state).invoices)
-  claim state.dispatch.moves_no_job((old state).dispatch)
+  claim state.dispatch.only_starts_or_ends_jobs((old state).dispatch)
   claim every key: LineKey {
     state.is_deleted(key) or state.lines.row(key) == (old state).lines.row(key)
   }
@@ -72,7 +72,10 @@ pub fn erase_remains(edit state: State, invoice: InvoiceKey, batch_size: Size) {
 
 pub fn add_line(edit state: State, key: LineKey, goods: Goods) {
   claim if succeeds { invariants.are_kept(old state, state) }
-  claim if succeeds { state.dispatch.moves_no_job((old state).dispatch) }
+  claim if succeeds {
+    state.dispatch.only_starts_or_ends_jobs((old state).dispatch)
+  }
+
   claim if succeeds {
     (old state).lines.row(key) is none and state.lines.row(key)?.goods == goods
   }
@@ -88,7 +91,10 @@ pub fn add_line(edit state: State, key: LineKey, goods: Goods) {
 
 pub fn amend_line(edit state: State, key: LineKey, goods: Goods) {
   claim if succeeds { invariants.are_kept(old state, state) }
-  claim if succeeds { state.dispatch.moves_no_job((old state).dispatch) }
+  claim if succeeds {
+    state.dispatch.only_starts_or_ends_jobs((old state).dispatch)
+  }
+
   claim if succeeds { invariants.withdraws_no_answer(old state, state) }
   claim if succeeds { state.lines.row(key)?.goods == goods }
   claim if (old state).lines.row(key)?.goods == goods { identical(state, old state) }
@@ -112,7 +118,10 @@ pub fn amend_line(edit state: State, key: LineKey, goods: Goods) {
 
 pub fn remove_line(edit state: State, key: LineKey) {
   claim if succeeds { invariants.are_kept(old state, state) }
-  claim if succeeds { state.dispatch.moves_no_job((old state).dispatch) }
+  claim if succeeds {
+    state.dispatch.only_starts_or_ends_jobs((old state).dispatch)
+  }
+
   claim if succeeds { state.lines.row(key) is none }
   claim state.has_same_lines_but(old state, key)
 
@@ -160,8 +169,8 @@ spec fn only_loses_lines_of(before: State, after: State, invoice: InvoiceKey) ->
 spec fn jobs_end_with_lines(before: State, after: State) -> Bool {
   (was, now) = (before.dispatch, after.dispatch)
   now.last_number() == was.last_number()
-    and now.only_reroutes(was)
-    and now.moves_no_job(was)
+    and now.routes_by_same_claims(was)
+    and now.only_starts_or_ends_jobs(was)
     and (every number: JobNumber {
       now.subject(number) is none or now.subject(number) == was.subject(number)
     })
@@ -175,7 +184,8 @@ spec fn jobs_end_with_lines(before: State, after: State) -> Bool {
 }
 
 fn end_jobs(edit dispatch: Dispatch, line: Line) {
-  claim dispatch.only_reroutes(old dispatch) and dispatch.moves_no_job(old dispatch)
+  claim dispatch.routes_by_same_claims(old dispatch)
+    and dispatch.only_starts_or_ends_jobs(old dispatch)
   claim dispatch.last_number() == (old dispatch).last_number()
   claim every number: JobNumber {
     dispatch.subject(number)
@@ -183,7 +193,8 @@ fn end_jobs(edit dispatch: Dispatch, line: Line) {
   }
 
   for part in line.parts {
-    invariant dispatch.only_reroutes(old dispatch) and dispatch.moves_no_job(old dispatch)
+    invariant dispatch.routes_by_same_claims(old dispatch)
+      and dispatch.only_starts_or_ends_jobs(old dispatch)
 
     if part.answer is none { dispatch.end(part.job) }
   }

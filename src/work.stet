@@ -15,7 +15,10 @@ import ./values { Code, Goods, invoice_of, JobNumber, LineKey, Remark }
 
 pub fn answer(edit state: State, sender: Person, number: JobNumber, text: Remark) {
   claim if succeeds { invariants.are_kept(old state, state) }
-  claim if succeeds { state.dispatch.moves_no_job((old state).dispatch) }
+  claim if succeeds {
+    state.dispatch.only_starts_or_ends_jobs((old state).dispatch)
+  }
+
   claim if succeeds { invariants.withdraws_no_answer(old state, state) }
   claim stays_within_job(old state, state, sender, number)
 
@@ -33,7 +36,10 @@ pub fn answer(edit state: State, sender: Person, number: JobNumber, text: Remark
 
 pub fn ask(edit state: State, sender: Person, number: JobNumber, question: Remark) {
   claim if succeeds { invariants.are_kept(old state, state) }
-  claim if succeeds { state.dispatch.moves_no_job((old state).dispatch) }
+  claim if succeeds {
+    state.dispatch.only_starts_or_ends_jobs((old state).dispatch)
+  }
+
   claim if succeeds { is_asked(old state, state, sender, number, question) }
 
   (clerk, _, _) = held_job(state, sender, number).line
@@ -44,7 +50,10 @@ pub fn ask(edit state: State, sender: Person, number: JobNumber, question: Remar
 
 pub fn recode(edit state: State, sender: Person, number: JobNumber, code: Code) {
   claim if succeeds { invariants.are_kept(old state, state) }
-  claim if succeeds { state.dispatch.moves_no_job((old state).dispatch) }
+  claim if succeeds {
+    state.dispatch.only_starts_or_ends_jobs((old state).dispatch)
+  }
+
   claim if succeeds { invariants.withdraws_no_answer(old state, state) }
   claim stays_within_job(old state, state, sender, number)
   claim if succeeds {
@@ -58,7 +67,10 @@ pub fn recode(edit state: State, sender: Person, number: JobNumber, code: Code) 
 
 pub fn split(edit state: State, sender: Person, number: JobNumber, portions: [Portion]) {
   claim if succeeds { invariants.are_kept(old state, state) }
-  claim if succeeds { state.dispatch.moves_no_job((old state).dispatch) }
+  claim if succeeds {
+    state.dispatch.only_starts_or_ends_jobs((old state).dispatch)
+  }
+
   claim if succeeds { invariants.withdraws_no_answer(old state, state) }
   claim stays_within_job(old state, state, sender, number)
   claim if succeeds { is_split(old state, state, sender, number, portions) }
@@ -70,7 +82,10 @@ pub fn split(edit state: State, sender: Person, number: JobNumber, portions: [Po
 // Ends a job, and starts one for each of `parts`.
 fn pass_on(edit state: State, sender: Person, number: JobNumber, parts: [Goods]) {
   claim if succeeds { invariants.are_kept(old state, state) }
-  claim if succeeds { state.dispatch.moves_no_job((old state).dispatch) }
+  claim if succeeds {
+    state.dispatch.only_starts_or_ends_jobs((old state).dispatch)
+  }
+
   claim if succeeds { invariants.withdraws_no_answer(old state, state) }
   claim stays_within_job(old state, state, sender, number)
   claim if succeeds {
@@ -101,7 +116,7 @@ fn start_successors(
   spec last = (old dispatch).last_number()
 
   claim if succeeds {
-    dispatch.only_reroutes(old dispatch) and dispatch.moves_no_job(old dispatch)
+    dispatch.routes_by_same_claims(old dispatch) and dispatch.only_starts_or_ends_jobs(old dispatch)
   }
 
   claim if succeeds {

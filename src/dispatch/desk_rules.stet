@@ -28,7 +28,9 @@ spec fn Dispatch.is_routed_but(self, numbers: [JobNumber]) -> Bool {
 }
 
 spec fn Dispatch.has_moved_rightly(self, before: Dispatch) -> Bool {
-  every number: JobNumber { @has_stayed(before, number) or @is_freshly_routed(number) }
+  every number: JobNumber {
+    @is_job_unchanged(before, number) or @is_freshly_routed(number)
+  }
 }
 
 // **Returns.** A specialist never holds a job that they've passed on under its code. A job only
@@ -100,7 +102,9 @@ pub spec fn Dispatch.is_lost_fairly(self, before: Dispatch, number: JobNumber) -
 // Nobody has lost a job unfairly, and no job is newly stranded.
 spec fn Dispatch.is_fair_to_holders(self, before: Dispatch) -> Bool {
   (every number: JobNumber { @is_lost_fairly(before, number) }) and every number: JobNumber {
-    if @is_stranded(number) { before.is_stranded(number) and @has_stayed(before, number) }
+    if @is_stranded(number) {
+      before.is_stranded(number) and @is_job_unchanged(before, number)
+    }
   }
 }
 
@@ -111,30 +115,31 @@ spec fn Dispatch.has_asked(self, name: Text, number: JobNumber) -> Bool {
 
 // ## What a change leaves alone
 
-spec fn Dispatch.has_stayed(self, before: Dispatch, number: JobNumber) -> Bool {
+spec fn Dispatch.is_job_unchanged(self, before: Dispatch, number: JobNumber) -> Bool {
   @holder(number) == before.holder(number) and @jobs.row(number) == before.jobs.row(number)
 }
 
-// A job that had been sent, and is still open, is on the same desk.
-pub spec fn Dispatch.keeps_desk(self, before: Dispatch, number: JobNumber) -> Bool {
-  if before.is_sent(number) and @subject(number) is not none { @has_stayed(before, number) }
+// The job had been sent and is still open, but isn't where it was.
+pub spec fn Dispatch.is_taken_off_desk(self, before: Dispatch, number: JobNumber) -> Bool {
+  before.is_sent(number) and @subject(number) is not none and not @is_job_unchanged(before, number)
 }
 
 // Jobs may have started or ended, but none has moved.
-pub spec fn Dispatch.moves_no_job(self, before: Dispatch) -> Bool {
+pub spec fn Dispatch.only_starts_or_ends_jobs(self, before: Dispatch) -> Bool {
   every number: JobNumber {
-    number > before.last_number() or @subject(number) is none or @has_stayed(before, number)
+    number > before.last_number() or @subject(number) is none or @is_job_unchanged(before, number)
   }
 }
 
 // The claims are as they were, and any job that has moved is now in its place.
-pub spec fn Dispatch.only_reroutes(self, before: Dispatch) -> Bool {
+pub spec fn Dispatch.routes_by_same_claims(self, before: Dispatch) -> Bool {
   identical(@claims, before.claims) and every number: JobNumber {
-    @has_stayed(before, number) or (@is_in_place(number) and @is_freshly_routed(number))
+    @is_job_unchanged(before, number) or (@is_in_place(number) and @is_freshly_routed(number))
   }
 }
 
-spec fn Dispatch.moves_only(self, before: Dispatch, moved: JobNumber) -> Bool {
+// The claims and every other job are as they were.
+spec fn Dispatch.changes_only_job(self, before: Dispatch, changed: JobNumber) -> Bool {
   identical(@claims, before.claims)
-    and every number: JobNumber { number == moved or @has_stayed(before, number) }
+    and every number: JobNumber { number == changed or @is_job_unchanged(before, number) }
 }

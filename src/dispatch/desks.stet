@@ -31,7 +31,7 @@ pub fn Dispatch.jobs_of(self, specialist: Str) -> List<JobNumber> {
 // ## Moving jobs
 
 fn Dispatch.route(edit self, number: JobNumber) {
-  claim @has_same_jobs(old self) and @moves_only(old self, number)
+  claim @has_same_jobs(old self) and @changes_only_job(old self, number)
   claim if not (old self).is_escalated(number) {
     @is_in_place(number) and @is_freshly_routed(number)
   }
@@ -63,7 +63,7 @@ pub fn Dispatch.add_claim(edit self, specialist: Str, prefix: Code) {
   claim identical(@conversations, old @conversations)
   claim every number: JobNumber {
     if (old self).is_sent(number) {
-      @has_stayed(old self, number) or (old self).yields_to(number, specialist, prefix)
+      @is_job_unchanged(old self, number) or (old self).yields_to(number, specialist, prefix)
     }
   }
 
@@ -86,14 +86,14 @@ pub fn Dispatch.add_claim(edit self, specialist: Str, prefix: Code) {
 
   for done, number in numbers {
     invariant @has_same_jobs(old self)
-    invariant if (old self).is_routed() { @only_reroutes(unrouted) }
+    invariant if (old self).is_routed() { @routes_by_same_claims(unrouted) }
     invariant if (old self).is_routed() {
       every i in 0..done { @is_in_place(numbers[i]) }
     }
 
     invariant every other: JobNumber {
       if (old self).is_sent(other) {
-        @has_stayed(old self, other)
+        @is_job_unchanged(old self, other)
           or ((old self).yields_to(other, specialist, prefix) and @holder(other) == specialist)
       }
     }
@@ -136,7 +136,7 @@ pub fn Dispatch.release(edit self, specialist: Str, prefix: Code) {
   }
 
   claim every number: JobNumber {
-    (old self).holder(number) == specialist or @has_stayed(old self, number)
+    (old self).holder(number) == specialist or @is_job_unchanged(old self, number)
   }
 
   @claims.remove(specialist, prefix)
@@ -155,18 +155,18 @@ pub fn Dispatch.end_claims(edit self, specialist: Str) {
 // Routes each of these jobs again, if it's stranded.
 pub fn Dispatch.hand_on(edit self, numbers: [JobNumber]) {
   claim @has_same_jobs(old self)
-  claim if (old self).is_routed() { @only_reroutes(old self) }
+  claim if (old self).is_routed() { @routes_by_same_claims(old self) }
   claim if (old self).is_routed() {
     every number in numbers { not @is_stranded(number) }
   }
 
-  claim every number: JobNumber { numbers.has(number) or @has_stayed(old self, number) }
+  claim every number: JobNumber { numbers.has(number) or @is_job_unchanged(old self, number) }
   claim every number: JobNumber {
-    (old self).is_stranded(number) or @has_stayed(old self, number)
+    (old self).is_stranded(number) or @is_job_unchanged(old self, number)
   }
 
   for done, number in numbers {
-    invariant if (old self).is_routed() { @only_reroutes(old self) }
+    invariant if (old self).is_routed() { @routes_by_same_claims(old self) }
     invariant if (old self).is_routed() {
       every i in 0..done { not @is_stranded(numbers[i]) }
     }
@@ -182,7 +182,7 @@ pub fn Dispatch.hand_on(edit self, numbers: [JobNumber]) {
 // Gives each of these jobs that's waiting room for a holder, which it loses in a restart.
 pub fn Dispatch.reserve_room(edit self, numbers: [JobNumber]) {
   claim @has_same_jobs(old self) and identical(@claims, old @claims)
-  claim every number: JobNumber { @has_stayed(old self, number) }
+  claim every number: JobNumber { @is_job_unchanged(old self, number) }
 
   for number in numbers {
     if @desk_of(number) is none { @holders.vacate(number) }
