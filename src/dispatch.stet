@@ -19,16 +19,19 @@ pub type Dispatch {
   jobs: store.Table<JobNumber, Job, store.InMemory, JobIndexes> = store.Table(),
   conversations: store.Table<JobNumber, Conversation, store.InMemory, QuestionIndexes> =
     store.Table(),
-  trails: store.Table<JobNumber, Packed> = store.Table(),              // of answered jobs
-  discarded: store.Table<JobNumber, List<JobNumber>> = store.Table(),  // keyed by each list's first
+  trails: store.Table<JobNumber, Packed> = store.Table(),  // of answered jobs
   pub readonly claims: Claims = Claims(),
   holders: Holders = Holders(),
 
   // This has one row. A change to a plain field would wake every connection's watch.
   counters: store.Table<Text, Int> = store.Table(),
+
+  // Only old data has these. An earlier release's DELETE listed the jobs whose histories were still
+  // to be erased, each list under its first.
+  legacy_erasures: store.Table<JobNumber, List<JobNumber>> = store.Table(),
 }
 
-pub Dispatch is store.Tables
+pub Dispatch is store.Tables { legacy_erasures as "discarded" }
 
 data JobIndexes {
   code: store.Index<Text>,

@@ -9,7 +9,8 @@ import server/listener
 import server/mailbox
 import server/rules
 import ./invoices
-import ./state { database, jobs_per_change }
+import ./lines
+import ./state { database, jobs_per_change, State }
 import ./values { InvoiceKey }
 
 const sweep_interval = 10s
@@ -19,7 +20,7 @@ pub shared port Requests = mailbox.Mailbox<InvoiceKey, ()>
 // Serves `finish_erasing` until it's canceled.
 pub fn run() {
   tasks.cancel_when(
-    () => mailbox.serve(Requests, invoice => erase(invoice)),
+    () => mailbox.serve(Requests, invoice => erase_invoice(invoice)),
     () => {
       while tasks.sleep(sweep_interval) is :woke { sweep() }
     },
@@ -34,22 +35,42 @@ pub fn finish_erasing(invoice: InvoiceKey) {
   }
 }
 
-// Erases the remains that a failure or a shutdown has left.
+// Erases whatever a failure, a shutdown or an earlier release has left.
 pub fn sweep() {
   var last: InvoiceKey? = none
   while database.state().invoice_with_lines_after(last) is some(invoice) {
-    erase(invoice)
+    erase_invoice(invoice)
     last = invoice
+  }
+
+  finish_legacy_erasures()
+}
+
+fn erase_invoice(invoice: InvoiceKey) {
+  erase_while(
+    state => state.has_remains(invoice),
+    state => invoices.erase_remains(edit state, invoice, jobs_per_change),
+  ) catch failure {
+    Log.line("couldn't erase a deleted invoice yet: {failure}")
   }
 }
 
-fn erase(invoice: InvoiceKey) {
-  while database.state().has_remains(invoice) and not listener.is_stopping() {
+fn finish_legacy_erasures() {
+  lists_per_change = jobs_per_change / lines.max_parts  // Each list has one line's jobs.
+  erase_while(
+    state => state.dispatch.has_legacy_erasures(),
+    state => state.dispatch.finish_legacy_erasures(lists_per_change),
+  ) catch failure {
+    Log.line("couldn't erase a deleted invoice's histories yet: {failure}")
+  }
+}
+
+// This is inline so that each caller's `erase_batch` can be proved to keep the invariants.
+inline fn erase_while(is_unfinished: fn(State) -> Bool, erase_batch: pure fn(edit State)) {
+  while is_unfinished(database.state()) and not listener.is_stopping() {
     database.change(rules.no_caller(), (state, tx) => {
       tx.allow_when_full()
-      invoices.erase_remains(edit state, invoice, jobs_per_change)
-    }) catch failure {
-      return Log.line("couldn't erase a deleted invoice yet: {failure}")
-    }
+      erase_batch(edit state)
+    })
   }
 }

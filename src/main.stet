@@ -13,7 +13,6 @@ import server/mailbox
 import server/rules
 import server/saved_state
 import ./eraser
-import ./lines
 import ./memory
 import ./sessions
 import ./staff
@@ -29,17 +28,6 @@ data Options is cli.Cli {
 
 // One CLAIM or RELEASE can send every open job to the supervisors, and mustn't be refused for it.
 const store_options: saved_state.Options = saved_state.Options { max_change_bytes: system.no_limit }
-
-fn erase_discarded_histories() {
-  lines_per_change = jobs_per_change / lines.max_parts
-  while database.state().dispatch.has_discarded() {
-    database.change(rules.no_caller(), (state, _) => {
-      state.dispatch.forget_discarded(lines_per_change)
-    }) catch failure {
-      return Log.line("couldn't erase a deleted invoice's histories yet: {failure}")
-    }
-  }
-}
 
 // A relay that couldn't let a clerk sign in and delete an invoice mustn't listen.
 fn seat_staff(roster: staff.Roster) {
@@ -65,7 +53,6 @@ fn reserve_room_for_holders() {
 
 fn serve(address: net.Address, roster: staff.Roster) {
   eraser.sweep()
-  erase_discarded_histories()
   seat_staff(roster)
 
   // The relay has to start even so, or nobody could delete an invoice.

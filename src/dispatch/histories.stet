@@ -23,12 +23,11 @@ pub fn Dispatch.forget(edit self, answered: [JobNumber]) {
   }
 }
 
-// An earlier release's DELETE listed its answered jobs, and may have left some to be forgotten.
-pub fn Dispatch.has_discarded(self) -> Bool { @discarded.size() > 0 }
+pub fn Dispatch.has_legacy_erasures(self) -> Bool { @legacy_erasures.size() > 0 }
 
-pub fn Dispatch.forget_discarded(edit self, max_lists: Size) {
-  for (first, numbers) in @discarded.all().limit(max_lists).to_list() {
+pub fn Dispatch.finish_legacy_erasures(edit self, max_lists: Size) {
+  for (first, numbers) in @legacy_erasures.all().limit(max_lists).to_list() {
     @forget(numbers)
-    @discarded.remove(first)
+    @legacy_erasures.remove(first)
   }
 }

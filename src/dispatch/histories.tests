@@ -11,8 +11,8 @@ test "an answered job's history is kept only as long as its answer" {
 test "the histories that an earlier release discarded are forgotten" {
   var office = mixed_invoice()
   office.run("ana", ["RECODE 2 6401", "ASK 4 Rubber?", "ANSWER 4 fine"])
-  office.state.dispatch.discarded.put(4, [4])
-  office.state.dispatch.forget_discarded(1)
-  expect not office.state.dispatch.has_discarded()
+  office.state.dispatch.legacy_erasures.put(4, [4])
+  office.state.dispatch.finish_legacy_erasures(1)
+  expect not office.state.dispatch.has_legacy_erasures()
   expect office.state.dispatch.trails.size() == 0 and office.state.dispatch.conversation(4) is none
 }
