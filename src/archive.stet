@@ -92,7 +92,7 @@ pub fn Archive.all_changes(
     and @editions.all_changes(before.editions, (key, _, _) => test_line(key))
 }
 
-pub fn Archive.delete(edit self, invoice: InvoiceKey) {
+pub fn Archive.forget_reopenings(edit self, invoice: InvoiceKey) {
   claim every other: InvoiceKey {
     @times_reopened(other) == if other == invoice { 0 } else { (old self).times_reopened(other) }
   }

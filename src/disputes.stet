@@ -72,7 +72,7 @@ fn ask_again(edit dispatch: Dispatch, version: Int, part: Part, complaint: Compl
 
   number = dispatch.start(answered.successor(answer.author, part.goods))
   if dispatch.conversation(part.job) is some(replies) { dispatch.set_conversation(number, replies) }
-  dispatch.forget([part.job])
+  dispatch.forget(part.job)
   number
 }
 

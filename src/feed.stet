@@ -109,7 +109,7 @@ fn Feed.job_news(self, state: State, desk: Desk) -> List<News> {
 }
 
 fn is_wanted(state: State, number: JobNumber) -> Bool {
-  not state.is_deleted(state.dispatch.open_job(number).line)
+  state.has_invoice_of(state.dispatch.open_job(number).line)
 }
 
 fn Feed.show(edit self, edit batch: Batch, state: State, news: News) {

@@ -89,7 +89,9 @@ spec fn reviews_are_prompt(state: State) -> Bool {
 // **The archive.** Apart from a deleted invoice's remains, it only has reviews that were reopened.
 // A line that's waiting for an answer is no longer shared with any of them.
 pub spec fn archive_is_in_step(state: State) -> Bool {
-  (every key: LineKey { state.is_deleted(key) or state.archive.is_valid_at(key) })
+  (every key: LineKey {
+    if state.has_invoice_of(key) { state.archive.is_valid_at(key) }
+  })
     and (every key: InvoiceKey {
       if state.invoices.row(key) is none { state.archive.times_reopened(key) == 0 }
     })
@@ -121,7 +123,7 @@ pub spec fn is_fair_change(before: State, after: State) -> Bool {
 // **New invoices.** One never inherits a line from a deleted invoice of the same name.
 spec fn opens_empty(before: State, after: State) -> Bool {
   every key: LineKey {
-    if before.is_deleted(key) and not after.is_deleted(key) { after.has_no_trace_of(key) }
+    if not before.has_invoice_of(key) and after.has_invoice_of(key) { after.has_no_trace_of(key) }
   }
 }
 

@@ -50,7 +50,7 @@ pub fn delete(edit state: State, key: InvoiceKey) {
   claim if succeeds { invariants.are_kept(old state, state) }
 
   if not state.invoices.has(key) { fail Refusal.missing }
-  state.archive.delete(key)
+  state.archive.forget_reopenings(key)
   state.invoices.remove(key)
 }
 
@@ -62,7 +62,7 @@ pub fn erase_remains(edit state: State, invoice: InvoiceKey, batch_size: Size) {
   claim identical(state.invoices, (old state).invoices)
   claim state.dispatch.only_starts_or_ends_jobs((old state).dispatch)
   claim every key: LineKey {
-    state.is_deleted(key) or state.lines.row(key) == (old state).lines.row(key)
+    if state.has_invoice_of(key) { state.lines.row(key) == (old state).lines.row(key) }
   }
 
   if state.invoices.has(invoice) { return }
@@ -104,8 +104,7 @@ pub fn amend_line(edit state: State, key: LineKey, goods: Goods) {
   var line = state.lines.get(key) else fail Refusal.missing
   if goods == line.goods { return }  // An amendment that's sent twice mustn't cost its answers.
 
-  end_jobs(edit state.dispatch, line)
-  state.dispatch.forget(line.answered_jobs())
+  drop_jobs(edit state.dispatch, line)
   job = state.dispatch.start(Job { line: key, version: line.version + 1, goods })
   line.amend(goods, job)
   state.set_line(key, line)
@@ -127,8 +126,7 @@ pub fn remove_line(edit state: State, key: LineKey) {
 
   check_amendable(state, key)
   line = state.lines.get(key) else fail Refusal.missing
-  end_jobs(edit state.dispatch, line)
-  state.dispatch.forget(line.answered_jobs())
+  drop_jobs(edit state.dispatch, line)
   state.set_line(key, none)
   review_if_complete(edit state, invoice_of(key))
 }
@@ -150,8 +148,7 @@ fn remove_lines(edit state: State, invoice: InvoiceKey, enough: Size) {
     invariant jobs_end_with_lines(before, state)
 
     line = state.lines.get(key) else panic("each key is listed once")
-    end_jobs(edit state.dispatch, line)
-    state.dispatch.forget(line.answered_jobs())
+    drop_jobs(edit state.dispatch, line)
     state.lines.remove(key)
     parts += line.parts.size
     if parts >= enough { return }
@@ -183,7 +180,8 @@ spec fn jobs_end_with_lines(before: State, after: State) -> Bool {
     }
 }
 
-fn end_jobs(edit dispatch: Dispatch, line: Line) {
+// Ends the line's open jobs, and forgets the histories of its answered ones.
+fn drop_jobs(edit dispatch: Dispatch, line: Line) {
   claim dispatch.routes_by_same_claims(old dispatch)
     and dispatch.only_starts_or_ends_jobs(old dispatch)
   claim dispatch.last_number() == (old dispatch).last_number()
@@ -196,6 +194,6 @@ fn end_jobs(edit dispatch: Dispatch, line: Line) {
     invariant dispatch.routes_by_same_claims(old dispatch)
       and dispatch.only_starts_or_ends_jobs(old dispatch)
 
-    if part.answer is none { dispatch.end(part.job) }
+    if part.answer is none { dispatch.end(part.job) } else { dispatch.forget(part.job) }
   }
 }

@@ -126,10 +126,6 @@ fn padding_for(parts: [Part]) -> Text {
 
 pub fn Line.is_answered(self) -> Bool { @parts.all(part => part.answer is not none) }
 
-pub fn Line.answered_jobs(self) -> List<JobNumber> {
-  @parts.filter(part => part.answer is not none).map(part => part.job)
-}
-
 fn Line.find_unanswered(self, job: JobNumber) -> Int {
   @parts.find_where(part => part.job == job and part.answer is none) else fail Refusal.stale
 }

@@ -123,14 +123,14 @@ fn earlier(one: LineKey?, other: LineKey?) -> LineKey? {
 // Whether a deleted invoice has left anything that's still to be erased (eraser.stet).
 pub fn State.has_remains(self, invoice: InvoiceKey) -> Bool {
   claim result or every key: LineKey {
-    if invoice_of(key) == invoice and @is_deleted(key) { @has_no_trace_of(key) }
+    if invoice_of(key) == invoice and not @has_invoice_of(key) { @has_no_trace_of(key) }
   }
 
   not @invoices.has(invoice) and (@lines.count_under(invoice) > 0 or @archive.has_lines_of(invoice))
 }
 
-// Whether the line has no invoice. Nobody may then be sent its jobs, or act on them.
-pub fn State.is_deleted(self, line: LineKey) -> Bool { not @invoices.has(invoice_of(line)) }
+// A deleted invoice's lines last until they're erased, but nobody may see or act on their jobs.
+pub fn State.has_invoice_of(self, line: LineKey) -> Bool { @invoices.has(invoice_of(line)) }
 
 // A clerk's changes to a line go through here, so that they don't reach an earlier review.
 pub fn State.set_line(edit self, key: LineKey, take line: Line?) {

@@ -36,5 +36,5 @@ fn is_allowed_once_reopened(make_edit: fn(edit State)) -> Bool {
 test "a reopened invoice's line can only change if its review keeps the old one" {
   expect is_allowed_once_reopened(state => state.set_line(("cora", "A", 1), none))
   expect not is_allowed_once_reopened(state => state.lines.remove(("cora", "A", 1)))
-  expect not is_allowed_once_reopened(state => state.archive.delete(("cora", "A")))
+  expect not is_allowed_once_reopened(state => state.archive.forget_reopenings(("cora", "A")))
 }

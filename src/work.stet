@@ -163,7 +163,7 @@ fn held_job(state: State, sender: Person, number: JobNumber) -> Job {
   desk = state.dispatch.desk_of(number) else fail Refusal.stale
   if desk != sender.desk() { fail Refusal.stale }
   job = state.dispatch.open_job(number)
-  if state.is_deleted(job.line) { fail Refusal.stale }
+  if not state.has_invoice_of(job.line) { fail Refusal.stale }
   job
 }
 
@@ -176,7 +176,7 @@ fn line_of(state: State, job: Job) -> Line {
 // Whether the job is open, still has its invoice, and is on this person's desk.
 pub spec fn holds(state: State, person: Person, number: JobNumber) -> Bool {
   job = state.dispatch.subject(number) else return false
-  not state.is_deleted(job.line) and match person.role {
+  state.has_invoice_of(job.line) and match person.role {
     :clerk => false
     :specialist => state.dispatch.holder(number) == person.name
     :supervisor => state.dispatch.holder(number) is none and state.dispatch.is_escalated(number)

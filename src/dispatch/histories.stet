@@ -16,18 +16,16 @@ pub fn Dispatch.trail_of(self, answered: JobNumber) -> List<Visit> {
   packed.unpack<List<Visit>>(trail)
 }
 
-pub fn Dispatch.forget(edit self, answered: [JobNumber]) {
-  for number in answered {
-    @trails.remove(number)
-    @conversations.remove(number)
-  }
+pub fn Dispatch.forget(edit self, answered: JobNumber) {
+  @trails.remove(answered)
+  @conversations.remove(answered)
 }
 
 pub fn Dispatch.has_legacy_erasures(self) -> Bool { @legacy_erasures.size() > 0 }
 
 pub fn Dispatch.finish_legacy_erasures(edit self, max_lists: Size) {
   for (first, numbers) in @legacy_erasures.all().limit(max_lists).to_list() {
-    @forget(numbers)
+    for number in numbers { @forget(number) }
     @legacy_erasures.remove(first)
   }
 }
