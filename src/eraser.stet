@@ -69,7 +69,7 @@ fn finish_legacy_erasures() {
 inline fn erase_while(is_unfinished: fn(State) -> Bool, erase_batch: pure fn(edit State)) {
   while is_unfinished(database.state()) and not listener.is_stopping() {
     database.change(rules.no_caller(), (state, tx) => {
-      tx.allow_when_full()
+      tx.allow_when_full()  // It's erasing that makes room again.
       erase_batch(edit state)
     })
   }

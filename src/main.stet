@@ -3,22 +3,17 @@
 // Divides clerks' invoices among specialists, and assembles their answers. README.md has the
 // protocol.
 import cli
-import error
 import net
 import system
 import tasks
-import server/config
 import server/listener
 import server/mailbox
-import server/rules
 import server/saved_state
 import ./eraser
 import ./memory
-import ./sessions
 import ./staff
-import ./state { database, jobs_per_change }
+import ./state { database }
 import ./talk
-import ./values { JobNumber }
 
 data Options is cli.Cli {
   listen: net.Address,  // where the staff connect
@@ -29,36 +24,9 @@ data Options is cli.Cli {
 // One CLAIM or RELEASE can send every open job to the supervisors, and mustn't be refused for it.
 const store_options: saved_state.Options = saved_state.Options { max_change_bytes: system.no_limit }
 
-// A relay that couldn't let a clerk sign in and delete an invoice mustn't listen.
-fn seat_staff(roster: staff.Roster) {
-  too_little = config.invalid("STET_MEMORY", "it's too little for this data, so raise it")
-  if not memory.has_room_to_connect(roster) { fail too_little }
-  for name, role in roster.roles {
-    sessions.add_seat(staff.Person { name, role }) catch error.Error { cause: :no_memory, .. } {
-      fail too_little
-    }
-  }
-}
-
-// Holders aren't saved, so the room for them has to be taken again before new lines can use it.
-fn reserve_room_for_holders() {
-  var last: JobNumber? = none
-  loop {
-    // A list of all the jobs would itself take some of that room.
-    batch = database.state().dispatch.jobs_after(last, jobs_per_change)
-    last = batch.last() else return
-    database.change(rules.no_caller(), (state, _) => state.dispatch.reserve_room(batch))
-  }
-}
-
 fn serve(address: net.Address, roster: staff.Roster) {
   eraser.sweep()
-  seat_staff(roster)
-
-  // The relay has to start even so, or nobody could delete an invoice.
-  reserve_room_for_holders() catch failure {
-    Log.line("couldn't keep room for every job's holder: {failure}")
-  }
+  memory.reserve_at_startup(roster)
 
   has_listened = listener.serve(
     address.host,

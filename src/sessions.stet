@@ -19,8 +19,8 @@ pub data Replaced {}
 // Adds the rows that a person would otherwise need when they first sign in or get a job.
 pub fn add_seat(person: Person) {
   database.change(rules.no_caller(), (state, tx) => {
-    tx.allow_when_full()
-    state.sessions.put(person.name, Seat { session: List.filled(id_size, u8(0)), is_taken: false })
+    tx.allow_when_full()  // The relay may be starting with its memory full.
+    state.seats.put(person.name, Seat { session: List.filled(id_size, u8(0)), is_taken: false })
     if person.role is :specialist { state.dispatch.enroll(person.name) }
   })
 }
@@ -32,8 +32,8 @@ pub fn Session.new(person: Person) -> Session { Session { person, id: Random.byt
 
 pub fn Session.sign_in(self) {
   database.change(rules.no_caller(), (state, tx) => {
-    tx.allow_when_full()
-    state.sessions.put(@person.name, taken_by(@id))
+    tx.allow_when_full()  // A clerk has to get in to delete anything.
+    state.seats.put(@person.name, taken_by(@id))
   })
 }
 
@@ -41,7 +41,7 @@ pub fn Session.sign_in(self) {
 pub fn Session.abandon(take self) { @cancel_cleanup() }
 
 pub fn Session.is_current(self, state: State) -> Bool {
-  state.sessions.get(@person.name) == taken_by(@id)
+  state.seats.get(@person.name) == taken_by(@id)
 }
 
 // This keeps trying while the store is failing, or jobs would stay with someone who has gone.
@@ -71,9 +71,9 @@ fn end_session(person: Person, id: SessionId) {
   }
 
   database.change(rules.no_caller(), (state, tx) => {
-    if state.sessions.get(person.name) != taken_by(id) { return }
-    tx.allow_when_full()
-    state.sessions.put(person.name, Seat { session: id, is_taken: false })
+    if state.seats.get(person.name) != taken_by(id) { return }
+    tx.allow_when_full()  // Someone who has gone mustn't keep their claims.
+    state.seats.put(person.name, Seat { session: id, is_taken: false })
     state.dispatch.end_claims(person.name)
   })
 
@@ -92,7 +92,7 @@ fn end_session(person: Person, id: SessionId) {
 
 fn hand_on(batch: [JobNumber]) {
   database.change(rules.no_caller(), (state, tx) => {
-    tx.allow_when_full()
+    tx.allow_when_full()  // Sending a job to the supervisors adds to what's saved.
     state.dispatch.hand_on(batch)
   })
 }

@@ -22,7 +22,7 @@ pub type State {
   pub lines: store.Table<LineKey, Line> = store.Table(),
   pub archive: Archive = Archive(),
   pub dispatch: Dispatch = Dispatch(),  // This has a job for each unanswered part of a line.
-  pub sessions: store.Table<Text, Seat, store.Unsaved> = store.Table(),  // by person
+  pub seats: store.Table<Text, Seat, store.Unsaved> = store.Table(),  // by person
 }
 
 pub State is store.Tables
@@ -75,7 +75,7 @@ fn reads_the_same(before: State, after: State, key: LineKey) -> Bool {
   true
 }
 
-pub fn State.is_signed_in(self, name: Str) -> Bool { @sessions.get(name)?.is_taken == true }
+pub fn State.is_signed_in(self, name: Str) -> Bool { @seats.get(name)?.is_taken == true }
 
 pub fn State.stage(self, key: InvoiceKey) -> Stage { @invoices.get(key) else fail Refusal.missing }
 

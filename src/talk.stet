@@ -124,8 +124,7 @@ fn carry_out(session: Session, command: Command, level: memory.Level) -> Text {
   name = session.person.name
   if command is :open(invoice) { eraser.finish_erasing((name, invoice)) }
   reply = database.change(rules.no_caller(), (state, tx) => {
-    // Without a claim nobody can answer, and it's finished invoices that free memory.
-    if command is :add_claim(_) { tx.allow_when_full() }
+    if memory.may_use_store_reserve(command) { tx.allow_when_full() }
     apply(edit state, session, command, level)
   })
 
