@@ -9,8 +9,8 @@ import ./state { State }
 import ./values { Code, Goods, InvoiceKey, JobNumber, LineKey }
 import ./work
 
-// Returns the reply. If it fails, the caller has to discard `state`.
-pub fn run(edit state: State, sender: Person, command: Command) -> Text {
+// If this fails, the caller has to discard `state`.
+pub fn run(edit state: State, sender: Person, command: Command) {
   claim if succeeds { invariants.are_kept(old state, state) }
   claim if succeeds { is_carried_out(old state, state, sender, command) }
 
@@ -100,8 +100,6 @@ pub fn run(edit state: State, sender: Person, command: Command) -> Text {
     :recode(job, code) => work.recode(edit state, sender, job, code)
     :split(job, portions) => work.split(edit state, sender, job, portions)
   }
-
-  "OK\n"
 }
 
 pub fn look_up(state: State, sender: Person, query: Query) -> Batch {
@@ -153,8 +151,11 @@ spec fn is_carried_out(before: State, after: State, sender: Person, command: Com
     :add(invoice, line, goods) | :amend(invoice, line, goods) =>
       after.lines.row((name, invoice, line))?.goods == goods
     :remove(invoice, line) => after.lines.row((name, invoice, line)) is none
-    :dispute(invoice, line, code, reason) =>
-      disputes.is_disputed(before, after, Complaint { line: (name, invoice, line), code, reason })
+    :dispute(invoice, line, code, reason) => disputes.is_carried_out(before, after, Complaint {
+      line: (name, invoice, line),
+      code,
+      reason,
+    })
     :finish(invoice) => after.invoices.row((name, invoice)) is some(:finished | :reviewed)
     :delete(invoice) => after.invoices.row((name, invoice)) is none
     :answer(job, text) => work.is_answered(before, after, sender, job, text)

@@ -20,7 +20,7 @@ pub fn dispute(edit state: State, complaint: Complaint) {
     state.dispatch.only_starts_or_ends_jobs((old state).dispatch)
   }
 
-  claim if succeeds { is_disputed(old state, state, complaint) }
+  claim if succeeds { is_carried_out(old state, state, complaint) }
   claim state.has_same_lines_but(old state, complaint.line)
 
   invoices.check_amendable(state, complaint.line)
@@ -78,7 +78,7 @@ fn ask_again(edit dispatch: Dispatch, version: Int, part: Part, complaint: Compl
 
 // ## Terms for claims
 
-pub spec fn is_disputed(before: State, after: State, complaint: Complaint) -> Bool {
+pub spec fn is_carried_out(before: State, after: State, complaint: Complaint) -> Bool {
   was = before.lines.row(complaint.line) else return false
   line = after.lines.row(complaint.line) else return false
   is_withdrawal(before.dispatch, after.dispatch, was, line, complaint, was.parts.size)

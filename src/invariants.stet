@@ -114,7 +114,7 @@ pub proof fn latest_review_is_current(state: State, review: ReviewNumber, key: L
 pub spec fn is_fair_change(before: State, after: State) -> Bool {
   (every key: LineKey { uses_current_answers(before, after, key) })
     and (every key: LineKey {
-      keeps_answers(before, after, key) or is_disputed(before, after, key)
+      keeps_answers(before, after, key) or loses_only_disputed_answers(before, after, key)
     })
     and keeps_reviews(before, after)
     and opens_empty(before, after)
@@ -183,7 +183,7 @@ pub spec fn withdraws_no_answer(before: State, after: State) -> Bool {
 
 // The one exception is a dispute. Each part then stays as it was, or waits for a new job that shows
 // the answer that it lost.
-spec fn is_disputed(before: State, after: State, key: LineKey) -> Bool {
+spec fn loses_only_disputed_answers(before: State, after: State, key: LineKey) -> Bool {
   was = before.lines.row(key) else return false
   line = after.lines.row(key) else return false
   line.version == was.version

@@ -58,9 +58,9 @@ fn respond(edit state: State, sender: Person, line: Str) -> Text {
   match protocol.parse(sender.role, line) {
     :query(query) => whole_text(state, commands.look_up(state, sender, query))
     :command(command) => {
-      reply = commands.run(edit state, sender, command)
+      commands.run(edit state, sender, command)
       if command is :delete(invoice) { erase(edit state, (sender.name, invoice)) }
-      reply
+      "OK\n"
     }
   }
 }

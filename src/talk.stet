@@ -116,23 +116,25 @@ fn respond(session: Session, line: [u8], level: memory.Level) -> Batch {
   person = session.person
   match protocol.parse(person.role, line) {
     :query(query) => commands.look_up(database.state(), person, query)
-    :command(command) => Batch { text: carry_out(session, command, level) }
+    :command(command) => {
+      carry_out(session, command, level)
+      Batch { text: "OK\n" }
+    }
   }
 }
 
-fn carry_out(session: Session, command: Command, level: memory.Level) -> Text {
+fn carry_out(session: Session, command: Command, level: memory.Level) {
   name = session.person.name
   if command is :open(invoice) { eraser.finish_erasing((name, invoice)) }
-  reply = database.change(rules.no_caller(), (state, tx) => {
+  database.change(rules.no_caller(), (state, tx) => {
     if memory.may_use_store_reserve(command) { tx.allow_when_full() }
     apply(edit state, session, command, level)
   })
 
   if command is :delete(invoice) { eraser.finish_erasing((name, invoice)) }
-  reply
 }
 
-fn apply(edit state: State, session: Session, command: Command, level: memory.Level) -> Text {
+fn apply(edit state: State, session: Session, command: Command, level: memory.Level) {
   claim if succeeds { invariants.are_kept(old state, state) }
 
   // However short memory is, the relay itself never refuses a clerk's DELETE of her invoice.
@@ -144,9 +146,8 @@ fn apply(edit state: State, session: Session, command: Command, level: memory.Le
 
   // A command that's wrong is told so, even if there'd be no room for it.
   is_admitted = level.admits(state, session.person, command)
-  reply = commands.run(edit state, session.person, command)
+  commands.run(edit state, session.person, command)
   if not is_admitted { fail Refusal.try_later }
-  reply
 }
 
 fn refusal_line(reason: Refusal) -> Text { "ERR {reason.name}\n" }

@@ -2,7 +2,7 @@
 part of disputes
 
 proof fn dispute_stays_valid(before: State, after: State, complaint: Complaint) {
-  require is_disputed(before, after, complaint), after.has_same_lines_but(before, complaint.line)
+  require is_carried_out(before, after, complaint), after.has_same_lines_but(before, complaint.line)
   require identical(after.invoices, before.invoices)
   require before.invoices.row(values.invoice_of(complaint.line)) != :reviewed
   require if invariants.is_valid(before) { invariants.archive_is_in_step(after) }
