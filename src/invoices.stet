@@ -13,6 +13,8 @@ const max_reviews_per_invoice = 10
 
 pub fn open(edit state: State, key: InvoiceKey) {
   claim if succeeds { invariants.are_kept(old state, state) }
+  claim if succeeds { state.invoices.row(key) == :open }
+  claim state.invoices.differs_only_at((old state).invoices, key)
 
   if state.invoices.has(key) { fail Refusal.exists }
   if state.invoices.count_under(key.0) >= max_invoices_per_clerk { fail Refusal.over_quota }
@@ -22,6 +24,8 @@ pub fn open(edit state: State, key: InvoiceKey) {
 
 pub fn finish(edit state: State, key: InvoiceKey) {
   claim if succeeds { invariants.are_kept(old state, state) }
+  claim if succeeds { state.invoices.row(key) is some(:finished | :reviewed) }
+  claim state.invoices.differs_only_at((old state).invoices, key)
 
   if state.stage(key) is :open { state.invoices.put(key, :finished) }
   review_if_complete(edit state, key)
@@ -36,6 +40,8 @@ pub fn review_if_complete(edit state: State, key: InvoiceKey) {
 
 pub fn reopen(edit state: State, key: InvoiceKey) {
   claim if succeeds { invariants.are_kept(old state, state) }
+  claim if succeeds { state.invoices.row(key) == :open }
+  claim state.invoices.differs_only_at((old state).invoices, key)
   claim succeeds
     == ((old state).invoices.row(key) == :reviewed and (old state).reviews_issued(key) < 10)
 
@@ -48,6 +54,8 @@ pub fn reopen(edit state: State, key: InvoiceKey) {
 // This leaves the invoice's lines, and all that goes with them, to `erase_remains`.
 pub fn delete(edit state: State, key: InvoiceKey) {
   claim if succeeds { invariants.are_kept(old state, state) }
+  claim if succeeds { state.invoices.row(key) is none }
+  claim state.invoices.differs_only_at((old state).invoices, key)
 
   if not state.invoices.has(key) { fail Refusal.missing }
   state.archive.forget_reopenings(key)
@@ -123,6 +131,7 @@ pub fn remove_line(edit state: State, key: LineKey) {
 
   claim if succeeds { state.lines.row(key) is none }
   claim state.has_same_lines_but(old state, key)
+  claim state.has_same_stages_but_review_of(old state, key)
 
   check_amendable(state, key)
   line = state.lines.get(key) else fail Refusal.missing
@@ -190,9 +199,16 @@ fn drop_jobs(edit dispatch: Dispatch, line: Line) {
       == if line.awaits(number) { none } else { (old dispatch).subject(number) }
   }
 
-  for part in line.parts {
+  for done, part in line.parts {
     invariant dispatch.routes_by_same_claims(old dispatch)
       and dispatch.only_starts_or_ends_jobs(old dispatch)
+    invariant every number: JobNumber {
+      is_ended = any earlier in line.parts[..done] {
+        earlier.job == number and earlier.answer is none
+      }
+
+      dispatch.subject(number) == if is_ended { none } else { (old dispatch).subject(number) }
+    }
 
     if part.answer is none { dispatch.end(part.job) } else { dispatch.forget(part.job) }
   }

@@ -158,3 +158,15 @@ pub spec fn State.has_no_trace_of(self, key: LineKey) -> Bool {
 pub spec fn State.has_same_lines_but(self, before: State, changed: LineKey?) -> Bool {
   every key: LineKey { changed == key or @lines.row(key) == before.lines.row(key) }
 }
+
+// That line's invoice may have gone from finished to reviewed, and no other has changed its stage.
+pub spec fn State.has_same_stages_but_review_of(self, before: State, line: LineKey?) -> Bool {
+  every key: InvoiceKey {
+    (was, now) = (before.invoices.row(key), @invoices.row(key))
+    now == was
+      or (line is some(named)
+        and key == invoice_of(named)
+        and was == :finished
+        and now == :reviewed)
+  }
+}

@@ -21,6 +21,7 @@ pub fn answer(edit state: State, sender: Person, number: JobNumber, text: Remark
 
   claim if succeeds { invariants.withdraws_no_answer(old state, state) }
   claim stays_within_job(old state, state, sender, number)
+  claim state.has_same_stages_but_review_of(old state, (old state).dispatch.subject(number)?.line)
 
   // An answer is taken from whoever holds the job and nobody else, and is saved in their name.
   claim if invariants.is_valid(old state) { succeeds == holds(old state, sender, number) }
