@@ -116,10 +116,13 @@ pub spec fn Archive.is_valid_at(self, key: LineKey) -> Bool {
 
 pub spec fn Archive.has_line(self, key: LineKey) -> Bool { @editions.row(key) is not none }
 
+pub spec fn Archive.has_same_editions(self, before: Archive, key: LineKey) -> Bool {
+  @editions.row(key) == before.editions.row(key)
+}
+
 spec fn Archive.only_loses_editions_of(self, before: Archive, invoice: InvoiceKey) -> Bool {
   every key: LineKey {
-    @editions.row(key) == before.editions.row(key)
-      or (invoice_of(key) == invoice and not @has_line(key))
+    @has_same_editions(before, key) or (invoice_of(key) == invoice and not @has_line(key))
   }
 }
 

@@ -7,6 +7,7 @@ import ./values { invoice_of, InvoiceKey, JobNumber, LineKey, ReviewNumber }
 
 pub spec fn are_kept(before: State, after: State) -> Bool {
   keeps_numbers(before, after)
+    and adds_only_to_invoices(before, after)
     and after.dispatch.keeps_routing(before.dispatch)
     and if is_valid(before) { is_valid(after) and is_fair_change(before, after) }
     and if is_valid(before) and before.dispatch.is_routed() { keeps_desks(before, after) }
@@ -118,6 +119,18 @@ pub spec fn is_fair_change(before: State, after: State) -> Bool {
     })
     and keeps_reviews(before, after)
     and opens_empty(before, after)
+}
+
+// **Missing invoices.** One that was never opened, or has been deleted, gains no line or edition.
+// Whatever it has left can only stay as it is, or go.
+spec fn adds_only_to_invoices(before: State, after: State) -> Bool {
+  every key: LineKey {
+    if after.invoices.row(invoice_of(key)) is none {
+      (after.lines.row(key) is none or after.lines.row(key) == before.lines.row(key))
+        and (not after.archive.has_line(key)
+          or after.archive.has_same_editions(before.archive, key))
+    }
+  }
 }
 
 // **New invoices.** One never inherits a line from a deleted invoice of the same name.
