@@ -102,8 +102,21 @@ pub fn Archive.forget_reopenings(edit self, invoice: InvoiceKey) {
 
 pub fn Archive.erase_editions(edit self, invoice: InvoiceKey, max_lines: Size) {
   claim @only_loses_editions_of(old self, invoice)
+  claim if max_lines > 0 {
+    @line_count(invoice) <= max((old self).line_count(invoice) - 1, 0)
+  }
 
-  for key in @editions.all().under(invoice).limit(max_lines).keys() { @editions.remove(key) }
+  keys = @editions.all().under(invoice).limit(max_lines).keys()
+  spec all = @editions.keys_in(:under(invoice))
+  prove if all.size > 0 { @has_line(all[0]) and invoice_of(all[0]) == invoice }
+  prove if max_lines > 0 and all.size > 0 { keys.size > 0 }
+  for done, key in keys {
+    invariant @only_loses_editions_of(old self, invoice)
+    invariant @line_count(invoice) <= (old self).line_count(invoice) - min(done, 1)
+    invariant if done == 0 { identical(self, old self) }
+
+    @editions.remove(key)
+  }
 }
 
 // ## Terms for claims
@@ -115,6 +128,10 @@ pub spec fn Archive.is_valid_at(self, key: LineKey) -> Bool {
 }
 
 pub spec fn Archive.has_line(self, key: LineKey) -> Bool { @editions.row(key) is not none }
+
+pub spec fn Archive.line_count(self, invoice: InvoiceKey) -> Int {
+  @editions.count_in(:under(invoice))
+}
 
 pub spec fn Archive.has_same_editions(self, before: Archive, key: LineKey) -> Bool {
   @editions.row(key) == before.editions.row(key)

@@ -73,6 +73,11 @@ pub fn erase_remains(edit state: State, invoice: InvoiceKey, batch_size: Size) {
     if state.has_invoice_of(key) { state.lines.row(key) == (old state).lines.row(key) }
   }
 
+  // Each batch takes some of the remains away, so enough of them leave nothing.
+  claim if (old state).remains_count(invoice) > 0 and batch_size > 0 {
+    state.remains_count(invoice) < (old state).remains_count(invoice)
+  }
+
   if state.invoices.has(invoice) { return }
   remove_lines(edit state, invoice, batch_size)
   state.archive.erase_editions(invoice, batch_size)
@@ -150,9 +155,20 @@ fn remove_lines(edit state: State, invoice: InvoiceKey, enough: Size) {
 
   claim identical(state.invoices, before.invoices) and jobs_end_with_lines(before, state)
   claim only_loses_lines_of(before, state, invoice)
+  claim if enough > 0 {
+    state.line_count(invoice) <= max(before.line_count(invoice) - 1, 0)
+  }
 
+  keys = state.lines.all().under(invoice).limit(enough).keys()
+  spec all = state.lines.keys_in(:under(invoice))
+  prove if all.size > 0 {
+    state.lines.row(all[0]) is not none and invoice_of(all[0]) == invoice
+  }
+
+  prove if enough > 0 and all.size > 0 { keys.size > 0 }
   var parts = 0
-  for key in state.lines.all().under(invoice).limit(enough).keys() {
+  for done, key in keys {
+    invariant state.line_count(invoice) <= before.line_count(invoice) - done
     invariant only_loses_lines_of(before, state, invoice)
     invariant jobs_end_with_lines(before, state)
 

@@ -122,6 +122,7 @@ fn earlier(one: LineKey?, other: LineKey?) -> LineKey? {
 
 // Whether a deleted invoice has left anything that's still to be erased (eraser.stet).
 pub fn State.has_remains(self, invoice: InvoiceKey) -> Bool {
+  claim result == (@remains_count(invoice) > 0)
   claim result or every key: LineKey {
     if invoice_of(key) == invoice and not @has_invoice_of(key) { @has_no_trace_of(key) }
   }
@@ -149,6 +150,17 @@ pub spec fn State.reviews_issued(self, key: InvoiceKey) -> Int {
 
 pub spec fn State.reviewed_line(self, review: ReviewNumber, key: LineKey) -> Line? {
   if @archive.has_edition(review, key) { @archive.edition(review, key) } else { @lines.row(key) }
+}
+
+pub spec fn State.line_count(self, invoice: InvoiceKey) -> Int { @lines.count_in(:under(invoice)) }
+
+// How many lines a deleted invoice has left, here and in the archive.
+pub spec fn State.remains_count(self, invoice: InvoiceKey) -> Int {
+  if @invoices.row(invoice) is none {
+    @line_count(invoice) + @archive.line_count(invoice)
+  } else {
+    0
+  }
 }
 
 pub spec fn State.has_no_trace_of(self, key: LineKey) -> Bool {
