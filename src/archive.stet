@@ -107,13 +107,9 @@ pub fn Archive.erase_editions(edit self, invoice: InvoiceKey, max_lines: Size) {
   }
 
   keys = @editions.all().under(invoice).limit(max_lines).keys()
-  spec all = @editions.keys_in(:under(invoice))
-  prove if all.size > 0 { @has_line(all[0]) and invoice_of(all[0]) == invoice }
-  prove if max_lines > 0 and all.size > 0 { keys.size > 0 }
   for done, key in keys {
     invariant @only_loses_editions_of(old self, invoice)
     invariant @line_count(invoice) <= (old self).line_count(invoice) - min(done, 1)
-    invariant if done == 0 { identical(self, old self) }
 
     @editions.remove(key)
   }

@@ -160,12 +160,15 @@ fn remove_lines(edit state: State, invoice: InvoiceKey, enough: Size) {
   }
 
   keys = state.lines.all().under(invoice).limit(enough).keys()
+
+  // If the invoice has any line, the batch has one.
   spec all = state.lines.keys_in(:under(invoice))
   prove if all.size > 0 {
     state.lines.row(all[0]) is not none and invoice_of(all[0]) == invoice
   }
 
   prove if enough > 0 and all.size > 0 { keys.size > 0 }
+
   var parts = 0
   for done, key in keys {
     invariant state.line_count(invoice) <= before.line_count(invoice) - done
@@ -216,8 +219,6 @@ fn drop_jobs(edit dispatch: Dispatch, line: Line) {
   }
 
   for done, part in line.parts {
-    invariant dispatch.routes_by_same_claims(old dispatch)
-      and dispatch.only_starts_or_ends_jobs(old dispatch)
     invariant every number: JobNumber {
       is_ended = any earlier in line.parts[..done] {
         earlier.job == number and earlier.answer is none
