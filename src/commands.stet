@@ -151,11 +151,10 @@ spec fn is_carried_out(before: State, after: State, sender: Person, command: Com
     :add(invoice, line, goods) | :amend(invoice, line, goods) =>
       after.lines.row((name, invoice, line))?.goods == goods
     :remove(invoice, line) => after.lines.row((name, invoice, line)) is none
-    :dispute(invoice, line, code, reason) => disputes.is_carried_out(before, after, Complaint {
-      line: (name, invoice, line),
-      code,
-      reason,
-    })
+    :dispute(invoice, line, code, reason) => {
+      complaint = Complaint { line: (name, invoice, line), code, reason }
+      disputes.is_carried_out(before, after, complaint)
+    }
     :finish(invoice) => after.invoices.row((name, invoice)) is some(:finished | :reviewed)
     :delete(invoice) => after.invoices.row((name, invoice)) is none
     :answer(job, text) => work.is_answered(before, after, sender, job, text)
